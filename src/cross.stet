@@ -1,0 +1,159 @@
+// The results of one cross, and how they're read from a breeder's table.
+//
+// The table's first three rows give each column's name, chromosome and position. The first column
+// names the seedlings, and any other column with no chromosome is a trait.
+import csv
+
+pub table Ancestor | letter: Str {
+  a                | "A"
+  b                | "B"
+}
+
+pub fn Ancestor.other(self) -> Ancestor {
+  if self is :a { :b } else { :a }
+}
+
+// What one marker said about one seedling. It's none if the marker wasn't informative.
+pub type Reading = Ancestor?
+
+// `recorded_position` is the position as the table wrote it.
+pub data Marker { name: Text, position: F64, recorded_position: Text }
+
+// The markers are in order of position. `readings` has a row for each seedling, and in it a reading
+// for each marker.
+pub data Chromosome { name: Text, markers: List<Marker>, readings: List<List<Reading>> }
+
+// `scores` has an item for each seedling, which is none if it wasn't scored.
+pub data Trait { name: Text, scores: List<Text?> }
+
+pub data Cross { seedlings: List<Text>, traits: List<Trait>, chromosomes: List<Chromosome> }
+
+// A mistake in the table. Lines count from 1.
+pub data Mistake { line: Size, message: Text }
+
+// A column that holds a marker's readings.
+data MarkerColumn { index: Size, marker: Marker }
+
+// What the first three rows say. `markers` is keyed by the name of the chromosome.
+data Heading { names: List<Text>, traits: List<Size>, markers: Map<Text, List<MarkerColumn>> }
+
+pub fn parse(text: Str) -> Cross {
+  var rows = csv.reader(text, csv.guess_separator(text))
+  heading = read_heading(edit rows)
+  var cross = heading.empty_cross(), seen = Set<Text>()
+  while next_row(edit rows) {
+    // Spreadsheets often end with rows of empty cells.
+    if rows.row.all(cell => cell.is_blank()) { continue }
+    check_width(rows, heading.names.size)
+    name = rows.row[0].trim()
+    if name.is_empty() { fail mistake(rows, "the seedling has no name") }
+    if seen.has(name) { fail mistake(rows, "seedling {name} is listed twice") }
+    seen.add(name)
+    cross.add_seedling(name, heading, rows)
+  }
+
+  if cross.seedlings.is_empty() { fail mistake(rows, "the table has no seedlings") }
+  cross
+}
+
+fn mistake(rows: csv.Reader, message: Str) -> Mistake { Mistake { line: rows.line, message } }
+
+fn next_row(edit rows: csv.Reader) -> Bool {
+  rows.next() catch e { fail Mistake { line: e.line, message: "{e.kind.message()}" } }
+}
+
+fn check_width(rows: csv.Reader, width: Size) {
+  if rows.row.size != width {
+    fail mistake(rows, "expected {width} cells, as in the first row, but found {rows.row.size}")
+  }
+}
+
+// Reads the row of chromosomes or of positions.
+fn read_map_row(edit rows: csv.Reader, width: Size, what: Str) -> List<Text> {
+  if not next_row(edit rows) or not rows.row[0].is_blank() {
+    fail mistake(rows, "expected a row of {what}, with its first cell empty")
+  }
+
+  check_width(rows, width)
+  rows.row.map(cell => copy cell.trim())
+}
+
+fn read_heading(edit rows: csv.Reader) -> Heading {
+  if not next_row(edit rows) { fail mistake(rows, "the table is empty") }
+  names: List<Text> = rows.row.map(cell => copy cell.trim())
+  var seen = Set<Text>()
+  for index in 1..names.size {
+    name = names[index]
+    if name.is_empty() { fail mistake(rows, "column {index + 1} has no name") }
+    if seen.has(name) { fail mistake(rows, "two columns are named {name}") }
+    seen.add(name)
+  }
+
+  chromosomes = read_map_row(edit rows, names.size, "chromosomes")
+  positions = read_map_row(edit rows, names.size, "positions")
+  var traits = List<Size>(), markers = Map<Text, List<MarkerColumn>>()
+  for index in 1..names.size {
+    (name, chromosome, recorded_position) = (names[index], chromosomes[index], positions[index])
+    if chromosome.is_empty() {
+      if not recorded_position.is_empty() {
+        fail mistake(rows, "{name} has a position but no chromosome")
+      }
+
+      traits.push(index)
+      continue
+    }
+
+    position = parse_position(recorded_position) else fail mistake(
+      rows,
+      "the position of {name} is \"{recorded_position}\", but has to be a number from 0 up",
+    )
+    marker = Marker { name, position, recorded_position }
+    markers.get_or_insert(chromosome, []).push(MarkerColumn { index, marker })
+  }
+
+  if markers.is_empty() { fail mistake(rows, "the table has no markers") }
+  for _, edit columns in markers { columns.sort_by(column => column.marker.position) }
+  Heading { names, traits, markers }
+}
+
+fn parse_position(cell: Str) -> F64? {
+  position = try cell.to_float()
+  if 0.0 <= position <= F64.max_value() { position } else { none }
+}
+
+fn is_missing(cell: Str) -> Bool { cell is "" | "-" | "NA" }
+
+fn Heading.empty_cross(self) -> Cross {
+  Cross {
+    seedlings: [],
+    traits: @traits.map(index => Trait { name: @names[index], scores: [] }),
+    chromosomes: @markers.map((name, columns) => {
+      Chromosome { name, markers: columns.map(column => column.marker), readings: [] }
+    }),
+  }
+}
+
+fn Cross.add_seedling(edit self, name: Str, heading: Heading, rows: csv.Reader) {
+  @seedlings.push(name)
+  for at, index in heading.traits {
+    cell = rows.row[index].trim()
+    @traits[at].scores.push(if is_missing(cell) { none } else { cell })
+  }
+
+  for edit chromosome in @chromosomes {
+    columns = heading.markers.get(chromosome.name) else panic("it came from this heading")
+    chromosome.readings.push(columns.map(column => read_reading(rows, column)))
+  }
+}
+
+fn read_reading(rows: csv.Reader, column: MarkerColumn) -> Reading {
+  match rows.row[column.index].trim() {
+    "A" => :a
+    "B" => :b
+    cell if is_missing(cell) => none
+    cell => fail mistake(
+      rows,
+      "the reading at {column.marker.name} is \"{cell}\", but has to be A, B or -",
+    )
+  }
+}

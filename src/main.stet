@@ -1,0 +1,56 @@
+// strawberry TABLE
+//
+// Reads a table of marker tests, and shows it on the terminal until the user quits.
+import cli
+import io
+import screen_io { ScreenIo }
+import system
+import terminal
+import extra/term_ui as ui
+import ./app { App }
+import ./cross { Cross }
+import ./view
+
+// Paints each seedling in TABLE by the ancestor that it inherited from.
+data Options { file: cli.File }
+
+Options is cli.Cli { file as "TABLE" }
+
+type Failure { message: LogLine }
+
+// How long the program has to finish after a signal such as SIGTERM.
+const time_to_stop = 5s
+
+// Takes over the terminal, runs the view until it ends, and then puts the terminal back.
+fn run_on_screen(edit app: App) -> ui.Ending {
+  (ending, received) = terminal.full_screen(time_to_stop, screen => with ScreenIo = screen.io() {
+    ui.run(edit app, (edit draft, edit provider) => with ui.View = edit provider {
+      view.show(edit draft)
+    })
+  })
+
+  // If a signal stopped the program, it exits by that signal once main has returned.
+  if received is some(signal) { Signals.exit_with_signal(signal) }
+  ending
+}
+
+fn load(file: cli.File) -> Cross {
+  text = io.read_text(file.path()) catch e { fail Failure { message: "{e}" } }
+  cross.parse(text) catch e {
+    fail Failure { message: "{file}, line {e.line}: {system.unquoted_line(e.message)}" }
+  }
+}
+
+fn run(options: Options) -> ui.Ending {
+  var app = App.new(load(options.file))
+  run_on_screen(edit app) catch e { fail Failure { message: "can't use the terminal: {e}" } }
+}
+
+fn main() -> u8 {
+  options = cli.read<Options>("strawberry") catch e { return cli.report(e) }
+  ending = run(options) catch e { return io.report(1, "strawberry: {e.message}") }
+  match ending {
+    :quit => 0
+    :interrupted => 130  // as a shell reports Ctrl-C
+  }
+}

@@ -1,0 +1,59 @@
+// These tests run the real main on a fake terminal. Time is simulated, so waiting takes no time.
+import sockets { FakeSignals }
+import system { FakeDisk, FakeEnv, FakeLog, FakeStdin, FakeStdout }
+import unix { FakeTerminal }
+import ./helpers { small_text }
+
+fn disk_with_table() -> FakeDisk {
+  var disk = FakeDisk.new()
+  disk.files["small.csv"] = small_text().into_bytes()
+  disk
+}
+
+with Env = FakeEnv { vars: Map(), arguments: ["small.csv"] },
+  Fs, Disk = disk_with_table(),
+  Log = FakeLog.new(),
+  Signals = FakeSignals.new(),
+  Stdin = FakeStdin { input: [], stays_open: true },
+  Stdout, Console = FakeStdout.new(),
+  Terminal = FakeTerminal.new()
+
+test "q quits, and the terminal is put back" {
+  // If the q were lost, the program would rightly keep running.
+  run_as_written()
+  Stdin.after(2s, "q")
+  expect main() == 0 and Terminal.mode is :normal
+  expect Stdout.out.contains("seedlings")
+}
+
+test "Ctrl-C isn't a success" {
+  run_as_written()
+  Stdin.after(1s, "\x03")
+  expect main() == 130
+}
+
+test "the terminal is put back after SIGTERM" {
+  run_as_written()  // If the signal were lost, the program would rightly keep running.
+  Signals.after(1s, :term)
+  _ = main()
+  expect Terminal.mode is :normal and Signals.exit_signal == :term
+}
+
+test "it says so if there's no terminal" {
+  Terminal.attached = false
+  expect main() == 1 and Log.lines.any(line => line.contains("can't use the terminal"))
+}
+
+test "a mistake in the table is reported with its line" {
+  Fs.files["small.csv"] = small_text().replace("S5,red,B", "S5,red,H").into_bytes()
+  Stdin.after(1s, "q")  // A damaged copy of the table may be a valid one.
+  expect main() == 1
+  expect Log.lines
+    == [`strawberry: small.csv, line 8: the reading at m1 is "H", but has to be A, B or -`]
+}
+
+test "a missing table is reported" {
+  Env.arguments = ["other.csv"]
+  Stdin.after(1s, "q")
+  expect main() == 1 and Log.lines.any(line => line.contains("no such file"))
+}
