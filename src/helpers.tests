@@ -1,4 +1,5 @@
-import ./cross { Cross, Reading }
+import ./cross { Ancestor, Cross, Reading }
+import ./painting { Penalties }
 
 const small_table: [u8] = embed "../examples/small.csv"
 
@@ -8,8 +9,34 @@ pub fn small_cross() -> Cross { cross.parse(small_text()) }
 // Turns text such as "AA-B" into readings.
 pub fn readings(letters: Str) -> List<Reading> {
   letters.bytes.map(letter => match letter {
-    'A' => some(cross.Ancestor.a)
-    'B' => some(cross.Ancestor.b)
+    'A' => some(Ancestor.a)
+    'B' => some(Ancestor.b)
     else => none
   })
 }
+
+// The slow model of a painting's cost, written from the spec's words.
+pub fn plain_cost(recorded: [Reading], painted: [Ancestor], penalties: Penalties) -> Int {
+  var switches = 0, errors = 0
+  for at, ancestor in painted {
+    if at > 0 and painted[at - 1] != ancestor { switches += 1 }
+    if recorded[at] is some(reading) and reading != ancestor { errors += 1 }
+  }
+
+  switches * penalties.switch + errors * penalties.error
+}
+
+// Tries every possible painting, and returns all of those that cost least.
+pub fn all_cheapest(recorded: [Reading], penalties: Penalties) -> List<List<Ancestor>> {
+  all = List.filled_by(1 << recorded.size, bits => {
+    List.filled_by(recorded.size, at => Ancestor.all[(bits >> at) & 1])
+  })
+
+  costs = all.map(painted => plain_cost(recorded, painted, penalties))
+  lowest = costs.min()
+  all.filter(painted => plain_cost(recorded, painted, penalties) == lowest)
+}
+
+// These are small enough for `all_cheapest`, and for ties to be common.
+pub type FewReadings = List<Reading> where 1 <= it.size <= 9
+pub type SmallPenalty = Int where 1 <= it <= 5
