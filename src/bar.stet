@@ -33,6 +33,37 @@ pub fn paint(readings: [Reading], penalties: Penalties) -> Bar {
   Bar { shades: shade_spots(readings, painting.cheapest(readings, penalties)) }
 }
 
+// The one shade that stands for the spots from `first` to `last`, when they share a column.
+pub fn Bar.shade_across(self, first: Size, last: Size) -> Shade {
+  require first <= last < @shades.size
+  claim every spot in first..last + 1 {
+    if @shades[spot] is :switch { result is :switch }
+  }
+
+  claim if result is :sure(_) {
+    every spot in first..last + 1 { @shades[spot] == result }
+  }
+
+  claim if first == last { result == @shades[first] }
+
+  var shade = @shades[first]
+  for spot in first + 1..last + 1 {
+    invariant every done in first..spot {
+      if @shades[done] is :switch { shade is :switch }
+    }
+
+    invariant if shade is :sure(_) {
+      every done in first..spot { @shades[done] == shade }
+    }
+
+    invariant if spot == first + 1 { shade == @shades[first] }
+
+    shade = shade.blend(@shades[spot])
+  }
+
+  shade
+}
+
 pub fn Bar.is_tested(self) -> Bool { @shades[0] is not :untested }
 
 pub fn Bar.is_error(self, marker: Size, reading: Reading) -> Bool {

@@ -63,3 +63,9 @@ test "an error is never what places a switch" (
     expect not (bar.is_error(marker, reading) and nearby.has(:switch))
   }
 }
+
+test "a stretch is no surer than any spot in it" {
+  bar = paint(readings("AAABABBB"), usual)
+  expect bar.shade_across(0, 4) == :sure(:a) and bar.shade_across(0, 5) == :toss_up(:a)
+  expect bar.shade_across(0, 14) == :switch
+}
