@@ -9,12 +9,20 @@ import terminal
 import extra/term_ui as ui
 import ./app { App }
 import ./cross { Cross }
+import ./looks { Palette }
+import ./painting { Penalties, Penalty }
 import ./view
 
 // Paints each seedling in TABLE by the ancestor that it inherited from.
-data Options { file: cli.File }
+data Options {
+  file: cli.File,
+  switch: Penalty = 4,  // the penalty for each switch, from 1 to 1000
+  error: Penalty = 3,   // the penalty for each testing error, from 1 to 1000
+}
 
-Options is cli.Cli { file as "TABLE" }
+Options is cli.Cli {
+  file as "TABLE", switch as "-s --switch N", error as "-e --error N"
+}
 
 type Failure { message: LogLine }
 
@@ -23,9 +31,15 @@ const time_to_stop = 5s
 
 // Takes over the terminal, runs the view until it ends, and then puts the terminal back.
 fn run_on_screen(edit app: App) -> ui.Ending {
+  palette: Palette = if terminal.palette(:output) is :plain | :no_color {
+    :monochrome
+  } else {
+    :color
+  }
+
   (ending, received) = terminal.full_screen(time_to_stop, screen => with ScreenIo = screen.io() {
     ui.run(edit app, (edit draft, edit provider) => with ui.View = edit provider {
-      view.show(edit draft)
+      view.show(edit draft, palette)
     })
   })
 
@@ -42,7 +56,7 @@ fn load(file: cli.File) -> Cross {
 }
 
 fn run(options: Options) -> ui.Ending {
-  var app = App.new(load(options.file))
+  var app = App.new(load(options.file), Penalties { switch: options.switch, error: options.error })
   run_on_screen(edit app) catch e { fail Failure { message: "can't use the terminal: {e}" } }
 }
 

@@ -2,6 +2,7 @@
 import sockets { FakeSignals }
 import system { FakeDisk, FakeEnv, FakeLog, FakeStdin, FakeStdout }
 import unix { FakeTerminal }
+import extra/tui
 import ./helpers { small_text }
 
 fn disk_with_table() -> FakeDisk {
@@ -18,12 +19,19 @@ with Env = FakeEnv { vars: Map(), arguments: ["small.csv"] },
   Stdout, Console = FakeStdout.new(),
   Terminal = FakeTerminal.new()
 
+// Returns what was on the screen just before the program put the terminal back.
+fn last_screen() -> Text {
+  var screen = tui.Pane.new(80, 24, 0)
+  _ = screen.push(Stdout.out.cut_bytes("\x1b[?1049l").0)
+  screen.frame(0).text()
+}
+
 test "q quits, and the terminal is put back" {
   // If the q were lost, the program would rightly keep running.
   run_as_written()
   Stdin.after(2s, "q")
   expect main() == 0 and Terminal.mode is :normal
-  expect Stdout.out.contains("seedlings")
+  expect Stdout.out.contains("Chromosome")
 }
 
 test "Ctrl-C isn't a success" {
@@ -56,4 +64,17 @@ test "a missing table is reported" {
   Env.arguments = ["other.csv"]
   Stdin.after(1s, "q")
   expect main() == 1 and Log.lines.any(line => line.contains("no such file"))
+}
+
+test "the penalties come from the command line" {
+  run_as_written()
+  Env.arguments = ["small.csv", "--switch", "7", "-e", "9"]
+  Stdin.after(1s, "q")
+  expect main() == 0 and last_screen().contains("switch 7, error 9")
+}
+
+test "a penalty that's out of range is refused" {
+  Env.arguments = ["small.csv", each("--switch", "--error"), each("0", "1001", "1.5")]
+  Stdin.after(1s, "q")
+  expect main() == 2
 }

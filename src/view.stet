@@ -1,11 +1,69 @@
 // What the screen shows, and what each key does.
 import extra/term_ui as ui
+import extra/tui { Key, Run }
 import ./app { App }
+import ./bar { Shade }
+import ./chart { Layout }
+import ./looks { Palette }
 
 // This runs again after every key, so the state changes only inside a handler.
-pub fn show(edit app: App) {
-  ui.label(app.cross.seedlings.size.with_noun("seedling", "seedlings"))
-  ui.spacer()
-  if ui.is_pressed(:char('q'), help: "quit") { ui.quit() }
-  ui.key_help()
+pub fn show(edit app: App, palette: Palette) {
+  ui.with_size((columns, rows) => {
+    layout = Layout.of(app, columns) else return ui.text("Widen the window, or press q to quit.")
+    title(app)
+    ui.canvas((edit frame) => chart.draw(edit frame, app, layout, palette))
+    legend(palette)
+    ui.label(" ↑↓ seedling  c chromosome  q quit", style: looks.muted)
+    seedling_keys(edit app, rows)
+    chromosome_keys(edit app)
+  })
+
+  if is_typed('q') { ui.quit() }
+}
+
+fn title(app: App) {
+  ui.row(gap: 2, padding: (1, 0), () => {
+    ui.label("Chromosome {app.chromosome().name}", style: looks.strong)
+    ui.label("{app.chromosome_index + 1} of {app.cross.chromosomes.size}", style: looks.muted)
+    ui.spacer()
+    ui.label("penalties: switch {app.penalties.switch}, error {app.penalties.error}")
+  })
+}
+
+fn legend(palette: Palette) {
+  entries: [(Shade, Str)] = [
+    (:sure(:a), "A"),
+    (:sure(:b), "B"),
+    (:switch, "switch in here"),
+    (:toss_up(:a), "toss-up"),
+    (:untested, "no reading"),
+  ]
+  ui.row(gap: 2, padding: (1, 0), () => {
+    for (shade, meaning) in entries { legend_entry(looks.shade_look(shade, palette), meaning) }
+  })
+}
+
+fn legend_entry(look: looks.Look, meaning: Str) {
+  ui.row(gap: 1, () => {
+    ui.label(look.glyph, style: look.style)
+    ui.label(meaning, style: looks.muted)
+  })
+}
+
+fn is_typed(char: Char) -> Bool { ui.is_pressed(:char(char)) }
+
+// Every handler has to be asked in every pass, so `or` won't do.
+fn is_either(key: Key, char: Char) -> Bool { [ui.is_pressed(key), is_typed(char)].has(true) }
+
+fn seedling_keys(edit app: App, screen_rows: Size) {
+  if is_either(:up, 'k') { app.step_seedling(-1) }
+  if is_either(:down, 'j') { app.step_seedling(1) }
+  page = max(screen_rows / 3, 1)
+  if is_either(:page_up, 'K') { app.step_seedling(-page) }
+  if is_either(:page_down, 'J') { app.step_seedling(page) }
+}
+
+fn chromosome_keys(edit app: App) {
+  if is_typed('c') { app.step_chromosome(1) }
+  if is_typed('C') { app.step_chromosome(-1) }
 }
