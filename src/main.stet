@@ -1,4 +1,4 @@
-// strawberry TABLE
+// strawberry [TABLE]
 //
 // Reads a table of marker tests, and shows it on the terminal until the user quits.
 import cli
@@ -9,13 +9,15 @@ import terminal
 import extra/term_ui as ui
 import ./app { App }
 import ./cross { Cross }
+import ./demo
 import ./looks { Palette }
 import ./painting { Penalties, Penalty }
 import ./view
 
-// Paints each seedling in TABLE by the ancestor that it inherited from.
+// Paints each seedling in TABLE by the ancestor that it inherited from. With no TABLE, it shows
+// a simulated cross.
 data Options {
-  file: cli.File,
+  file: cli.File?,
   switch: Penalty = 4,  // the penalty for each switch, from 1 to 1000
   error: Penalty = 3,   // the penalty for each testing error, from 1 to 1000
 }
@@ -56,7 +58,8 @@ fn load(file: cli.File) -> Cross {
 }
 
 fn run(options: Options) -> ui.Ending {
-  var app = App.new(load(options.file), Penalties { switch: options.switch, error: options.error })
+  shown = if options.file is some(file) { load(file) } else { demo.simulated_cross() }
+  var app = App.new(shown, Penalties { switch: options.switch, error: options.error })
   run_on_screen(edit app) catch e { fail Failure { message: "can't use the terminal: {e}" } }
 }
 

@@ -78,3 +78,10 @@ test "a penalty that's out of range is refused" {
   Stdin.after(1s, "q")
   expect main() == 2
 }
+
+test "with no table, it shows the demo" {
+  run_as_written()
+  Env.arguments = []
+  Stdin.after(1s, "q")
+  expect main() == 0 and last_screen().contains("Chromosome Fvb1")
+}
