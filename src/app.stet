@@ -1,6 +1,6 @@
 // What the breeder is looking at, and the ways to change that. It knows nothing about keys.
-import ./axis { Axis }
 import ./bar { Bar }
+import ./camera { Camera, Viewport }
 import ./cross { Chromosome, Cross }
 import ./painting { Penalties }
 
@@ -11,6 +11,7 @@ pub type App {
   bars: Frozen<List<List<Bar>>>,  // by chromosome, and then by seedling
   pub readonly chromosome_index: Size = 0,
   pub readonly seedling: Size = 0,
+  pub readonly camera: Camera = Camera {},
 }
 
 pub fn App.new(take cross: Cross, penalties: Penalties) -> App {
@@ -26,10 +27,28 @@ pub fn App.chromosome(self) -> read Chromosome { @cross.chromosomes[@chromosome_
 pub fn App.bar_of(self, seedling: Size) -> read Bar { @bars.value[@chromosome_index][seedling] }
 
 // `columns` is how many the screen has for the bars, here and below.
-pub fn App.axis(self, columns: Size) -> Axis { Axis.new(@chromosome().markers, columns) }
+pub fn App.viewport(self, columns: Size) -> Viewport {
+  @camera.viewport(@chromosome().markers, columns)
+}
+
+pub fn App.pan(edit self, columns: Size, distance: Int) {
+  @camera.pan(@cross.chromosomes[@chromosome_index].markers, columns, distance)
+}
+
+pub fn App.step_zoom(edit self, columns: Size, step: Int) {
+  @camera.step_zoom(@cross.chromosomes[@chromosome_index].markers, columns, step)
+}
+
+pub fn App.toggle_zoom(edit self, columns: Size) {
+  @camera.toggle_zoom(@cross.chromosomes[@chromosome_index].markers, columns)
+}
+
+pub fn App.go_to_start(edit self) { @camera.marker = 0 }
+pub fn App.go_to_end(edit self) { @camera.marker = @chromosome().markers.size - 1 }
 
 pub fn App.step_chromosome(edit self, step: Int) {
   @chromosome_index = (@chromosome_index + step).floor_mod(@cross.chromosomes.size)
+  @camera = Camera {}
 }
 
 pub fn App.step_seedling(edit self, rows: Int) {

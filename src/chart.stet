@@ -1,8 +1,8 @@
 // Draws the seedlings' bars.
 import extra/tui { Frame, Style }
 import ./app { App }
-import ./axis { Axis }
-import ./looks { Palette }
+import ./camera { Viewport }
+import ./looks { Look, Palette }
 
 // A longer name is cut short here, and shown in full when its seedling is selected.
 const max_name_columns = 14
@@ -21,31 +21,67 @@ pub fn Layout.of(app: App, screen_columns: Size) -> Layout? {
 }
 
 // All that one frame is drawn from, apart from the app.
-data Scene { layout: Layout, axis: Axis, palette: Palette }
+data Scene { layout: Layout, viewport: Viewport, palette: Palette }
 
-pub fn draw(edit frame: Frame, app: App, layout: Layout, palette: Palette) {
-  scene = Scene { layout, axis: app.axis(layout.columns), palette }
-  count = app.cross.seedlings.size
-  rows = min(frame.rows, count)
-  first = window_start(app.seedling, rows, count)
-  for row in 0..rows { draw_seedling(edit frame, row, app, scene, first + row) }
+// Draws in one of the bars' columns, or does nothing if that's out of view.
+fn Scene.put(self, edit frame: Frame, column: Int, row: Int, look: Look) {
+  if 0 <= column < @layout.columns {
+    frame.put(@layout.left + column, row, look.glyph, look.style)
+  }
 }
 
-// Returns where a window begins if it's centered on `focus`, as far as the ends allow.
-fn window_start(focus: Int, window: Size, whole: Size) -> Size {
-  require window <= whole
+const ruler_rows = 2
 
-  (focus - window / 2).clamp(0, whole - window)
+pub fn draw(edit frame: Frame, app: App, layout: Layout, palette: Palette) {
+  scene = Scene { layout, viewport: app.viewport(layout.columns), palette }
+  draw_ruler(edit frame, app, scene)
+
+  count = app.cross.seedlings.size
+  rows = (frame.rows - ruler_rows).clamp(0, count)
+  first = camera.window_start(app.seedling, rows, count)
+  for row in 0..rows {
+    draw_seedling(edit frame, ruler_rows + row, app, scene, first + row)
+  }
+}
+
+// Draws a tick for each marker, and above those the positions of as many as there's room for.
+fn draw_ruler(edit frame: Frame, app: App, scene: Scene) {
+  markers = app.chromosome().markers
+  for column in 0..min(scene.viewport.column_of(markers.size - 1), scene.layout.columns) {
+    scene.put(edit frame, column, 1, Look { glyph: "─", style: looks.muted })
+  }
+
+  for at in 0..markers.size {
+    scene.put(edit frame, scene.viewport.column_of(at), 1, Look { glyph: "┬", style: looks.muted })
+  }
+
+  // Labels are chosen from the start of the chromosome, so that panning doesn't change which.
+  var free_from = -scene.viewport.start
+  for at, marker in markers {
+    column = scene.viewport.column_of(at)
+    end = column + marker.recorded_position.size
+    if column < free_from or end > scene.layout.columns { continue }
+    scene.put(edit frame, column, 0, Look { glyph: marker.recorded_position, style: looks.muted })
+    scene.put(edit frame, column, 1, Look { glyph: "┼", style: looks.muted })
+    free_from = end + 3
+  }
+
+  cursor = scene.viewport.column_of(app.camera.marker)
+  scene.put(edit frame, cursor, 1, Look { glyph: "▼", style: looks.strong })
 }
 
 fn draw_seedling(edit frame: Frame, row: Int, app: App, scene: Scene, seedling: Size) {
+  is_selected = seedling == app.seedling
   name = tui.truncate(app.cross.seedlings[seedling], scene.layout.name_columns)
-  frame.put(1, row, name, Style { reverse: seedling == app.seedling })
+  frame.put(1, row, name, Style { reverse: is_selected })
+  if is_selected {
+    frame.cursor = (scene.layout.left + scene.viewport.column_of(app.camera.marker), row)
+  }
 
   bar = app.bar_of(seedling)
   for column in 0..scene.layout.columns {
-    spots = scene.axis.spots_in(column) else continue
-    look = looks.shade_look(bar.shade_across(spots.first, spots.last), scene.palette)
-    frame.put(scene.layout.left + column, row, look.glyph, look.style)
+    spots = scene.viewport.axis.spots_in(scene.viewport.start + column) else continue
+    shade = bar.shade_across(spots.first, spots.last)
+    scene.put(edit frame, column, row, looks.shade_look(shade, scene.palette))
   }
 }

@@ -1,6 +1,6 @@
 // What the screen shows, and what each key does.
 import extra/term_ui as ui
-import extra/tui { Key, Run }
+import extra/tui { Key, Mods }
 import ./app { App }
 import ./bar { Shade }
 import ./chart { Layout }
@@ -10,10 +10,11 @@ import ./looks { Palette }
 pub fn show(edit app: App, palette: Palette) {
   ui.with_size((columns, rows) => {
     layout = Layout.of(app, columns) else return ui.text("Widen the window, or press q to quit.")
-    title(app)
+    title(app, layout.columns)
     ui.canvas((edit frame) => chart.draw(edit frame, app, layout, palette))
     legend(palette)
-    ui.label(" ↑↓ seedling  c chromosome  q quit", style: looks.muted)
+    ui.label(" ←→ pan  +- zoom  ↑↓ seedling  c chromosome  q quit", style: looks.muted)
+    camera_keys(edit app, layout.columns)
     seedling_keys(edit app, rows)
     chromosome_keys(edit app)
   })
@@ -21,10 +22,12 @@ pub fn show(edit app: App, palette: Palette) {
   if is_typed('q') { ui.quit() }
 }
 
-fn title(app: App) {
+fn title(app: App, columns: Size) {
+  zoom = app.camera.shown_zoom(app.chromosome().markers, columns)
   ui.row(gap: 2, padding: (1, 0), () => {
     ui.label("Chromosome {app.chromosome().name}", style: looks.strong)
     ui.label("{app.chromosome_index + 1} of {app.cross.chromosomes.size}", style: looks.muted)
+    ui.label("zoom {1 << zoom}×")
     ui.spacer()
     ui.label("penalties: switch {app.penalties.switch}, error {app.penalties.error}")
   })
@@ -53,7 +56,22 @@ fn legend_entry(look: looks.Look, meaning: Str) {
 fn is_typed(char: Char) -> Bool { ui.is_pressed(:char(char)) }
 
 // Every handler has to be asked in every pass, so `or` won't do.
-fn is_either(key: Key, char: Char) -> Bool { [ui.is_pressed(key), is_typed(char)].has(true) }
+fn is_either(key: Key, char: Char, mods: Mods = :plain) -> Bool {
+  [ui.is_pressed(key, mods), is_typed(char)].has(true)
+}
+
+fn camera_keys(edit app: App, columns: Size) {
+  if is_either(:left, 'h') { app.pan(columns, -1) }
+  if is_either(:right, 'l') { app.pan(columns, 1) }
+  page = max(columns / 2, 1)
+  if is_either(:left, 'H', :shift) { app.pan(columns, -page) }
+  if is_either(:right, 'L', :shift) { app.pan(columns, page) }
+  if is_either(:home, '^') { app.go_to_start() }
+  if is_either(:end, '$') { app.go_to_end() }
+  if is_either(:char('='), '+') { app.step_zoom(columns, 1) }
+  if is_typed('-') { app.step_zoom(columns, -1) }
+  if is_typed('z') { app.toggle_zoom(columns) }
+}
 
 fn seedling_keys(edit app: App, screen_rows: Size) {
   if is_either(:up, 'k') { app.step_seedling(-1) }

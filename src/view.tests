@@ -4,6 +4,7 @@ import ./helpers { small_cross }
 import ./painting { Penalties }
 
 const usual = Penalties { switch: 4, error: 3 }
+const right = "\x1b[C"
 const down = "\x1b[B"
 
 fn render(edit session: ui.Session, edit app: App) -> tui.Frame {
@@ -38,8 +39,8 @@ test "each seedling is a bar, with a switch across its whole gap" {
 
 test "the selection moves, stops at the ends and stays in view" {
   expect ui.highlighted_text(frame_after(small_cross(), "k" + down)).contains("S2")
-  expect ui.highlighted_text(frame_after(small_cross(), "J", (80, 6))).contains("S3")
-  expect ui.highlighted_text(frame_after(small_cross(), "JJJJ", (80, 6))).contains("S7")
+  expect ui.highlighted_text(frame_after(small_cross(), "J", (80, 8))).contains("S3")
+  expect ui.highlighted_text(frame_after(small_cross(), "JJJJ", (80, 8))).contains("S7")
 }
 
 test "c and C go around the chromosomes" {
@@ -49,3 +50,15 @@ test "c and C go around the chromosomes" {
 }
 
 test "a window that's too narrow says so" { expect screen_after("", (7, 24)).contains("Widen") }
+
+test "the ruler has a tick for each marker, and the cursor" {
+  screen = screen_after(right + "ll" + "h", (36, 24))
+  expect screen.contains("      0   10      30      50\n      ┼───┼───▼───┼───┬───┼───┬───┬\n")
+}
+
+test "zooming in and panning shows another part of each bar" {
+  screen = screen_after("++-$", (36, 24))
+  expect bar_on(screen, "S6") == "█████████████░░░░░░░─────────"
+  expect screen_after("+$^", (36, 24)) == screen_after("z", (36, 24))
+  expect screen_after("LLL", (36, 24)) == screen_after("$", (36, 24))
+}
