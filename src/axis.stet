@@ -21,14 +21,14 @@ pub type Axis {
 // The spots from `first` to `last`, including both. src/bar.stet says how they're numbered.
 pub data Spots { first: Size, last: Size }
 
-pub fn is_close(markers: Size, width: Size) -> Bool { width >= close_columns_per_marker * markers }
+pub fn is_roomy(markers: Size, width: Size) -> Bool { width >= close_columns_per_marker * markers }
 
 pub fn Axis.new(markers: [Marker], width: Size) -> Axis {
   require width > 0
   claim result.columns.size == markers.size
   claim every column in result.columns { 0 <= column < width }
 
-  close = is_close(markers.size, width)
+  close = is_roomy(markers.size, width)
 
   // Each marker is first given the room that it needs, and the rest is shared out by distance.
   reserved = if close { 2 } else { 0 }
@@ -59,6 +59,16 @@ fn fraction_along(markers: [Marker], at: Size) -> F64 {
   }
 }
 
+// Whether a column holds any of the space before the marker `right`. Unless the zoom is close, a
+// marker is somewhere inside its column, so the spaces on both sides of it reach in.
+pub spec fn Axis.covers_space(self, right: Int, column: Int) -> Bool {
+  if @is_close {
+    @columns[right - 1] < column < @columns[right]
+  } else {
+    @columns[right - 1] <= column <= @columns[right]
+  }
+}
+
 // Returns the spots that a column stands for, or none if it's beyond the ends of the chromosome.
 pub fn Axis.spots_in(self, column: Int) -> Spots? {
   // At close zoom, a marker's column shows that marker and nothing else.
@@ -68,11 +78,9 @@ pub fn Axis.spots_in(self, column: Int) -> Spots? {
     }
   }
 
-  // Every column between two markers stands for the space between them. Unless the zoom is close,
-  // so do their own, so that no zoom can hide a switch or make its gap look narrower.
+  // No zoom can hide a space, or make it look narrower than it is.
   claim every right in 1..@columns.size {
-    if @columns[right - 1] < column < @columns[right]
-        or (not @is_close and @columns[right - 1] <= column <= @columns[right]) {
+    if @covers_space(right, column) {
       result is some(spots) and spots.first <= 2 * right - 1 <= spots.last
     }
   }

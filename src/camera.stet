@@ -29,7 +29,7 @@ pub fn close_zoom(markers: [Marker], columns: Size) -> Size {
   require columns > 0
 
   var zoom = 0
-  while not axis.is_close(markers.size, columns << zoom) { zoom += 1 }
+  while not axis.is_roomy(markers.size, columns << zoom) { zoom += 1 }
   zoom
 }
 

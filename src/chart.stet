@@ -2,6 +2,7 @@
 import extra/tui { Frame, Style }
 import ./app { App }
 import ./camera { Viewport }
+import ./cell
 import ./looks { Look, Palette }
 
 // A longer name is cut short here, and shown in full when its seedling is selected.
@@ -79,9 +80,10 @@ fn draw_seedling(edit frame: Frame, row: Int, app: App, scene: Scene, seedling: 
   }
 
   bar = app.bar_of(seedling)
+  readings = app.chromosome().readings[seedling]
   for column in 0..scene.layout.columns {
-    spots = scene.viewport.axis.spots_in(scene.viewport.start + column) else continue
-    shade = bar.shade_across(spots.first, spots.last)
-    scene.put(edit frame, column, row, looks.shade_look(shade, scene.palette))
+    shown =
+      cell.cell_at(bar, readings, scene.viewport.axis, scene.viewport.start + column) else continue
+    scene.put(edit frame, column, row, looks.cell_look(shown, scene.palette))
   }
 }

@@ -1,6 +1,7 @@
 // The characters and colors that things are drawn with.
 import extra/tui { Color, Style }
 import ./bar { Shade }
+import ./cell { Cell }
 import ./cross { Ancestor }
 
 // Without color, the ancestors are told apart by their characters.
@@ -12,10 +13,13 @@ pub const plain = Style {}
 pub const strong = Style { bold: true }
 pub const muted = Style { dim: true }
 
+const ink = Color.rgb(20, 20, 20)
+const error_style = Style { color: :rgb(255, 221, 51), background: ink, bold: true, reverse: true }
+
 // Strawberry and teal, which also differ in lightness for those who can't tell them by hue.
 table color_of(ancestor: Ancestor) -> Color {
   :a => :rgb(226, 61, 88)
-  :b => :rgb(112, 214, 208)
+  :b => :rgb(64, 196, 190)
 }
 
 // A block that's a little short of the whole cell leaves a line between one bar and the next.
@@ -30,12 +34,17 @@ table glyph_of(shade: Shade, palette: Palette) -> Str {
   :untested    | _           => "·"
 }
 
-pub fn shade_look(shade: Shade, palette: Palette) -> Look {
-  style = if shade.ancestor() is some(ancestor) {
-    Style { color: color_of(ancestor) }
-  } else {
-    plain
-  }
+fn style_of(shade: Shade) -> Style {
+  ancestor = shade.ancestor() else return plain
+  Style { color: color_of(ancestor) }
+}
 
-  Look { glyph: glyph_of(shade, palette), style }
+pub fn cell_look(cell: Cell, palette: Palette) -> Look {
+  match cell {
+    :paint(shade) => Look { glyph: glyph_of(shade, palette), style: style_of(shade) }
+    :reading(recorded, shade) => Look { glyph: recorded.letter, style: style_of(shade) }
+    :error(recorded) => Look { glyph: recorded.letter, style: error_style }
+    :no_reading(:switch) => Look { glyph: glyph_of(:switch, palette), style: plain }
+    :no_reading(shade) => Look { glyph: "·", style: style_of(shade) }
+  }
 }

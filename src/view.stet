@@ -2,7 +2,8 @@
 import extra/term_ui as ui
 import extra/tui { Key, Mods }
 import ./app { App }
-import ./bar { Shade }
+import ./captions
+import ./cell { Cell }
 import ./chart { Layout }
 import ./looks { Palette }
 
@@ -12,6 +13,7 @@ pub fn show(edit app: App, palette: Palette) {
     layout = Layout.of(app, columns) else return ui.text("Widen the window, or press q to quit.")
     title(app, layout.columns)
     ui.canvas((edit frame) => chart.draw(edit frame, app, layout, palette))
+    selection(app)
     legend(palette)
     ui.label(" ←→ pan  +- zoom  ↑↓ seedling  c chromosome  q quit", style: looks.muted)
     camera_keys(edit app, layout.columns)
@@ -33,16 +35,26 @@ fn title(app: App, columns: Size) {
   })
 }
 
+fn selection(app: App) {
+  ui.row(gap: 2, padding: (1, 0), () => {
+    ui.label(app.cross.seedlings[app.seedling], style: looks.strong)
+    ui.label(captions.reading(app))
+    ui.spacer()
+    ui.label(captions.seedling(app))
+  })
+}
+
 fn legend(palette: Palette) {
-  entries: [(Shade, Str)] = [
-    (:sure(:a), "A"),
-    (:sure(:b), "B"),
-    (:switch, "switch in here"),
-    (:toss_up(:a), "toss-up"),
-    (:untested, "no reading"),
+  entries: [(Cell, Str)] = [
+    (:paint(:sure(:a)), "from A"),
+    (:paint(:sure(:b)), "from B"),
+    (:paint(:switch), "switch in here"),
+    (:paint(:toss_up(:a)), "toss-up"),
+    (:error(:a), "error"),
+    (:no_reading(:untested), "no reading"),
   ]
   ui.row(gap: 2, padding: (1, 0), () => {
-    for (shade, meaning) in entries { legend_entry(looks.shade_look(shade, palette), meaning) }
+    for (cell, meaning) in entries { legend_entry(looks.cell_look(cell, palette), meaning) }
   })
 }
 

@@ -39,8 +39,8 @@ test "each seedling is a bar, with a switch across its whole gap" {
 
 test "the selection moves, stops at the ends and stays in view" {
   expect ui.highlighted_text(frame_after(small_cross(), "k" + down)).contains("S2")
-  expect ui.highlighted_text(frame_after(small_cross(), "J", (80, 8))).contains("S3")
-  expect ui.highlighted_text(frame_after(small_cross(), "JJJJ", (80, 8))).contains("S7")
+  expect ui.highlighted_text(frame_after(small_cross(), "J", (80, 9))).contains("S4")
+  expect ui.highlighted_text(frame_after(small_cross(), "JJJJ", (80, 9))).contains("S7")
 }
 
 test "c and C go around the chromosomes" {
@@ -58,7 +58,46 @@ test "the ruler has a tick for each marker, and the cursor" {
 
 test "zooming in and panning shows another part of each bar" {
   screen = screen_after("++-$", (36, 24))
-  expect bar_on(screen, "S6") == "█████████████░░░░░░░─────────"
+  expect bar_on(screen, "S6") == "████A███████A░░░░░░░B───────B"
   expect screen_after("+$^", (36, 24)) == screen_after("z", (36, 24))
   expect screen_after("LLL", (36, 24)) == screen_after("$", (36, 24))
+}
+
+test "at close zoom an error is shown as it was recorded, and stands out" {
+  frame = frame_after(small_cross(), "", (43, 24))
+  expect bar_on(frame.text(), "S4") == "A████A████A████B████A████A████A████A"
+  expect bar_on(frame.text(), "S3") == "B────B────B────B░░░░░░░░░A████A████A"
+  expect ui.highlighted_text(frame).lines() == ["S1", "B", "A"]  // The A is in the legend.
+}
+
+test "the selected reading is described" {
+  expect screen_after("jjjlll").contains("S4  m4 (30): read B, judged an error")
+  expect screen_after("jjjlll").contains("0 switches, 1 error, cost 3")
+  expect screen_after("jjllll").contains("S3  m5 (40): no reading, near a switch")
+  expect screen_after("jjllll").contains("1 switch, 0 errors, cost 4")
+}
+
+type Place = Int where 0 <= it <= 3
+type Results = List<(Place, cross.Reading)> where 1 <= it.size <= 12
+
+test "every reading can be seen at close zoom, however the markers are crowded" (results: Results) {
+  sorted = results.sorted_by(result => result.0)
+  letters = sorted.map(result => result.1?.letter else "-")
+  rows = [
+    List.filled_by(sorted.size, at => "m{at}"),
+    sorted.map(_ => copy "1"),
+    sorted.map(result => "{result.0 * result.0 * 100}"),
+  ].map(cells => ",{cells.join(",")}\n")
+  shown = cross.parse("id{rows.join("")}S1,{letters.join(",")}\n")
+
+  var app = App.new(shown, usual), session = ui.Session.new((20, 24))
+  _ = render(edit session, edit app)
+  session.send_keys("+++")
+  for letter in letters {
+    frame = render(edit session, edit app)
+    (column, row) = frame.cursor else panic("the cursor is on the selected reading")
+    seen = "{frame.text().lines()[row].char_list()[column]}"
+    expect if letter == "-" { seen is "·" | "░" } else { seen == letter }
+    session.send_keys("l")
+  }
 }

@@ -1,0 +1,30 @@
+// Says in words what the chart shows.
+import ./app { App }
+import ./cross { Marker }
+
+fn marker_name(marker: Marker) -> Text { "{marker.name} ({marker.recorded_position})" }
+
+// Sums up the selected seedling's bar.
+pub fn seedling(app: App) -> Text {
+  bar = app.bar_of(app.seedling)
+  switches = bar.count_switches()
+  errors = bar.count_errors(app.chromosome().readings[app.seedling])
+  cost = switches * app.penalties.switch + errors * app.penalties.error
+  "{switches.with_noun("switch", "switches")}, {errors.with_noun("error", "errors")}, cost {cost}"
+}
+
+// Describes the selected seedling's reading at the cursor.
+pub fn reading(app: App) -> Text {
+  marker = app.camera.marker
+  bar = app.bar_of(app.seedling)
+  recorded = app.chromosome().readings[app.seedling][marker]
+  what = if recorded is some(ancestor) { "read {ancestor.letter}" } else { "no reading" }
+  verdict = if bar.is_error(marker, recorded) { ", judged an error" } else { "" }
+  doubt = match bar.shades[2 * marker] {
+    :toss_up(_) => ", a toss-up"
+    :switch => ", near a switch"
+    :sure(_) | :untested => ""
+  }
+
+  "{marker_name(app.chromosome().markers[marker])}: {what}{verdict}{doubt}"
+}

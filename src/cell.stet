@@ -1,0 +1,40 @@
+// Decides what one column of a bar shows.
+import ./axis { Axis }
+import ./bar { Bar, Shade }
+import ./cross { Ancestor, Reading }
+
+// `reading` and `error` hold the ancestor that was recorded, whatever was painted.
+pub type Cell = paint(Shade) | reading(Ancestor, Shade) | error(Ancestor) | no_reading(Shade)
+
+// Returns none if the column is beyond the ends of the chromosome.
+pub fn cell_at(bar: Bar, readings: [Reading], axis: Axis, column: Int) -> Cell? {
+  require readings.size == axis.columns.size, bar.shades.size == 2 * readings.size - 1
+
+  // At close zoom each reading is shown as it was recorded, and as an error if the paint differs.
+  claim every marker in 0..axis.columns.size {
+    if axis.is_close and axis.columns[marker] == column {
+      match readings[marker] {
+        none => result is some(:no_reading(_))
+        some(recorded) => if bar.shades[2 * marker].ancestor() == recorded {
+          result is some(:reading(shown, _)) and shown == recorded
+        } else {
+          result == Cell.error(recorded)
+        }
+      }
+    }
+  }
+
+  // At any zoom, every column inside a space that may hold a switch is drawn as uncertain.
+  claim every right in 1..axis.columns.size {
+    if bar.shades[2 * right - 1] is :switch and axis.covers_space(right, column) {
+      result == Cell.paint(:switch)
+    }
+  }
+
+  spots = try axis.spots_in(column)
+  shade = bar.shade_across(spots.first, spots.last)
+  if not axis.is_close or spots.first % 2 == 1 { return :paint(shade) }
+  marker = spots.first / 2
+  recorded = readings[marker] else return :no_reading(shade)
+  if bar.is_error(marker, recorded) { :error(recorded) } else { :reading(recorded, shade) }
+}
