@@ -2,13 +2,17 @@
 import ./bar { Bar }
 import ./camera { Camera, Viewport }
 import ./cross { Chromosome, Cross }
+import ./grouping { Group, Grouping }
 import ./painting { Penalties }
+import ./panes { Pane }
 
 // The state is copied for each key, so the large parts are shared.
 pub type App {
   pub readonly cross: Frozen<Cross>,
   pub readonly penalties: Penalties,
   bars: Frozen<List<List<Bar>>>,  // by chromosome, and then by seedling
+  pub readonly grouping: Frozen<Grouping>,
+  pub readonly panes: List<Pane> = [],
   pub readonly chromosome_index: Size = 0,
   pub readonly seedling: Size = 0,
   pub readonly camera: Camera = Camera {},
@@ -16,7 +20,10 @@ pub type App {
 
 pub fn App.new(take cross: Cross, penalties: Penalties) -> App {
   bars = paint_all(cross, penalties)
-  App { cross: Frozen.of(cross), penalties, bars: Frozen.of(bars) }
+  grouping = Frozen.of(Grouping.new(cross))
+  var app = App { cross: Frozen.of(cross), penalties, bars: Frozen.of(bars), grouping }
+  app.regroup(grouping.value)
+  app
 }
 
 fn paint_all(cross: Cross, penalties: Penalties) -> List<List<Bar>> {
@@ -51,6 +58,33 @@ pub fn App.step_chromosome(edit self, step: Int) {
   @camera = Camera {}
 }
 
+pub fn App.next_trait(edit self) { @regroup(@grouping.next_trait(@cross.value)) }
+pub fn App.next_value(edit self) { @regroup(@grouping.next_value(@cross.value)) }
+
+fn App.regroup(edit self, take grouping: Grouping) {
+  @grouping = Frozen.of(grouping)
+  @arrange()
+  @seedling = @panes[0].seedlings[0]
+}
+
+fn App.arrange(edit self) {
+  @panes = Group.all
+    .map(group => Pane { group, seedlings: @grouping.members(group) })
+    .filter(pane => not pane.seedlings.is_empty())
+}
+
+// Every seedling, from the top of the first pane to the bottom of the last.
+fn App.order(self) -> List<Size> { @panes.flat_map(pane => pane.seedlings) }
+
 pub fn App.step_seedling(edit self, rows: Int) {
-  @seedling = (@seedling + rows).clamp(0, @cross.seedlings.size - 1)
+  order = @order()
+  at = order.find(@seedling) else panic("every seedling is in a pane")
+  @seedling = order[(at + rows).clamp(0, order.size - 1)]
+}
+
+// Selects the top of the next pane.
+pub fn App.next_group(edit self) {
+  at = @panes.find_where(pane => pane.seedlings.has(@seedling))
+    else panic("every seedling is in a pane")
+  @seedling = @panes[(at + 1) % @panes.size].seedlings[0]
 }

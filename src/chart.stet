@@ -4,6 +4,7 @@ import ./app { App }
 import ./camera { Viewport }
 import ./cell
 import ./looks { Look, Palette }
+import ./panes { Pane }
 
 // A longer name is cut short here, and shown in full when its seedling is selected.
 const max_name_columns = 14
@@ -37,12 +38,19 @@ pub fn draw(edit frame: Frame, app: App, layout: Layout, palette: Palette) {
   scene = Scene { layout, viewport: app.viewport(layout.columns), palette }
   draw_ruler(edit frame, app, scene)
 
-  count = app.cross.seedlings.size
-  rows = (frame.rows - ruler_rows).clamp(0, count)
-  first = camera.window_start(app.seedling, rows, count)
-  for row in 0..rows {
-    draw_seedling(edit frame, ruler_rows + row, app, scene, first + row)
+  for at, shown in panes.visible_rows(app.panes, app.seedling, max(frame.rows - ruler_rows, 0)) {
+    row = ruler_rows + at
+    match shown {
+      :heading(pane, first, last) =>
+        draw_heading(edit frame, row, app, app.panes[pane], first, last)
+      :seedling(seedling) => draw_seedling(edit frame, row, app, scene, seedling)
+    }
   }
+}
+
+fn draw_heading(edit frame: Frame, row: Int, app: App, pane: Pane, first: Size, last: Size) {
+  frame.put(1, row, app.grouping.title(pane.group), looks.strong)
+  frame.append("  {first}-{last} of {pane.seedlings.size}", looks.muted)
 }
 
 // Draws a tick for each marker, and above those the positions of as many as there's room for.

@@ -15,10 +15,11 @@ pub fn show(edit app: App, palette: Palette) {
     ui.canvas((edit frame) => chart.draw(edit frame, app, layout, palette))
     selection(app)
     legend(palette)
-    ui.label(" ←→ pan  +- zoom  ↑↓ seedling  c chromosome  q quit", style: looks.muted)
+    ui.label(" ←→ pan  +- zoom  ↑↓ seedling  c chromosome  t trait  q quit", style: looks.muted)
     camera_keys(edit app, layout.columns)
     seedling_keys(edit app, rows)
     chromosome_keys(edit app)
+    trait_keys(edit app)
   })
 
   if is_typed('q') { ui.quit() }
@@ -91,9 +92,15 @@ fn seedling_keys(edit app: App, screen_rows: Size) {
   page = max(screen_rows / 3, 1)
   if is_either(:page_up, 'K') { app.step_seedling(-page) }
   if is_either(:page_down, 'J') { app.step_seedling(page) }
+  if is_typed('g') { app.next_group() }
 }
 
 fn chromosome_keys(edit app: App) {
   if is_typed('c') { app.step_chromosome(1) }
   if is_typed('C') { app.step_chromosome(-1) }
+}
+
+fn trait_keys(edit app: App) {
+  if is_typed('t') { app.next_trait() }
+  if is_typed('v') { app.next_value() }
 }

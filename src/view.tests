@@ -101,3 +101,39 @@ test "every reading can be seen at close zoom, however the markers are crowded" 
     session.send_keys("l")
   }
 }
+
+// Returns the headings, and the first word of each seedling's row.
+fn outline(screen: Str) -> List<Text> {
+  screen.lines().filter_map(line => {
+    if line.contains("-") and line.contains(" of ") { return line.trim().cut_text("  ").0 }
+    if line.starts_with(" S") and not line.contains("cost") { line.words().first() } else { none }
+  })
+}
+
+test "seedlings are grouped by the trait, and g goes from one group to the next" {
+  expect outline(screen_after("")).join(", ")
+    == "fruit white, S1, S2, S3, fruit red, S4, S5, S6, fruit not scored, S7"
+  expect screen_after("gg").contains("S7  m1") and screen_after("ggg") == screen_after("")
+}
+
+test "t and v choose the trait and its value" {
+  shown =
+    cross.parse("id,fruit,petals,size,m\n,,,,1\n,,,,0\nS1,red,5,,A\nS2,pink,6,,A\nS3,white,5,,A\n")
+  groups_after = ["", "v", "vvv", "vt", "tt", "ttv", "ttt"].map(
+    keys => outline(frame_after(shown, keys).text()).join(", ")
+  )
+  expect groups_after == [
+    "fruit red, S1, fruit not red, S2, S3",
+    "fruit pink, S2, fruit not pink, S1, S3",
+    "fruit red, S1, fruit not red, S2, S3",
+    "petals 5, S1, S3, petals 6, S2",
+    "size not scored, S1, S2, S3",
+    "size not scored, S1, S2, S3",
+    "fruit red, S1, fruit not red, S2, S3",
+  ]
+}
+
+test "a table with no traits can still be browsed" {
+  shown = cross.parse("id,m\n,1\n,0\nS1,A\n")
+  expect outline(frame_after(shown, "tvg").text()) == ["all seedlings", "S1"]
+}
