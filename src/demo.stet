@@ -7,7 +7,6 @@ const chromosome_count = 7
 const markers_per_chromosome = 60
 const chromosome_length = 80.0  // in centimorgans, which have one switch in 100 on average
 
-const error_rate = 0.01
 const missing_rate = 0.06
 const unscored_rate = 0.03
 
@@ -33,7 +32,7 @@ fn Inheritance.at(self, position: F64) -> Ancestor {
   if @switches.count(switch => switch < position) % 2 == 0 { @first } else { @first.other() }
 }
 
-pub fn simulated_cross(seed: Int = 2) -> Cross {
+pub fn simulated_cross(seed: Int = 2, error_rate: F64 = 0.01) -> Cross {
   var rng = random.new(seed)
   truth =
     List.filled_by(chromosome_count, _ => List.filled_by(seedling_count, _ => inherit(edit rng)))
@@ -42,7 +41,7 @@ pub fn simulated_cross(seed: Int = 2) -> Cross {
     traits: genes.map(gene => score(edit rng, gene, truth[gene.chromosome])),
     chromosomes: List.filled_by(
       chromosome_count,
-      index => test_markers(edit rng, index + 1, truth[index]),
+      index => test_markers(edit rng, index + 1, truth[index], error_rate),
     ),
   }
 }
@@ -67,7 +66,7 @@ fn score(edit rng: Rng, gene: Gene, truth: [Inheritance]) -> Trait {
   Trait { name: gene.trait_name, scores }
 }
 
-fn test_markers(edit rng: Rng, number: Int, truth: [Inheritance]) -> Chromosome {
+fn test_markers(edit rng: Rng, number: Int, truth: [Inheritance], error_rate: F64) -> Chromosome {
   positions = List
     .filled_by(markers_per_chromosome, _ => (rng.float() * chromosome_length * 10.0).round() / 10.0)
     .sorted_by(position => position)
@@ -77,12 +76,13 @@ fn test_markers(edit rng: Rng, number: Int, truth: [Inheritance]) -> Chromosome 
     recorded_position: positions[at].to_fixed(1),
   })
 
-  readings =
-    truth.map(inherited => positions.map(position => reading_of(edit rng, inherited.at(position))))
+  readings = truth.map(
+    inherited => positions.map(position => reading_of(edit rng, inherited.at(position), error_rate))
+  )
   Chromosome { name: "Fvb{number}", markers, readings }
 }
 
-fn reading_of(edit rng: Rng, ancestor: Ancestor) -> Reading {
+fn reading_of(edit rng: Rng, ancestor: Ancestor, error_rate: F64) -> Reading {
   if rng.chance(missing_rate) { return none }
   if rng.chance(error_rate) { ancestor.other() } else { ancestor }
 }

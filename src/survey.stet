@@ -1,0 +1,75 @@
+// Matches a trait against every chromosome, and compares them.
+import ./bar { Bar }
+import ./grouping { Group }
+import ./region { Matches, Region }
+
+// `tested` counts the scored seedlings that have a reading on this chromosome.
+//
+// `lead` is how many more seedlings surely fit than surely don't, at the clearest spot in a region.
+// Chromosomes are compared by that and not by misfits, or one that's hardly been tested would win.
+pub data Finding { matches: Matches, tested: Int, lead: Int }
+
+// `bars` are by chromosome, and then by seedling. A chromosome has no finding if `tested` would
+// be 0.
+pub fn survey(bars: [List<Bar>], groups: [Group]) -> List<Finding?> {
+  bars.map(its_bars => finding(its_bars, groups))
+}
+
+fn finding(bars: [Bar], groups: [Group]) -> Finding? {
+  var tested = 0
+  for seedling, bar in bars {
+    if bar.is_tested() and groups[seedling] is not :unscored { tested += 1 }
+  }
+
+  if tested == 0 { return none }
+  matches = region.best_matches(bars, groups, bars[0].shades.size)
+  var lead = 0
+  for best in matches.regions {
+    // A seedling that's a misfit for one ancestor surely fits the other.
+    for spot in best.first..=best.last {
+      lead = max(lead, (matches.with_a[spot] - matches.with_b[spot]).abs())
+    }
+  }
+
+  Finding { matches, tested, lead }
+}
+
+// Returns the chromosomes that have the greatest lead. There are several if they tie.
+pub fn leaders(findings: [Finding?]) -> List<Size> {
+  greatest = findings.filter_map(found => found?.lead).max() else return []
+  var indexes = List<Size>()
+  for at, found in findings {
+    if found?.lead == greatest { indexes.push(at) }
+  }
+
+  indexes
+}
+
+// Puts the seedlings that say most about a region first: those at its edges, then its misfits, and
+// then the rest by how near they come to switching in it.
+pub fn by_interest(seedlings: [Size], bars: [Bar], group: Group, best: Region) -> List<Size> {
+  keyed = seedlings.map(seedling => {
+    role = best.role_of(bars[seedling], group)
+    (
+      not role.is_left_edge,
+      not role.is_right_edge,
+      not role.is_misfit,
+      spots_to_switch(bars[seedling], best),
+      seedling,
+    )
+  })
+
+  keyed.sorted().map(key => key.4)
+}
+
+// A bar with no switch counts as further away than any that has one.
+fn spots_to_switch(bar: Bar, best: Region) -> Int {
+  var nearest = bar.shades.size
+  for spot, shade in bar.shades {
+    if shade is :switch {
+      nearest = min(nearest, max(max(best.first - spot, spot - best.last), 0))
+    }
+  }
+
+  nearest
+}

@@ -1,0 +1,58 @@
+import ./cross { Cross }
+import ./demo
+import ./grouping { Grouping }
+import ./helpers { readings }
+import ./painting { Penalties }
+
+const usual = Penalties { switch: 4, error: 3 }
+const two_and_two = [Group.with_value, :with_value, :without_value, :without_value]
+
+fn bars_of(rows: [Str]) -> List<Bar> { rows.map(row => bar.paint(readings(row), usual)) }
+
+test "a chromosome that's hardly been tested doesn't win for having no misfits" {
+  findings = survey(
+    [bars_of(["-", "-", "-", "-"]), bars_of(["A", "-", "-", "-"]), bars_of(["A", "A", "B", "A"])],
+    two_and_two,
+  )
+  expect findings.map(found => found?.lead) == [none, some(1), some(2)]
+  expect findings.map(found => found?.tested) == [none, some(1), some(4)]
+  expect leaders(findings) == [2]
+}
+
+test "chromosomes can tie" {
+  findings = survey([bars_of(["A", "A", "B", "B"]), bars_of(["B", "B", "A", "A"])], two_and_two)
+  expect leaders(findings) == [0, 1] and leaders([none]).is_empty()
+}
+
+test "the seedlings that say most about a region come first" {
+  bars = bars_of(["AAAAAAAA", "AAAAAABB", "BBBBBBBB", "AAAAABBB", "BBAAAAAA"])
+  best = Region { ancestor: :a, first: 3, last: 9 }
+  expect by_interest([0, 1, 2, 3, 4], bars, :with_value, best) == [4, 3, 2, 1, 0]
+}
+
+// Expects each of the demo's genes to be in a short region, or at most `slack` markers outside it.
+fn expect_genes_found(simulated: Cross, slack: Size) {
+  bars =
+    simulated.chromosomes.map(chromosome => chromosome.readings.map(row => bar.paint(row, usual)))
+  for index, gene in demo.genes {
+    findings = survey(bars, Grouping.new(simulated, index).groups)
+    expect leaders(findings) == [gene.chromosome]
+    positions = simulated.chromosomes[gene.chromosome].markers.map(marker => marker.position)
+    found = findings[gene.chromosome] else panic("it's the leader")
+    expect found.matches.regions.any(best => {
+      (left, right) = (best.left_marker(), best.right_marker())
+      positions[left - slack] <= gene.position <= positions[right + slack]
+        and positions[right] - positions[left] < 20.0
+    })
+  }
+}
+
+test "with no testing errors, simulated genes are between the brackets" {
+  expect_genes_found(demo.simulated_cross(each(1..=8), error_rate: 0.0), 0)
+}
+
+// An error at the marker beside a switch gives the same readings as a switch one marker further on,
+// so nothing could detect it. The first seed has one at an edge.
+test "with testing errors, they're at most one marker outside" {
+  expect_genes_found(demo.simulated_cross(each(1..=8)), 1)
+}
