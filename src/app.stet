@@ -5,6 +5,8 @@ import ./cross { Chromosome, Cross }
 import ./grouping { Group, Grouping }
 import ./painting { Penalties }
 import ./panes { Pane }
+import ./region { Region, Role }
+import ./survey { Finding }
 
 // The state is copied for each key, so the large parts are shared.
 pub type App {
@@ -12,8 +14,10 @@ pub type App {
   pub readonly penalties: Penalties,
   bars: Frozen<List<List<Bar>>>,  // by chromosome, and then by seedling
   pub readonly grouping: Frozen<Grouping>,
+  findings: Frozen<List<Finding?>> = Frozen.of([]),  // by chromosome
   pub readonly panes: List<Pane> = [],
   pub readonly chromosome_index: Size = 0,
+  pub readonly region_index: Size = 0,  // among those that tie on this chromosome
   pub readonly seedling: Size = 0,
   pub readonly camera: Camera = Camera {},
 }
@@ -32,6 +36,19 @@ fn paint_all(cross: Cross, penalties: Penalties) -> List<List<Bar>> {
 
 pub fn App.chromosome(self) -> read Chromosome { @cross.chromosomes[@chromosome_index] }
 pub fn App.bar_of(self, seedling: Size) -> read Bar { @bars.value[@chromosome_index][seedling] }
+
+pub fn App.finding(self) -> read Finding? { @findings.value[@chromosome_index] }
+pub fn App.leaders(self) -> List<Size> { survey.leaders(@findings.value) }
+pub fn App.region(self) -> Region? { (try @finding()).matches.regions[@region_index] }
+
+pub fn App.role_of(self, seedling: Size) -> Role {
+  best = @region() else return Role {}
+  best.role_of(@bar_of(seedling), @grouping.groups[seedling])
+}
+
+pub fn App.seedlings_with(self, has_role: fn(Role) -> Bool) -> List<Size> {
+  @order().filter(seedling => has_role(@role_of(seedling)))
+}
 
 // `columns` is how many the screen has for the bars, here and below.
 pub fn App.viewport(self, columns: Size) -> Viewport {
@@ -54,23 +71,45 @@ pub fn App.go_to_start(edit self) { @camera.marker = 0 }
 pub fn App.go_to_end(edit self) { @camera.marker = @chromosome().markers.size - 1 }
 
 pub fn App.step_chromosome(edit self, step: Int) {
-  @chromosome_index = (@chromosome_index + step).floor_mod(@cross.chromosomes.size)
+  @open_chromosome((@chromosome_index + step).floor_mod(@cross.chromosomes.size))
+}
+
+fn App.open_chromosome(edit self, index: Size) {
+  @chromosome_index = index
   @camera = Camera {}
+  @choose_region(0)
+}
+
+fn App.choose_region(edit self, index: Size) {
+  @region_index = index
+  @arrange()
+  if @region() is some(best) {
+    @camera.marker = (best.left_marker() + best.right_marker()) / 2
+  }
 }
 
 pub fn App.next_trait(edit self) { @regroup(@grouping.next_trait(@cross.value)) }
 pub fn App.next_value(edit self) { @regroup(@grouping.next_value(@cross.value)) }
 
+// Opens the chromosome that matches the new grouping best.
 fn App.regroup(edit self, take grouping: Grouping) {
+  @findings = Frozen.of(survey.survey(@bars.value, grouping.groups))
   @grouping = Frozen.of(grouping)
-  @arrange()
+  @open_chromosome(@leaders().first() else @chromosome_index)
   @seedling = @panes[0].seedlings[0]
 }
 
 fn App.arrange(edit self) {
-  @panes = Group.all
-    .map(group => Pane { group, seedlings: @grouping.members(group) })
-    .filter(pane => not pane.seedlings.is_empty())
+  @panes = Group.all.map(group => @pane_of(group)).filter(pane => not pane.seedlings.is_empty())
+}
+
+fn App.pane_of(self, group: Group) -> Pane {
+  members = @grouping.members(group)
+  best = @region() else return Pane { group, seedlings: members }
+  Pane {
+    group,
+    seedlings: survey.by_interest(members, @bars.value[@chromosome_index], group, best),
+  }
 }
 
 // Every seedling, from the top of the first pane to the bottom of the last.

@@ -28,3 +28,28 @@ pub fn reading(app: App) -> Text {
 
   "{marker_name(app.chromosome().markers[marker])}: {what}{verdict}{doubt}"
 }
+
+// Says how this chromosome compares with the others.
+pub fn standing(app: App) -> Text {
+  leaders = app.leaders()
+  first = leaders.first() else return ""
+  if not leaders.has(app.chromosome_index) {
+    return "{app.cross.chromosomes[first].name} is better"
+  }
+
+  if leaders.size == 1 { "best match" } else { "tied for best" }
+}
+
+// Describes the bracketed region.
+pub fn best_region(app: App) -> Text {
+  found = app.finding() else return "No region: no seedling has both a score and a reading here."
+  best = found.matches.regions[app.region_index]
+  markers = app.chromosome().markers
+  ties = found.matches.regions.size
+  tie = if ties > 1 { "Tie {app.region_index + 1}/{ties}: " } else { "" }
+  value = app.grouping.values[app.grouping.value_index]
+  (left, right) =
+    (marker_name(markers[best.left_marker()]), marker_name(markers[best.right_marker()]))
+  misfits = found.matches.fewest.with_noun("misfit", "misfits")
+  "{tie}{value} with {best.ancestor.letter}, {misfits} in {found.tested}, from {left} to {right}"
+}

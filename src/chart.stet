@@ -1,49 +1,35 @@
 // Draws the seedlings' bars.
 import extra/tui { Frame, Style }
 import ./app { App }
-import ./camera { Viewport }
+import ./brackets
 import ./cell
 import ./looks { Look, Palette }
 import ./panes { Pane }
-
-// A longer name is cut short here, and shown in full when its seedling is selected.
-const max_name_columns = 14
-
-// Which of the screen's columns hold the bars. The names are to their left.
-pub data Layout { name_columns: Size, left: Size, columns: Size }
-
-// Returns none if the screen is too narrow for any bars.
-pub fn Layout.of(app: App, screen_columns: Size) -> Layout? {
-  longest = app.cross.seedlings.map(name => tui.display_width(name)).max()
-    else panic("a cross has seedlings")
-  name_columns = min(longest, max_name_columns)
-  left = name_columns + 4
-  columns = screen_columns - left - 1
-  if columns > 0 { Layout { name_columns, left, columns } } else { none }
-}
-
-// All that one frame is drawn from, apart from the app.
-data Scene { layout: Layout, viewport: Viewport, palette: Palette }
-
-// Draws in one of the bars' columns, or does nothing if that's out of view.
-fn Scene.put(self, edit frame: Frame, column: Int, row: Int, look: Look) {
-  if 0 <= column < @layout.columns {
-    frame.put(@layout.left + column, row, look.glyph, look.style)
-  }
-}
+import ./region { Role }
+import ./scene { Layout, Scene }
 
 const ruler_rows = 2
 
 pub fn draw(edit frame: Frame, app: App, layout: Layout, palette: Palette) {
   scene = Scene { layout, viewport: app.viewport(layout.columns), palette }
   draw_ruler(edit frame, app, scene)
+  var top = ruler_rows
+  if app.finding() is some(found) {
+    brackets.draw_profile(edit frame, top, found, scene)
+    brackets.draw_regions(edit frame, top + 1, app, found, scene)
+    top += 2
+  }
 
-  for at, shown in panes.visible_rows(app.panes, app.seedling, max(frame.rows - ruler_rows, 0)) {
-    row = ruler_rows + at
+  for at, shown in panes.visible_rows(app.panes, app.seedling, max(frame.rows - top, 0)) {
     match shown {
-      :heading(pane, first, last) =>
-        draw_heading(edit frame, row, app, app.panes[pane], first, last)
-      :seedling(seedling) => draw_seedling(edit frame, row, app, scene, seedling)
+      :heading(pane, first, last) => {
+        if app.region() is some(best) {
+          brackets.draw_pair(edit frame, top + at, best, scene, looks.bracket)
+        }
+
+        draw_heading(edit frame, top + at, app, app.panes[pane], first, last)
+      }
+      :seedling(seedling) => draw_seedling(edit frame, top + at, app, scene, seedling)
     }
   }
 }
@@ -83,6 +69,7 @@ fn draw_seedling(edit frame: Frame, row: Int, app: App, scene: Scene, seedling: 
   is_selected = seedling == app.seedling
   name = tui.truncate(app.cross.seedlings[seedling], scene.layout.name_columns)
   frame.put(1, row, name, Style { reverse: is_selected })
+  frame.put(scene.layout.left - 2, row, role_mark(app.role_of(seedling)), looks.bracket)
   if is_selected {
     frame.cursor = (scene.layout.left + scene.viewport.column_of(app.camera.marker), row)
   }
@@ -94,4 +81,12 @@ fn draw_seedling(edit frame: Frame, row: Int, app: App, scene: Scene, seedling: 
       cell.cell_at(bar, readings, scene.viewport.axis, scene.viewport.start + column) else continue
     scene.put(edit frame, column, row, looks.cell_look(shown, scene.palette))
   }
+}
+
+table role_mark(role: Role) -> Str {
+  Role { is_left_edge: true, is_right_edge: true, .. } => "[]"
+  Role { is_left_edge: true, .. }  => "["
+  Role { is_right_edge: true, .. } => "]"
+  Role { is_misfit: true, .. }     => "!"
+  else                             => ""
 }

@@ -12,6 +12,7 @@ pub data Look { glyph: Str, style: Style }
 pub const plain = Style {}
 pub const strong = Style { bold: true }
 pub const muted = Style { dim: true }
+pub const bracket = Style { color: :yellow, bold: true }
 
 const ink = Color.rgb(20, 20, 20)
 const error_style = Style { color: :rgb(255, 221, 51), background: ink, bold: true, reverse: true }
@@ -33,6 +34,8 @@ table glyph_of(shade: Shade, palette: Palette) -> Str {
   :switch      | _           => "░"
   :untested    | _           => "·"
 }
+
+pub fn faded(ancestor: Ancestor) -> Style { Style { color: color_of(ancestor), dim: true } }
 
 fn style_of(shade: Shade) -> Style {
   ancestor = shade.ancestor() else return plain

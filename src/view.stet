@@ -4,14 +4,16 @@ import extra/tui { Key, Mods }
 import ./app { App }
 import ./captions
 import ./cell { Cell }
-import ./chart { Layout }
+import ./chart
 import ./looks { Palette }
+import ./scene { Layout }
 
 // This runs again after every key, so the state changes only inside a handler.
 pub fn show(edit app: App, palette: Palette) {
   ui.with_size((columns, rows) => {
     layout = Layout.of(app, columns) else return ui.text("Widen the window, or press q to quit.")
     title(app, layout.columns)
+    ui.label(" {captions.best_region(app)}")
     ui.canvas((edit frame) => chart.draw(edit frame, app, layout, palette))
     selection(app)
     legend(palette)
@@ -29,8 +31,9 @@ fn title(app: App, columns: Size) {
   zoom = app.camera.shown_zoom(app.chromosome().markers, columns)
   ui.row(gap: 2, padding: (1, 0), () => {
     ui.label("Chromosome {app.chromosome().name}", style: looks.strong)
-    ui.label("{app.chromosome_index + 1} of {app.cross.chromosomes.size}", style: looks.muted)
+    ui.label("{app.chromosome_index + 1}/{app.cross.chromosomes.size}", style: looks.muted)
     ui.label("zoom {1 << zoom}×")
+    ui.label(captions.standing(app), style: looks.bracket)
     ui.spacer()
     ui.label("penalties: switch {app.penalties.switch}, error {app.penalties.error}")
   })
@@ -47,15 +50,17 @@ fn selection(app: App) {
 
 fn legend(palette: Palette) {
   entries: [(Cell, Str)] = [
-    (:paint(:sure(:a)), "from A"),
-    (:paint(:sure(:b)), "from B"),
-    (:paint(:switch), "switch in here"),
+    (:paint(:sure(:a)), "A"),
+    (:paint(:sure(:b)), "B"),
+    (:paint(:switch), "switch"),
     (:paint(:toss_up(:a)), "toss-up"),
     (:error(:a), "error"),
     (:no_reading(:untested), "no reading"),
   ]
   ui.row(gap: 2, padding: (1, 0), () => {
     for (cell, meaning) in entries { legend_entry(looks.cell_look(cell, palette), meaning) }
+    legend_entry(looks.Look { glyph: "[]", style: looks.bracket }, "edge")
+    legend_entry(looks.Look { glyph: "!", style: looks.bracket }, "misfit")
   })
 }
 

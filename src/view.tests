@@ -1,6 +1,6 @@
 // A Session runs the view with no terminal.
 import ./cross { Cross }
-import ./helpers { small_cross }
+import ./helpers { small_cross, small_text }
 import ./painting { Penalties }
 
 const usual = Penalties { switch: 4, error: 3 }
@@ -38,28 +38,28 @@ test "each seedling is a bar, with a switch across its whole gap" {
 }
 
 test "the selection moves, stops at the ends and stays in view" {
-  expect ui.highlighted_text(frame_after(small_cross(), "k" + down)).contains("S2")
-  expect ui.highlighted_text(frame_after(small_cross(), "J", (80, 9))).contains("S4")
-  expect ui.highlighted_text(frame_after(small_cross(), "JJJJ", (80, 9))).contains("S7")
+  expect ui.highlighted_text(frame_after(small_cross(), "k" + down)).contains("S3")
+  expect ui.highlighted_text(frame_after(small_cross(), "J", (80, 12))).contains("S6")
+  expect ui.highlighted_text(frame_after(small_cross(), "JJJJ", (80, 12))).contains("S7")
 }
 
 test "c and C go around the chromosomes" {
   three = cross.parse("id,p,q,r\n,1A,1B,2A\n,0,0,0\nS1,A,B,-\n")
-  expect frame_after(three, "c").text().contains("Chromosome 1B  2 of 3")
-  expect frame_after(three, "C").text().contains("Chromosome 2A  3 of 3")
+  expect frame_after(three, "c").text().contains("Chromosome 1B  2/3")
+  expect frame_after(three, "C").text().contains("Chromosome 2A  3/3")
 }
 
 test "a window that's too narrow says so" { expect screen_after("", (7, 24)).contains("Widen") }
 
 test "the ruler has a tick for each marker, and the cursor" {
-  screen = screen_after(right + "ll" + "h", (36, 24))
+  screen = screen_after("^" + right + "ll" + "h", (36, 24))
   expect screen.contains("      0   10      30      50\n      ┼───┼───▼───┼───┬───┼───┬───┬\n")
 }
 
 test "zooming in and panning shows another part of each bar" {
   screen = screen_after("++-$", (36, 24))
   expect bar_on(screen, "S6") == "████A███████A░░░░░░░B───────B"
-  expect screen_after("+$^", (36, 24)) == screen_after("z", (36, 24))
+  expect screen_after("+$^", (36, 24)) == screen_after("^z", (36, 24))
   expect screen_after("LLL", (36, 24)) == screen_after("$", (36, 24))
 }
 
@@ -67,14 +67,14 @@ test "at close zoom an error is shown as it was recorded, and stands out" {
   frame = frame_after(small_cross(), "", (43, 24))
   expect bar_on(frame.text(), "S4") == "A████A████A████B████A████A████A████A"
   expect bar_on(frame.text(), "S3") == "B────B────B────B░░░░░░░░░A████A████A"
-  expect ui.highlighted_text(frame).lines() == ["S1", "B", "A"]  // The A is in the legend.
+  expect ui.highlighted_text(frame).lines() == ["S2", "B", "A"]  // The A is in the legend.
 }
 
 test "the selected reading is described" {
-  expect screen_after("jjjlll").contains("S4  m4 (30): read B, judged an error")
-  expect screen_after("jjjlll").contains("0 switches, 1 error, cost 3")
-  expect screen_after("jjllll").contains("S3  m5 (40): no reading, near a switch")
-  expect screen_after("jjllll").contains("1 switch, 0 errors, cost 4")
+  expect screen_after("jjjjj").contains("S4  m4 (30): read B, judged an error")
+  expect screen_after("jjjjj").contains("0 switches, 1 error, cost 3")
+  expect screen_after("jl").contains("S3  m5 (40): no reading, near a switch")
+  expect screen_after("jl").contains("1 switch, 0 errors, cost 4")
 }
 
 type Place = Int where 0 <= it <= 3
@@ -112,8 +112,8 @@ fn outline(screen: Str) -> List<Text> {
 
 test "seedlings are grouped by the trait, and g goes from one group to the next" {
   expect outline(screen_after("")).join(", ")
-    == "fruit white, S1, S2, S3, fruit red, S4, S5, S6, fruit not scored, S7"
-  expect screen_after("gg").contains("S7  m1") and screen_after("ggg") == screen_after("")
+    == "fruit white, S2, S3, S1, fruit red, S5, S6, S4, fruit not scored, S7"
+  expect screen_after("gg").contains("S7  m4") and screen_after("ggg") == screen_after("")
 }
 
 test "t and v choose the trait and its value" {
@@ -136,4 +136,32 @@ test "t and v choose the trait and its value" {
 test "a table with no traits can still be browsed" {
   shown = cross.parse("id,m\n,1\n,0\nS1,A\n")
   expect outline(frame_after(shown, "tvg").text()) == ["all seedlings", "S1"]
+}
+
+test "brackets show the region, and the seedlings that define its edges" {
+  screen = screen_after("", (36, 24))
+  expect screen.lines()[4..8] == [
+    " fit  ▂▂▂▂▅▅▅▅█████████████▅▅▅▅▂▂▂▂",
+    "           S2 [━━━━━━━━━━━] S3",
+    " fruit white  1-3 of 3    ]",
+    " S2 [ ████████░░░░░────────────────",
+  ]
+  expect screen.contains(" S3 ] ─") and screen.contains(" S5   ─")
+  expect screen_after("").contains("white with B, 0 misfits in 6, from m3 (20) to m6 (50)")
+}
+
+test "a region that's out of view is pointed to" {
+  expect screen_after("z++^").contains("region →") and screen_after("z++$").contains("← region")
+}
+
+test "a seedling that contradicts the region is marked" {
+  shown = cross.parse(small_text() + "S8,white,A,A,A,A,A,A,A,A\n")
+  screen = frame_after(shown, "").text()
+  expect screen.contains("1 misfit in 7") and screen.contains(" S8 ! A")
+}
+
+test "it opens on the chromosome that matches best" {
+  shown = cross.parse("id,fruit,p,q\n,,1A,1B\n,,0,0\nS1,white,A,A\nS2,red,A,B\n")
+  expect frame_after(shown, "").text().contains("Chromosome 1B  2/2  zoom 1×  best match")
+  expect frame_after(shown, "c").text().contains("Chromosome 1A  1/2  zoom 1×  1B is better")
 }

@@ -1,0 +1,100 @@
+// Draws how well the trait matches along the chromosome, and brackets around the best regions.
+import extra/tui { Frame, Style }
+import ./app { App }
+import ./cross { Ancestor }
+import ./looks { Look }
+import ./region { Region, Role }
+import ./scene { Scene }
+import ./survey { Finding }
+
+const levels = [" ", "▁", "▂", "▃", "▄", "▅", "▆", "▇", "█"]
+
+// A column is full if no seedling is a misfit, and empty if half are, as they would be by chance.
+// It has the color of the ancestor that the value comes with.
+pub fn draw_profile(edit frame: Frame, row: Int, found: Finding, scene: Scene) {
+  if scene.layout.left > "fit".size + 1 { frame.put(1, row, "fit", looks.muted) }
+  for column in 0..scene.layout.columns {
+    spots = scene.viewport.axis.spots_in(scene.viewport.start + column) else continue
+    with_a = found.matches.with_a[spots.first..=spots.last].min() else panic("it has a spot")
+    with_b = found.matches.with_b[spots.first..=spots.last].min() else panic("it has a spot")
+    ancestor: Ancestor = if with_a <= with_b { :a } else { :b }
+    level = (found.tested - 2 * min(with_a, with_b)) * (levels.size - 1) / found.tested
+    scene.put(edit frame, column, row, Look { glyph: levels[level], style: looks.faded(ancestor) })
+  }
+}
+
+// Draws every region that ties for best, and names the seedlings at the edges of the chosen one.
+pub fn draw_regions(edit frame: Frame, row: Int, app: App, found: Finding, scene: Scene) {
+  chosen = found.matches.regions[app.region_index]
+  for tied in found.matches.regions { draw_span(edit frame, row, tied, scene, looks.muted) }
+  draw_span(edit frame, row, chosen, scene, looks.bracket)
+
+  (left, right) = bracket_columns(chosen, scene)
+  if right < 0 { frame.put(1, row, "← region", looks.bracket) }
+  if left >= scene.layout.columns { frame.put(frame.columns - 9, row, "region →", looks.bracket) }
+
+  // A name would hide the brackets of another region, so with a tie only the bars are marked.
+  if found.matches.regions.size > 1 { return }
+  if 0 <= left < scene.layout.columns {
+    end = scene.layout.left + left - 1
+    names = list_within(names_with(app, role => role.is_left_edge), end - 1)
+    frame.put(end - tui.display_width(names), row, names, looks.bracket)
+  }
+
+  if 0 <= right < scene.layout.columns {
+    start = scene.layout.left + right + 2
+    names = list_within(names_with(app, role => role.is_right_edge), frame.columns - start)
+    frame.put(start, row, names, looks.bracket)
+  }
+}
+
+fn draw_span(edit frame: Frame, row: Int, best: Region, scene: Scene, style: Style) {
+  (left, right) = bracket_columns(best, scene)
+  for column in max(left, 0)..min(right, scene.layout.columns) {
+    scene.put(edit frame, column, row, Look { glyph: "━", style })
+  }
+
+  draw_pair(edit frame, row, best, scene, style)
+}
+
+pub fn draw_pair(edit frame: Frame, row: Int, best: Region, scene: Scene, style: Style) {
+  (left, right) = bracket_columns(best, scene)
+  scene.put(edit frame, left, row, Look { glyph: "[", style })
+  scene.put(edit frame, right, row, Look { glyph: "]", style })
+}
+
+// If both markers are in one column, the brackets are drawn a column wider, so that both show.
+fn bracket_columns(best: Region, scene: Scene) -> (Int, Int) {
+  left = scene.viewport.column_of(best.left_marker())
+  right = scene.viewport.column_of(best.right_marker())
+  if left < right {
+    (left, right)
+  } else if right == scene.layout.columns - 1 {
+    (left - 1, right)
+  } else {
+    (left, right + 1)
+  }
+}
+
+fn names_with(app: App, has_role: fn(Role) -> Bool) -> List<Text> {
+  app.seedlings_with(has_role).map(seedling => app.cross.seedlings[seedling])
+}
+
+// Lists as many names as fit, and counts the rest. It's empty if not even the count fits.
+fn list_within(names: [Text], room: Int) -> Text {
+  for shown in reverse 0..min(names.size, room) + 1 {
+    var words = copy names[..shown]
+    if shown < names.size { words.push("+{names.size - shown}") }
+    listed = words.join(" ")
+    if tui.display_width(listed) <= room { return listed }
+  }
+
+  ""
+}
+
+test list_within {
+  ["S1", "S2", "S30"], 9  => "S1 S2 S30"
+  ["S1", "S2", "S30"], 8  => "S1 S2 +1"
+  ["S1", "S2", "S30"], 4  => "+3"
+  ["S1", "S2", "S30"], -1 => ""
+}
