@@ -127,3 +127,52 @@ pub fn App.next_group(edit self) {
     else panic("every seedling is in a pane")
   @seedling = @panes[(at + 1) % @panes.size].seedlings[0]
 }
+
+// Returns the item that follows `current`, going around, or the first if `current` isn't there.
+fn next_among(items: [Size], current: Size) -> Size? {
+  at = items.find(current) else return items.first()
+  items[(at + 1) % items.size]
+}
+
+pub fn App.go_to_best_chromosome(edit self) {
+  if next_among(@leaders(), @chromosome_index) is some(index) { @open_chromosome(index) }
+}
+
+// Goes to the middle of the region, or of the next one if several tie.
+pub fn App.go_to_region(edit self) {
+  count = @finding()?.matches.regions.size else return
+  @choose_region((@region_index + 1) % count)
+}
+
+pub type Side = left | right
+
+// Zooms in on a bracket, and selects the next of the seedlings that define it.
+pub fn App.go_to_edge(edit self, columns: Size, side: Side) {
+  best = @region() else return
+  marker = if side is :left { best.left_marker() } else { best.right_marker() }
+  defining =
+    @seedlings_with(role => if side is :left { role.is_left_edge } else { role.is_right_edge })
+  next = if @camera.marker == marker { next_among(defining, @seedling) } else { defining.first() }
+  @seedling = next else @seedling
+  @inspect(columns, marker)
+}
+
+// Zooms in on the next error on this chromosome, reading each bar in turn from the cursor.
+pub fn App.go_to_error(edit self, columns: Size) {
+  order = @order()
+  start = order.find(@seedling) else panic("every seedling is in a pane")
+
+  // The selected bar comes up twice, since it may have an error before the cursor.
+  for step in 0..=order.size {
+    seedling = order[(start + step) % order.size]
+    from = if step == 0 { @camera.marker + 1 } else { 0 }
+    marker = @bar_of(seedling).find_error(@chromosome().readings[seedling], from) else continue
+    @seedling = seedling
+    return @inspect(columns, marker)
+  }
+}
+
+fn App.inspect(edit self, columns: Size, marker: Size) {
+  zoom = max(@camera.zoom, camera.close_zoom(@chromosome().markers, columns))
+  @camera = Camera { marker, zoom }
+}

@@ -70,6 +70,14 @@ pub fn Bar.is_error(self, marker: Size, reading: Reading) -> Bool {
   reading is not none and @shades[2 * marker].ancestor() != reading
 }
 
+pub fn Bar.find_error(self, readings: [Reading], from: Size) -> Size? {
+  for marker in from..readings.size {
+    if @is_error(marker, readings[marker]) { return marker }
+  }
+
+  none
+}
+
 pub fn Bar.count_errors(self, readings: [Reading]) -> Int {
   var errors = 0
   for marker, reading in readings {

@@ -22,6 +22,7 @@ pub fn show(edit app: App, palette: Palette) {
     seedling_keys(edit app, rows)
     chromosome_keys(edit app)
     trait_keys(edit app)
+    jump_keys(edit app, layout.columns)
   })
 
   if is_typed('q') { ui.quit() }
@@ -108,4 +109,12 @@ fn chromosome_keys(edit app: App) {
 fn trait_keys(edit app: App) {
   if is_typed('t') { app.next_trait() }
   if is_typed('v') { app.next_value() }
+}
+
+fn jump_keys(edit app: App, columns: Size) {
+  if is_typed('b') { app.go_to_best_chromosome() }
+  if is_typed('r') { app.go_to_region() }
+  if is_typed('[') { app.go_to_edge(columns, :left) }
+  if is_typed(']') { app.go_to_edge(columns, :right) }
+  if is_typed('x') { app.go_to_error(columns) }
 }

@@ -164,4 +164,38 @@ test "it opens on the chromosome that matches best" {
   shown = cross.parse("id,fruit,p,q\n,,1A,1B\n,,0,0\nS1,white,A,A\nS2,red,A,B\n")
   expect frame_after(shown, "").text().contains("Chromosome 1B  2/2  zoom 1×  best match")
   expect frame_after(shown, "c").text().contains("Chromosome 1A  1/2  zoom 1×  1B is better")
+  expect frame_after(shown, "cb").text().contains("Chromosome 1B")
+}
+
+test "[ and ] zoom in on an edge, and go through its seedlings" {
+  shown = cross.parse(small_text() + "S8,red,B,B,B,A,A,A,A,A\n")
+  expect frame_after(shown, "[").text().contains("S2  m3 (20): read A")
+  expect frame_after(shown, "[[").text().contains("S8  m3 (20): read B")
+  expect frame_after(shown, "[[[").text().contains("S2  m3 (20): read A")
+  expect frame_after(shown, "[]").text().contains("S3  m6 (50): read A")
+  expect bar_on(screen_after("[", (36, 24)), "S2").contains("A░░░░░░░B")
+}
+
+test "x goes from one error to the next, and around" {
+  shown = cross.parse(small_text() + "S8,-,B,A,B,B,B,B,A,B\n")
+  expect frame_after(shown, "x").text().contains("S4  m4 (30): read B, judged an error")
+  expect frame_after(shown, "xx").text().contains("S8  m2 (10): read A, judged an error")
+  expect frame_after(shown, "xxx").text().contains("S8  m7 (60): read A, judged an error")
+  expect frame_after(shown, "xxxx").text() == frame_after(shown, "x").text()
+  expect screen_after("x$x") == screen_after("x")
+}
+
+test "regions that tie are all bracketed, and r goes from one to the next" {
+  shown = cross.parse(
+    "id,t,a,b,c,d,e,f,g,h,i\n,,1,1,1,1,1,1,1,1,1\n,,1,2,3,4,5,6,7,8,9\n"
+      + "S1,y,A,A,A,B,B,B,A,A,A\nS2,y,A,A,A,A,A,A,A,A,A\n"
+  )
+  expect frame_after(shown, "").text().lines()[5].count("[") == 2
+  expect frame_after(shown, "")
+    .text()
+    .contains("Tie 1/2: y with A, 0 misfits in 2, from a (1) to d (4)")
+  expect frame_after(shown, "r")
+    .text()
+    .contains("Tie 2/2: y with A, 0 misfits in 2, from f (6) to i (9)")
+  expect screen_after("$r") == screen_after("")
 }
