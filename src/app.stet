@@ -3,7 +3,7 @@ import ./bar { Bar }
 import ./camera { Camera, Viewport }
 import ./cross { Chromosome, Cross }
 import ./grouping { Group, Grouping }
-import ./painting { Penalties }
+import ./painting { Penalties, Penalty }
 import ./panes { Pane }
 import ./region { Region, Role }
 import ./survey { Finding }
@@ -86,6 +86,20 @@ fn App.choose_region(edit self, index: Size) {
   if @region() is some(best) {
     @camera.marker = (best.left_marker() + best.right_marker()) / 2
   }
+}
+
+// Paints everything again, and leaves the view where it is so that the change can be seen. It does
+// nothing if a penalty would go out of range.
+pub fn App.step_penalties(edit self, switch: Int, error: Int) {
+  @penalties = Penalties {
+    switch: Penalty.of(@penalties.switch + switch) else return,
+    error: Penalty.of(@penalties.error + error) else return,
+  }
+
+  @bars = Frozen.of(paint_all(@cross.value, @penalties))
+  @findings = Frozen.of(survey.survey(@bars.value, @grouping.groups))
+  @region_index = 0
+  @arrange()
 }
 
 pub fn App.next_trait(edit self) { @regroup(@grouping.next_trait(@cross.value)) }

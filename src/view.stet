@@ -22,6 +22,7 @@ pub fn show(edit app: App, palette: Palette) {
     seedling_keys(edit app, rows)
     chromosome_keys(edit app)
     trait_keys(edit app)
+    penalty_keys(edit app)
     jump_keys(edit app, layout.columns)
   })
 
@@ -109,6 +110,13 @@ fn chromosome_keys(edit app: App) {
 fn trait_keys(edit app: App) {
   if is_typed('t') { app.next_trait() }
   if is_typed('v') { app.next_value() }
+}
+
+fn penalty_keys(edit app: App) {
+  if is_typed('s') { app.step_penalties(-1, 0) }
+  if is_typed('S') { app.step_penalties(1, 0) }
+  if is_typed('e') { app.step_penalties(0, -1) }
+  if is_typed('E') { app.step_penalties(0, 1) }
 }
 
 fn jump_keys(edit app: App, columns: Size) {

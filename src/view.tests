@@ -199,3 +199,14 @@ test "regions that tie are all bracketed, and r goes from one to the next" {
     .contains("Tie 2/2: y with A, 0 misfits in 2, from f (6) to i (9)")
   expect screen_after("$r") == screen_after("")
 }
+
+test "a change of penalties repaints the bars and moves the brackets" {
+  screen = screen_after(each("sss", "EEEEEE"))
+  expect bar_on(screen, "S4").contains("░B░")
+  expect screen.contains("Tie 1/2: white with B, 0 misfits in 6, from m3 (20) to m4 (30)")
+  expect screen_after("sssSSS") == screen_after("")
+}
+
+test "a penalty stops at 1" {
+  expect screen_after("sssssseeeeee").contains("penalties: switch 1, error 1")
+}
