@@ -20,6 +20,7 @@ pub type App {
   pub readonly region_index: Size = 0,  // among those that tie on this chromosome
   pub readonly seedling: Size = 0,
   pub readonly camera: Camera = Camera {},
+  pub shows_help: Bool = false,
 }
 
 pub fn App.new(take cross: Cross, penalties: Penalties) -> App {

@@ -5,19 +5,30 @@ import ./app { App }
 import ./captions
 import ./cell { Cell }
 import ./chart
+import ./help
 import ./looks { Palette }
 import ./scene { Layout }
+
+// The text above and below the bars takes nine rows.
+const min_rows = 11
 
 // This runs again after every key, so the state changes only inside a handler.
 pub fn show(edit app: App, palette: Palette) {
   ui.with_size((columns, rows) => {
     layout = Layout.of(app, columns) else return ui.text("Widen the window, or press q to quit.")
+    if rows < min_rows {
+      return ui.text("Make the window taller, or press q to quit.")
+    }
+
     title(app, layout.columns)
     ui.label(" {captions.best_region(app)}")
     ui.canvas((edit frame) => chart.draw(edit frame, app, layout, palette))
     selection(app)
     legend(palette)
-    ui.label(" ←→ pan  +- zoom  ↑↓ seedling  c chromosome  t trait  q quit", style: looks.muted)
+    ui.label(
+      " ←→ pan  +- zoom  ↑↓ select  c chromosome  t trait  [] edges  ? help  q quit",
+      style: looks.muted,
+    )
     camera_keys(edit app, layout.columns)
     seedling_keys(edit app, rows)
     chromosome_keys(edit app)
@@ -27,6 +38,13 @@ pub fn show(edit app: App, palette: Palette) {
   })
 
   if is_typed('q') { ui.quit() }
+  if is_typed('?') { app.shows_help = true }
+  if app.shows_help {
+    help.show(() => {
+      if is_either(:escape, '?') { app.shows_help = false }
+      if is_typed('q') { ui.quit() }
+    })
+  }
 }
 
 fn title(app: App, columns: Size) {

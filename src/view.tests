@@ -49,7 +49,10 @@ test "c and C go around the chromosomes" {
   expect frame_after(three, "C").text().contains("Chromosome 2A  3/3")
 }
 
-test "a window that's too narrow says so" { expect screen_after("", (7, 24)).contains("Widen") }
+test "a window that's too small says so" {
+  expect screen_after("", (7, 24)).contains("Widen")
+  expect screen_after("", (80, 10)).contains("taller")
+}
 
 test "the ruler has a tick for each marker, and the cursor" {
   screen = screen_after("^" + right + "ll" + "h", (36, 24))
@@ -209,4 +212,41 @@ test "a change of penalties repaints the bars and moves the brackets" {
 
 test "a penalty stops at 1" {
   expect screen_after("sssssseeeeee").contains("penalties: switch 1, error 1")
+}
+
+test "? opens the help, which fits the usual window, and Esc closes it" {
+  expect screen_after("?").contains("pan by a marker")
+    and screen_after("?").contains("that bracket")
+  expect screen_after("?\x1b") == screen_after("") and screen_after("?j?") == screen_after("")
+}
+
+type Score = white | red | pink
+type Seedlings = List<(Score?, [cross.Reading; 7])> where 1 <= it.size <= 6
+type Step = key(u8) | resize(columns: u8, rows: u8)
+type Steps = List<Step> where it.size <= 25
+
+test "after any keys and resizes, the cursor is on the selected seedling's row" (
+  seedlings: Seedlings,
+  steps: Steps,
+) {
+  var text = "id,fruit,a,b,c,d,e,f,g\n,,1,1,1,1,1,1,2\n,,0,0,1,2,2,900,4\n"
+  for at, (score, recorded) in seedlings {
+    letters = recorded.map(reading => copy (reading?.letter else "-"))
+    text.add("S{at},{score?.name else "-"},{letters.join(",")}\n")
+  }
+
+  keys = "hlHL^$+-zjkJKgcCtvbr[]xsSeE"
+  var app = App.new(cross.parse(text), usual), session = ui.Session.new((30, 14))
+  for step in steps {
+    match step {
+      :key(choice) => session.send_event(:key(:char(Char(keys[choice % keys.size])), :plain))
+      :resize(columns, rows) => session.resize((columns % 50, rows % 25))
+    }
+
+    frame = render(edit session, edit app)
+    if frame.columns < 8 or frame.rows < min_rows { continue }
+    (column, row) = frame.cursor else panic("there's no cursor in\n{frame.text()}")
+    expect 6 <= column < frame.columns
+      and frame.text().lines()[row].starts_with(" S{app.seedling} ")
+  }
 }
