@@ -167,7 +167,8 @@ pub fn App.go_to_edge(edit self, columns: Size, side: Side) {
   marker = if side is :left { best.left_marker() } else { best.right_marker() }
   defining =
     @seedlings_with(role => if side is :left { role.is_left_edge } else { role.is_right_edge })
-  next = if @camera.marker == marker { next_among(defining, @seedling) } else { defining.first() }
+  is_there = @camera.marker == marker and @viewport(columns).axis.is_close
+  next = if is_there { next_among(defining, @seedling) } else { defining.first() }
   @seedling = next else @seedling
   @inspect(columns, marker)
 }

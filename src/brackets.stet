@@ -7,9 +7,9 @@ import ./region { Region, Role }
 import ./scene { Scene }
 import ./survey { Finding }
 
-const levels = [" ", "▁", "▂", "▃", "▄", "▅", "▆", "▇", "█"]
+const levels = ["▁", "▂", "▃", "▄", "▅", "▆", "▇", "█"]
 
-// A column is full if no seedling is a misfit, and empty if half are, as they would be by chance.
+// A column is full if no seedling is a misfit, and lowest if half are, as they would be by chance.
 // It has the color of the ancestor that the value comes with.
 pub fn draw_profile(edit frame: Frame, row: Int, found: Finding, scene: Scene) {
   if scene.layout.left > "fit".size + 1 { frame.put(1, row, "fit", looks.muted) }

@@ -79,7 +79,7 @@ fn test_markers(edit rng: Rng, number: Int, truth: [Inheritance], error_rate: F6
   readings = truth.map(
     inherited => positions.map(position => reading_of(edit rng, inherited.at(position), error_rate))
   )
-  Chromosome { name: "Fvb{number}", markers, readings }
+  Chromosome { name: "demo{number}", markers, readings }
 }
 
 fn reading_of(edit rng: Rng, ancestor: Ancestor, error_rate: F64) -> Reading {

@@ -83,5 +83,5 @@ test "with no table, it shows the demo" {
   run_as_written()
   Env.arguments = []
   Stdin.after(1s, "q")
-  expect main() == 0 and last_screen().contains("Chromosome Fvb1")
+  expect main() == 0 and last_screen().contains("Chromosome demo1")
 }

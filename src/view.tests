@@ -144,7 +144,7 @@ test "a table with no traits can still be browsed" {
 test "brackets show the region, and the seedlings that define its edges" {
   screen = screen_after("", (36, 24))
   expect screen.lines()[4..8] == [
-    " fit  ▂▂▂▂▅▅▅▅█████████████▅▅▅▅▂▂▂▂",
+    " fit  ▃▃▃▃▅▅▅▅█████████████▅▅▅▅▃▃▃▃",
     "           S2 [━━━━━━━━━━━] S3",
     " fruit white  1-3 of 3    ]",
     " S2 [ ████████░░░░░────────────────",
@@ -176,6 +176,9 @@ test "[ and ] zoom in on an edge, and go through its seedlings" {
   expect frame_after(shown, "[[").text().contains("S8  m3 (20): read B")
   expect frame_after(shown, "[[[").text().contains("S2  m3 (20): read A")
   expect frame_after(shown, "[]").text().contains("S3  m6 (50): read A")
+
+  // It wasn't zoomed in yet.
+  expect frame_after(shown, "^ll[", (36, 24)).text().contains(" S2  m3")
   expect bar_on(screen_after("[", (36, 24)), "S2").contains("A░░░░░░░B")
 }
 
