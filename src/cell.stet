@@ -14,7 +14,7 @@ pub fn cell_at(bar: Bar, readings: [Reading], axis: Axis, column: Int) -> Cell? 
   claim every marker in 0..axis.columns.size {
     if axis.is_close and axis.columns[marker] == column {
       match readings[marker] {
-        none => result is some(:no_reading(_))
+        none => result == Cell.no_reading(bar.shades[2 * marker])
         some(recorded) => if bar.shades[2 * marker].ancestor() == recorded {
           result is some(:reading(shown, _)) and shown == recorded
         } else {
