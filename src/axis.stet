@@ -37,9 +37,6 @@ pub fn Axis.new(markers: [Marker], width: Size) -> Axis {
   for at in 0..markers.size {
     invariant columns.size == at and 0 <= scaled <= span
     invariant every column in columns { 0 <= column <= scaled + reserved * (at - 1) }
-    invariant every left in 0..at {
-      every right in left + 1..at { columns[left] + reserved <= columns[right] }
-    }
 
     scaled = (fraction_along(markers, at) * F64(span)).round().to_int_clamped(scaled, span)
     columns.push(scaled + reserved * at)

@@ -47,19 +47,7 @@ pub fn Bar.shade_across(self, first: Size, last: Size) -> Shade {
   claim if first == last { result == @shades[first] }
 
   var shade = @shades[first]
-  for spot in first + 1..last + 1 {
-    invariant every done in first..spot {
-      if @shades[done] is :switch { shade is :switch }
-    }
-
-    invariant if shade is :sure(_) {
-      every done in first..spot { @shades[done] == shade }
-    }
-
-    invariant if spot == first + 1 { shade == @shades[first] }
-
-    shade = shade.blend(@shades[spot])
-  }
+  for spot in first + 1..last + 1 { shade = shade.blend(@shades[spot]) }
 
   shade
 }
@@ -143,16 +131,6 @@ fn shade_spots(readings: [Reading], calls: [Call]) -> List<Shade> {
     invariant every done in 0..marker {
       if readings[done] is not none {
         2 * done < shades.size and shades[2 * done] == shade_of(calls[done])
-      }
-    }
-
-    invariant every left in 0..marker {
-      every right in 0..marker {
-        if is_gap(readings, left, right) {
-          every spot in 2 * left + 1..2 * right {
-            fills_gap(shades[spot], calls[left], calls[right])
-          }
-        }
       }
     }
 

@@ -60,13 +60,8 @@ fn costs_ahead(readings: [Reading], penalties: Penalties) -> List<Costs> {
 
   var ahead = List.filled(readings.size, Costs { a: 0, b: 0 }), next = Costs { a: 0, b: 0 }
   for at in reverse 0..readings.size {
-    invariant ahead.size == readings.size
     invariant next.a == least_from(readings, at, :a, penalties)
     invariant next.b == least_from(readings, at, :b, penalties)
-    invariant every done in at..readings.size {
-      ahead[done].a == least_from(readings, done, :a, penalties)
-        and ahead[done].b == least_from(readings, done, :b, penalties)
-    }
 
     next = next.across_gap(penalties.switch).with_reading(readings[at], penalties.error)
     ahead[at] = next
@@ -104,9 +99,10 @@ pub fn cheapest(readings: [Reading], penalties: Penalties) -> List<Call> {
   var ancestor: Ancestor = if start.a <= start.b { :a } else { :b }
   var behind = Costs { a: 0, b: 0 }  // The least that it can cost to arrive at this marker.
   for at, reading in readings {
-    invariant calls.size == at
     invariant behind.a == least_before(readings, at, :a, penalties)
     invariant behind.b == least_before(readings, at, :b, penalties)
+
+    // The calls so far can still be finished at the lowest cost.
     invariant if at == 0 {
       least_from(readings, 0, ancestor, penalties) == lowest
     } else {

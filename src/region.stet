@@ -41,28 +41,12 @@ fn count_misfits(bars: [Bar], groups: [Group], ancestor: Ancestor, spots: Size) 
 
   var counts = List.filled(spots, 0)
   for seedling, bar in bars {
-    invariant counts.size == spots
-    invariant every spot in 0..spots {
-      counts[spot] == misfits(bars[..seedling], groups, ancestor, spot)
-    }
-
-    prove bars[..seedling + 1][..seedling] == bars[..seedling]
     wrong = wrong_shade(groups[seedling], ancestor) else continue
     for at, shade in bar.shades {
-      invariant counts.size == spots
-      invariant every spot in 0..at {
-        counts[spot] == misfits(bars[..seedling + 1], groups, ancestor, spot)
-      }
-
-      invariant every spot in at..spots {
-        counts[spot] == misfits(bars[..seedling], groups, ancestor, spot)
-      }
-
       if shade == wrong { counts[at] += 1 }
     }
   }
 
-  prove bars[..bars.size] == bars
   counts
 }
 
@@ -91,16 +75,11 @@ fn runs(counts: [Int], fewest: Int, ancestor: Ancestor) -> List<Region> {
 
   var regions = List<Region>(), first: Size = 0
   for at, count in counts {
-    invariant first <= at and (first == at or at < counts.size)
     invariant every spot in first..at { counts[spot] == fewest }
     invariant if at < counts.size and counts[at] == fewest {
       first == 0 or counts[first - 1] != fewest
     } else {
       first == at
-    }
-
-    invariant every region in regions {
-      region.ancestor == ancestor and is_whole_run(counts, fewest, region)
     }
 
     invariant every spot in 0..first {

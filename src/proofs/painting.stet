@@ -58,8 +58,6 @@ proof fn bound_on_start(readings: [Reading], painting: [Ancestor], at: Int, pena
     >= least_before(readings, at, painting[at], penalties)
       + misread(readings[at], painting[at], penalties)
 
-  prove painting[..at + 1][..at] == painting[..at]
-
   if at > 0 { bound_on_start(readings, painting, at - 1, penalties) }
 }
 
@@ -70,12 +68,7 @@ proof fn bound_on_rest(readings: [Reading], painting: [Ancestor], at: Int, penal
     >= cost(readings, painting[..at + 1], penalties)
       + least_after(readings, at, painting[at], penalties)
 
-  if at + 1 < readings.size {
-    prove painting[..at + 2][..at + 1] == painting[..at + 1]
-    bound_on_rest(readings, painting, at + 1, penalties)
-  } else {
-    prove painting[..at + 1] == painting
-  }
+  if at + 1 < readings.size { bound_on_rest(readings, painting, at + 1, penalties) }
 }
 
 proof fn bound_on_whole(readings: [Reading], painting: [Ancestor], penalties: Penalties) {
