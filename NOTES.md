@@ -13,3 +13,18 @@
 4. No stretch matches the trait better than the bracketed one, and no stretch that matches as well is left out.
 5. The seedlings named at a bracket are exactly those that rule out the marker at that edge but not the stretch just inside it.
 6. A table that can't be read as it stands is refused with the place of the mistake, and is never guessed at.
+
+## Other rules
+- A penalty is a whole number from 1 to 1,000. The distance between markers doesn't change what a switch costs.
+- Of equally cheap paintings, the bar shows the one that starts with A if it can, and puts off each switch for longest.
+- Markers are sorted by position, and keep the table's order at the same position. A position is a number from 0 up, with a decimal point and not a comma.
+- Spaces around a cell and rows of empty cells are ignored. Names of seedlings and of columns can't repeat. Scores are compared exactly, so "White" isn't "white".
+- All three ways to write a missing reading are drawn as `·`, or as `░` inside a switch's gap.
+- A seedling with no reading on a chromosome isn't painted there, and isn't counted. Nor is an unscored one counted.
+- Seedlings are split into those with one value of the trait, those with any other, and the unscored. The first value is the first in the table.
+- In each group, the seedlings at the edges come first, then the misfits, and then the rest by how near the region they switch.
+- The best chromosome is the one whose region has the most seedlings that surely fit, less its misfits. The program goes there at the start, and when the trait or its value changes.
+- Regions that tie are all bracketed. Their edge seedlings are then marked only beside the bars, for one region at a time.
+- The zoom is close once there are four columns for each marker. Each marker then gets two columns of extra room, so the ruler isn't exactly to scale.
+- Further out, a column that holds any part of a switch's gap is drawn as uncertain, and errors aren't marked.
+- Nothing is saved, and the table is never changed. It exits with 0 after `q`, 1 for a table or a terminal that it can't use, 2 for a wrong option and 130 after Ctrl-C.

@@ -18,8 +18,8 @@ import ./view
 // a simulated cross.
 data Options {
   file: cli.File?,
-  switch: Penalty = 4,  // the penalty for each switch, from 1 to 1000
-  error: Penalty = 3,   // the penalty for each testing error, from 1 to 1000
+  switch: Penalty = 4,  // the penalty for each switch
+  error: Penalty = 3,   // the penalty for each testing error
 }
 
 Options is cli.Cli {
