@@ -1,3 +1,4 @@
+import extra/tui { Color, Frame, Style }
 import ./cross { Ancestor, Cross, Reading }
 import ./painting { Penalties }
 
@@ -40,3 +41,29 @@ pub fn all_cheapest(recorded: [Reading], penalties: Penalties) -> List<List<Ance
 // These are small enough for `all_cheapest`, and for ties to be common.
 pub type FewReadings = List<Reading> where 1 <= it.size <= 9
 pub type SmallPenalty = Int where 1 <= it <= 5
+
+pub const strawberry = Color.rgb(226, 61, 88)
+pub const teal = Color.rgb(64, 196, 190)
+
+// One column of one row of the screen.
+pub data Drawn { glyph: Char, style: Style }
+
+// Returns each column of a row, with its style. No character may be wider than a column.
+pub fn drawn_row(frame: Frame, row: Size) -> List<Drawn> {
+  var drawn = List<Drawn>()
+  for run in frame.runs()[row] {
+    for glyph in run.text.chars { drawn.push(Drawn { glyph, style: run.style }) }
+  }
+
+  drawn.grow_to(frame.columns, Drawn { glyph: ' ', style: Style {} })
+  drawn
+}
+
+// Returns the first row of the screen that begins with a word.
+pub fn row_of(frame: Frame, word: Str) -> List<Drawn> {
+  row = frame.text().lines().find_where(line => line.starts_with(" {word} "))
+    else panic("no {word} in\n{frame.text()}")
+  drawn_row(frame, row)
+}
+
+pub fn glyphs(row: [Drawn]) -> Text { row.map(drawn => "{drawn.glyph}").join("") }

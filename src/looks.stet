@@ -43,6 +43,13 @@ fn style_of(shade: Shade) -> Style {
 }
 
 pub fn cell_look(cell: Cell, palette: Palette) -> Look {
+  // A reading is drawn as the letter that was recorded, and nothing else is drawn as a letter.
+  claim (result.glyph == "A") == (cell is :reading(:a, _) | :error(:a))
+  claim (result.glyph == "B") == (cell is :reading(:b, _) | :error(:b))
+
+  // Errors stand out, even without color, and nothing else does.
+  claim result.style.reverse == (cell is :error(_))
+
   match cell {
     :paint(shade) => Look { glyph: glyph_of(shade, palette), style: style_of(shade) }
     :reading(recorded, shade) => Look { glyph: recorded.letter, style: style_of(shade) }
@@ -50,4 +57,18 @@ pub fn cell_look(cell: Cell, palette: Palette) -> Look {
     :no_reading(:switch) => Look { glyph: glyph_of(:switch, palette), style: plain }
     :no_reading(shade) => Look { glyph: "·", style: style_of(shade) }
   }
+}
+
+pub proof fn shades_can_be_told_apart(one: Shade, another: Shade, palette: Palette) {
+  require one != another
+
+  // Their characters differ, unless they're both sure or both toss-ups, and there's color.
+  claim if cell_look(:paint(one), palette).glyph == cell_look(:paint(another), palette).glyph {
+    palette is :color and (one, another) is (:sure(_), :sure(_)) | (:toss_up(_), :toss_up(_))
+  }
+
+  // Different ancestors have different colors, and paint with no ancestor has neither's.
+  claim (cell_look(:paint(one), :color).style.color
+      == cell_look(:paint(another), :color).style.color)
+    == (one.ancestor() == another.ancestor())
 }

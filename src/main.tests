@@ -3,7 +3,7 @@ import sockets { FakeSignals }
 import system { FakeDisk, FakeEnv, FakeLog, FakeStdin, FakeStdout }
 import unix { FakeTerminal }
 import extra/tui
-import ./helpers { small_text }
+import ./helpers { glyphs, row_of, small_text }
 
 fn disk_with_table() -> FakeDisk {
   var disk = FakeDisk.new()
@@ -20,11 +20,13 @@ with Env = FakeEnv { vars: Map(), arguments: ["small.csv"] },
   Terminal = FakeTerminal.new()
 
 // Returns what was on the screen just before the program put the terminal back.
-fn last_screen() -> Text {
+fn last_frame() -> tui.Frame {
   var screen = tui.Pane.new(80, 24, 0)
   _ = screen.push(Stdout.out.cut_bytes("\x1b[?1049l").0)
-  screen.frame(0).text()
+  screen.frame(0)
 }
+
+fn last_screen() -> Text { last_frame().text() }
 
 test "q quits, and the terminal is put back" {
   // If the q were lost, the program would rightly keep running.
@@ -84,4 +86,29 @@ test "with no table, it shows the demo" {
   Env.arguments = []
   Stdin.after(1s, "q")
   expect main() == 0 and last_screen().contains("Chromosome demo1")
+}
+
+test "A, B and a switch have three colors, however few the terminal has" {
+  run_as_written()
+  (term, color_term) =
+    each(("xterm", "truecolor"), ("xterm-256color", ""), ("xterm", ""), ("linux", ""))
+  Env.vars = Map.of_pairs([("TERM", term), ("COLORTERM", color_term)])
+  Stdin.after(1s, "q")
+  expect main() == 0
+  row = row_of(last_frame(), "S2")
+  (a, switch, b) = (row[10], row[30], row[40])
+  expect glyphs([a, switch, b]) == "▇░▇"
+  expect a.style.color != b.style.color
+  expect switch.style.color != a.style.color and switch.style.color != b.style.color
+}
+
+test "where there's no color, A and B have different characters" {
+  run_as_written()
+  (term, no_color) = each(("xterm-256color", "1"), ("dumb", ""))
+  Env.vars = Map.of_pairs([("TERM", term), ("NO_COLOR", no_color)])
+  Stdin.after(1s, "q")
+  expect main() == 0
+  row = row_of(last_frame(), "S2")
+  expect glyphs([row[10], row[30], row[40]]) == "█░─"
+  expect row.all(drawn => drawn.style.color is :usual)
 }

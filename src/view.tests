@@ -1,21 +1,26 @@
 // A Session runs the view with no terminal.
 import ./cross { Cross }
-import ./helpers { small_cross, small_text }
+import ./helpers { Drawn, drawn_row, glyphs, row_of, small_cross, small_text, strawberry, teal }
 import ./painting { Penalties }
 
 const usual = Penalties { switch: 4, error: 3 }
 const right = "\x1b[C"
 const down = "\x1b[B"
 
-fn render(edit session: ui.Session, edit app: App) -> tui.Frame {
-  session.render((edit provider) => with ui.View = edit provider { show(edit app, :monochrome) })
+fn render(edit session: ui.Session, edit app: App, palette: Palette = :monochrome) -> tui.Frame {
+  session.render((edit provider) => with ui.View = edit provider { show(edit app, palette) })
 }
 
-fn frame_after(shown: Cross, keys: Str, size: (Int, Int) = (80, 24)) -> tui.Frame {
+fn frame_after(
+  shown: Cross,
+  keys: Str,
+  size: (Int, Int) = (80, 24),
+  palette: Palette = :monochrome,
+) -> tui.Frame {
   var app = App.new(shown, usual), session = ui.Session.new(size)
-  _ = render(edit session, edit app)
+  _ = render(edit session, edit app, palette)
   session.send_keys(keys)
-  render(edit session, edit app)
+  render(edit session, edit app, palette)
 }
 
 fn screen_after(keys: Str, size: (Int, Int) = (80, 24)) -> Text {
@@ -71,6 +76,61 @@ test "at close zoom an error is shown as it was recorded, and stands out" {
   expect bar_on(frame.text(), "S4") == "A████A████A████B████A████A████A████A"
   expect bar_on(frame.text(), "S3") == "B────B────B────B░░░░░░░░░A████A████A"
   expect ui.highlighted_text(frame).lines() == ["S2", "B", "A"]  // The A is in the legend.
+}
+
+// Returns a letter for each column's color: s for strawberry, t for teal, or ! for an error.
+fn colors(row: [Drawn]) -> Text {
+  row
+    .map(drawn => if drawn.style.reverse {
+      "!"
+    } else if drawn.style.color == strawberry {
+      "s"
+    } else if drawn.style.color == teal {
+      "t"
+    } else {
+      "."
+    })
+    .join("")
+}
+
+fn toss_up_cross() -> Cross {
+  cross.parse(small_text() + "S8,-,A,A,A,B,A,B,B,B\nS9,-,B,B,B,A,B,A,A,A\n")
+}
+
+test "in color, each ancestor has its own, and a toss-up or a switch has its own character" {
+  frame = frame_after(toss_up_cross(), "", (36, 24), :color)
+  expect glyphs(row_of(frame, "S2")[6..35]) == "▇▇▇▇▇▇▇▇░░░░░▇▇▇▇▇▇▇▇▇▇▇▇▇▇▇▇"
+  expect colors(row_of(frame, "S2")[6..35]) == "ssssssss.....tttttttttttttttt"
+  expect glyphs(row_of(frame, "S8")[6..35]) == "▇▇▇▇▇▇▇▇▒▒▒▒▒▒▒▒░░░░░▇▇▇▇▇▇▇▇"
+  expect colors(row_of(frame, "S8")[6..35]) == "ssssssssssssssss.....tttttttt"
+  expect glyphs(row_of(frame, "S9")[6..35]) == "▇▇▇▇▇▇▇▇▒▒▒▒▒▒▒▒░░░░░▇▇▇▇▇▇▇▇"
+  expect colors(row_of(frame, "S9")[6..35]) == "tttttttttttttttt.....ssssssss"
+}
+
+test "without color, a toss-up has a character for each ancestor" {
+  screen = frame_after(toss_up_cross(), "", (36, 24)).text()
+  expect bar_on(screen, "S8") == "████████▓▓▓▓▓▓▓▓░░░░░────────"
+  expect bar_on(screen, "S9") == "────────┄┄┄┄┄┄┄┄░░░░░████████"
+}
+
+test "in color at close zoom, a reading has its paint's color, unless it's an error" {
+  frame = frame_after(small_cross(), "", (43, 24), :color)
+  expect glyphs(row_of(frame, "S4")[6..42]) == "A▇▇▇▇A▇▇▇▇A▇▇▇▇B▇▇▇▇A▇▇▇▇A▇▇▇▇A▇▇▇▇A"
+  expect colors(row_of(frame, "S4")[6..42]) == "sssssssssssssss!ssssssssssssssssssss"
+  expect glyphs(row_of(frame, "S3")[6..42]) == "B▇▇▇▇B▇▇▇▇B▇▇▇▇B░░░░░░░░░A▇▇▇▇A▇▇▇▇A"
+  expect colors(row_of(frame, "S3")[6..42]) == "tttttttttttttttt.........sssssssssss"
+}
+
+test "the legend and the fit track use the bars' colors" {
+  frame = frame_after(small_cross(), "", palette: :color)
+  legend_row = drawn_row(frame, 22)[..41]
+  expect glyphs(legend_row) == " ▇ A  ▇ B  ░ switch  ▒ toss-up  A error  "
+  expect colors(legend_row) == ".s....t..............s..........!........"
+
+  // White comes with B, and red with A.
+  expect row_of(frame, "fit")[40].style.color == teal
+  expect row_of(frame_after(small_cross(), "v", palette: :color), "fit")[40].style.color
+    == strawberry
 }
 
 test "the selected reading is described" {
