@@ -2,8 +2,10 @@
 //
 // A spot is a marker or the space between two neighbors. Marker m is spot 2m, and the space after
 // it is spot 2m + 1.
+part proofs/bar
+
 import ./cross { Ancestor, Reading }
-import ./painting { Call, Penalties }
+import ./painting { Call, Penalties, is_cheapest }
 
 // `sure` means that every cheapest painting has this ancestor, and `toss_up` that one doesn't.
 // `switch` is a gap with a switch somewhere in it. `untested` is for a bar with no readings at all.
@@ -29,8 +31,81 @@ pub fn Shade.blend(self, other: Shade) -> Shade {
 // `shades` has an item for each spot.
 pub data Bar { shades: List<Shade> }
 
+// Whether two markers are informative, and none between them is.
+pub spec fn is_gap(readings: [Reading], left: Int, right: Int) -> Bool {
+  0 <= left < right < readings.size
+    and readings[left] is not none
+    and readings[right] is not none
+    and every between in left + 1..right { readings[between] is none }
+}
+
+// Whether a painting has this ancestor at a marker's spot, or on both sides of a space.
+pub spec fn has_at(painted: [Ancestor], spot: Int, ancestor: Ancestor) -> Bool {
+  0 <= spot < 2 * painted.size - 1
+    and painted[spot / 2] == ancestor
+    and painted[(spot + 1) / 2] == ancestor
+}
+
+// Whether a shade is true of one spot of a painting. A switch has to be in a gap whose ends differ.
+pub spec fn depicts(shade: Shade, spot: Int, readings: [Reading], painted: [Ancestor]) -> Bool {
+  painted.size == readings.size and match shade {
+    :sure(ancestor) | :toss_up(ancestor) => has_at(painted, spot, ancestor)
+    :switch => any left in 0..readings.size {
+      any right in 0..readings.size {
+        is_gap(readings, left, right)
+          and 2 * left < spot < 2 * right
+          and painted[left] != painted[right]
+      }
+    }
+    :untested => every reading in readings { reading is none }
+  }
+}
+
+// Whether the first and last readings' paint runs on to the ends. With no readings, there's no
+// paint.
+pub spec fn runs_to_the_ends(shades: [Shade], readings: [Reading]) -> Bool {
+  if shades.size != 2 * readings.size - 1 { return false }
+  first = readings.find_where(reading => reading is not none)
+    else return every shade in shades { shade is :untested }
+  last = readings.find_last_where(reading => reading is not none) else first
+  (every spot in 0..2 * first { shades[spot] == shades[2 * first] })
+    and every spot in 2 * last..shades.size { shades[spot] == shades[2 * last] }
+}
+
 pub fn paint(readings: [Reading], penalties: Penalties) -> Bar {
-  Bar { shades: shade_spots(readings, painting.cheapest(readings, penalties)) }
+  claim result.shades.size == 2 * readings.size - 1
+
+  // The bar is a picture of a painting that no other beats.
+  claim any painted: [Ancestor] {
+    is_cheapest(readings, painted, penalties)
+      and every spot, shade in result.shades { depicts(shade, spot, readings, painted) }
+  }
+
+  // Where it's sure, every cheapest painting agrees with it.
+  claim every painted: [Ancestor] {
+    if is_cheapest(readings, painted, penalties) {
+      every spot, shade in result.shades {
+        if shade is :sure(ancestor) { has_at(painted, spot, ancestor) }
+      }
+    }
+  }
+
+  // A switch fills the whole gap between the informative markers on either side.
+  claim every left in 0..readings.size {
+    every right in 0..readings.size {
+      if is_gap(readings, left, right)
+          and result.shades[2 * left].ancestor() != result.shades[2 * right].ancestor() {
+        every spot in 2 * left + 1..2 * right { result.shades[spot] is :switch }
+      }
+    }
+  }
+
+  claim runs_to_the_ends(result.shades, readings)
+
+  calls = painting.cheapest(readings, penalties)
+  shades = shade_spots(readings, calls)
+  proof shading_is_faithful(readings, calls, shades, penalties)
+  Bar { shades }
 }
 
 // The one shade that stands for the spots from `first` to `last`, when they share a column.
@@ -83,14 +158,6 @@ fn shade_of(call: Call) -> Shade {
   if call.is_toss_up { :toss_up(call.ancestor) } else { :sure(call.ancestor) }
 }
 
-// Whether these two markers are informative, and none between them is.
-spec fn is_gap(readings: [Reading], left: Int, right: Int) -> Bool {
-  0 <= left < right < readings.size
-    and readings[left] is not none
-    and readings[right] is not none
-    and every between in left + 1..right { readings[between] is none }
-}
-
 // A painting puts each switch between two particular markers, but the readings only place it
 // between informative ones. So the calls at the other markers are ignored.
 fn shade_spots(readings: [Reading], calls: [Call]) -> List<Shade> {
@@ -118,6 +185,8 @@ fn shade_spots(readings: [Reading], calls: [Call]) -> List<Shade> {
     }
   }
 
+  claim runs_to_the_ends(result, readings)
+
   var shades = List<Shade>(), previous: Size? = none
   for marker, reading in readings {
     invariant match previous {
@@ -131,6 +200,12 @@ fn shade_spots(readings: [Reading], calls: [Call]) -> List<Shade> {
     invariant every done in 0..marker {
       if readings[done] is not none {
         2 * done < shades.size and shades[2 * done] == shade_of(calls[done])
+      }
+    }
+
+    invariant every first in 0..marker {
+      if readings[first] is not none and (every before in 0..first { readings[before] is none }) {
+        every spot in 0..2 * first { shades[spot] == shades[2 * first] }
       }
     }
 

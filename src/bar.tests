@@ -20,6 +20,8 @@ test spots {
   "AABB"     => "AAA?BBB"
   "AA--BB"   => "AAA?????BBB"
   "AA--AA"   => "AAAAAAAAAAA"
+  "--A--"    => "AAAAAAAAA"
+  "-AB-"     => "aaaaaaa"
   "-BBAA-"   => "BBBBB?AAAAA"
   "AABAA"    => "AAAAAAAAA"
   "AAABABBB" => "AAAAAaaaa?BBBBB"

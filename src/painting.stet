@@ -27,6 +27,14 @@ pub spec fn cost(readings: [Reading], painting: [Ancestor], penalties: Penalties
     + (if is_error { penalties.error } else { 0 })
 }
 
+pub spec fn is_cheapest(readings: [Reading], painting: [Ancestor], penalties: Penalties) -> Bool {
+  painting.size == readings.size and every other: [Ancestor] {
+    if other.size == readings.size {
+      cost(readings, painting, penalties) <= cost(readings, other, penalties)
+    }
+  }
+}
+
 pub spec fn ancestors(calls: [Call]) -> [Ancestor] { calls.map(call => call.ancestor) }
 
 // A cost for each ancestor that a marker could be painted with.
