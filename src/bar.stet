@@ -5,7 +5,7 @@
 part proofs/bar
 
 import ./cross { Ancestor, Reading }
-import ./painting { Call, Penalties, is_cheapest }
+import ./painting { Call, Penalties, could_be, is_cheapest }
 
 // `sure` means that every cheapest painting has this ancestor, and `toss_up` that one doesn't.
 // `switch` is a gap with a switch somewhere in it. `untested` is for a bar with no readings at all.
@@ -86,6 +86,22 @@ pub fn paint(readings: [Reading], penalties: Penalties) -> Bar {
     if is_cheapest(readings, painted, penalties) {
       every spot, shade in result.shades {
         if shade is :sure(ancestor) { has_at(painted, spot, ancestor) }
+      }
+    }
+  }
+
+  // An informative marker is only a toss-up if a cheapest painting has the other ancestor.
+  claim every marker, reading in readings {
+    if reading is not none and result.shades[2 * marker] is :toss_up(ancestor) {
+      could_be(readings, marker, ancestor.other(), penalties)
+    }
+  }
+
+  // A gap between two markers of one shade has that shade too, so doubt isn't added there.
+  claim every left in 0..readings.size {
+    every right in 0..readings.size {
+      if is_gap(readings, left, right) and result.shades[2 * left] == result.shades[2 * right] {
+        every spot in 2 * left + 1..2 * right { result.shades[spot] == result.shades[2 * left] }
       }
     }
   }

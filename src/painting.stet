@@ -35,6 +35,18 @@ pub spec fn is_cheapest(readings: [Reading], painting: [Ancestor], penalties: Pe
   }
 }
 
+// Whether some cheapest painting has this ancestor at a marker.
+pub spec fn could_be(
+  readings: [Reading],
+  marker: Int,
+  ancestor: Ancestor,
+  penalties: Penalties,
+) -> Bool {
+  0 <= marker < readings.size and any painting: [Ancestor] {
+    is_cheapest(readings, painting, penalties) and painting[marker] == ancestor
+  }
+}
+
 pub spec fn ancestors(calls: [Call]) -> [Ancestor] { calls.map(call => call.ancestor) }
 
 // A cost for each ancestor that a marker could be painted with.
@@ -100,6 +112,11 @@ pub fn cheapest(readings: [Reading], penalties: Penalties) -> List<Call> {
     }
   }
 
+  // And one that's marked always does.
+  claim every at, call in result {
+    if call.is_toss_up { could_be(readings, at, call.ancestor.other(), penalties) }
+  }
+
   ahead = costs_ahead(readings, penalties)
   start = ahead.first() else return []
   lowest = min(start.a, start.b)
@@ -122,7 +139,7 @@ pub fn cheapest(readings: [Reading], penalties: Penalties) -> List<Call> {
 
     invariant every done in 0..at {
       calls[done].is_toss_up
-        or least_through(readings, done, calls[done].ancestor.other(), penalties) > lowest
+        == (least_through(readings, done, calls[done].ancestor.other(), penalties) <= lowest)
     }
 
     if ahead[at].of(ancestor.other()) + penalties.switch < ahead[at].of(ancestor) {
@@ -137,5 +154,11 @@ pub fn cheapest(readings: [Reading], penalties: Penalties) -> List<Call> {
   }
 
   proof no_painting_beats_the_bounds(readings, penalties)
+  prove every at, call in calls {
+    if call.is_toss_up { could_be(readings, at, call.ancestor.other(), penalties) }
+  } by {
+    some_painting_meets_the_bound(readings, at, call.ancestor.other(), penalties)
+  }
+
   calls
 }

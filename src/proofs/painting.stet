@@ -93,6 +93,106 @@ proof fn no_painting_beats_the_bounds(readings: [Reading], penalties: Penalties)
   }
 }
 
+// A cheapest way to paint the markers up to `at`, if that one has `ancestor`.
+spec fn best_start(
+  readings: [Reading],
+  at: Int,
+  ancestor: Ancestor,
+  penalties: Penalties,
+) -> [Ancestor] {
+  decreases at
+
+  if at <= 0 or at >= readings.size { return [ancestor] }
+  stay = least_before(readings, at - 1, ancestor, penalties)
+    + misread(readings[at - 1], ancestor, penalties)
+  previous = if stay == least_before(readings, at, ancestor, penalties) {
+    ancestor
+  } else {
+    ancestor.other()
+  }
+
+  best_start(readings, at - 1, previous, penalties) + [ancestor]
+}
+
+proof fn best_start_meets_the_bound(
+  readings: [Reading],
+  at: Int,
+  ancestor: Ancestor,
+  penalties: Penalties,
+) {
+  require 0 <= at < readings.size
+  decreases at
+
+  spec start = best_start(readings, at, ancestor, penalties)
+  claim start.size == at + 1 and start[at] == ancestor
+  claim cost(readings, start, penalties)
+    == least_before(readings, at, ancestor, penalties) + misread(readings[at], ancestor, penalties)
+
+  if at > 0 {
+    best_start_meets_the_bound(readings, at - 1, ancestor, penalties)
+    best_start_meets_the_bound(readings, at - 1, ancestor.other(), penalties)
+    prove start[..at] == best_start(readings, at - 1, start[at - 1], penalties)
+  }
+}
+
+// A cheapest way to finish a painting.
+spec fn best_finish(readings: [Reading], start: [Ancestor], penalties: Penalties) -> [Ancestor] {
+  decreases readings.size - start.size
+
+  if start.size == 0 or start.size >= readings.size { return start }
+  (at, last) = (start.size - 1, start[start.size - 1])
+  stays =
+    least_from(readings, at + 1, last, penalties) == least_after(readings, at, last, penalties)
+  best_finish(readings, start + [if stays { last } else { last.other() }], penalties)
+}
+
+proof fn best_finish_meets_the_bound(readings: [Reading], start: [Ancestor], penalties: Penalties) {
+  require 0 < start.size <= readings.size
+  decreases readings.size - start.size
+
+  spec whole = best_finish(readings, start, penalties)
+  claim whole.size == readings.size and every at in 0..start.size { whole[at] == start[at] }
+  claim cost(readings, whole, penalties)
+    == cost(readings, start, penalties)
+      + least_after(readings, start.size - 1, start[start.size - 1], penalties)
+
+  if start.size < readings.size {
+    last = start[start.size - 1]
+    best_finish_meets_the_bound(readings, start + [last], penalties)
+    best_finish_meets_the_bound(readings, start + [last.other()], penalties)
+    prove (start + [last])[..start.size] == start
+      and (start + [last.other()])[..start.size] == start
+  }
+}
+
+proof fn some_painting_meets_the_bound(
+  readings: [Reading],
+  at: Int,
+  ancestor: Ancestor,
+  penalties: Penalties,
+) {
+  require 0 <= at < readings.size <= 1 << 48
+  require least_through(readings, at, ancestor, penalties) <= least_from(readings, 0, :a, penalties)
+  require least_through(readings, at, ancestor, penalties) <= least_from(readings, 0, :b, penalties)
+  claim could_be(readings, at, ancestor, penalties)
+
+  start = best_start(readings, at, ancestor, penalties)
+  best_start_meets_the_bound(readings, at, ancestor, penalties)
+  best_finish_meets_the_bound(readings, start, penalties)
+  whole = best_finish(readings, start, penalties)
+  prove cost(readings, whole, penalties) == least_through(readings, at, ancestor, penalties)
+  prove every other: [Ancestor] {
+    if other.size == readings.size {
+      cost(readings, whole, penalties) <= cost(readings, other, penalties)
+    }
+  } by {
+    bound_on_start(readings, other, 0, penalties)
+    bound_on_rest(readings, other, 0, penalties)
+  }
+
+  prove is_cheapest(readings, whole, penalties) and whole[at] == ancestor
+}
+
 // What a painting pays at one marker, with any switch on the way to it.
 spec fn cost_at(readings: [Reading], painting: [Ancestor], at: Int, penalties: Penalties) -> Int {
   if at < 0 or at >= readings.size or at >= painting.size { return 0 }
