@@ -66,6 +66,21 @@ pub spec fn Axis.covers_space(self, right: Int, column: Int) -> Bool {
   }
 }
 
+// Whether a column is between the ends of the chromosome.
+pub spec fn Axis.spans(self, column: Int) -> Bool {
+  @columns.size > 0 and @columns[0] <= column <= @columns[@columns.size - 1]
+}
+
+// Whether a column holds a marker's spot, or any of a space's.
+pub spec fn Axis.covers(self, spot: Int, column: Int) -> Bool {
+  0 <= spot < 2 * @columns.size - 1
+    and if spot % 2 == 0 {
+      @columns[spot / 2] == column
+    } else {
+      @covers_space((spot + 1) / 2, column)
+    }
+}
+
 // Returns the spots that a column stands for, or none if it's beyond the ends of the chromosome.
 pub fn Axis.spots_in(self, column: Int) -> Spots? {
   // At close zoom, a marker's column shows that marker and nothing else.
@@ -81,6 +96,14 @@ pub fn Axis.spots_in(self, column: Int) -> Spots? {
       result is some(spots) and spots.first <= 2 * right - 1 <= spots.last
     }
   }
+
+  // The spots are exactly those that the column holds, and there's no hole between the ends.
+  claim if result is some(spots) { spots.first <= spots.last < 2 * @columns.size - 1 }
+  claim every spot in 0..2 * @columns.size - 1 {
+    @covers(spot, column) == (result is some(spots) and spots.first <= spot <= spots.last)
+  }
+
+  claim (result is not none) == @spans(column)
 
   before = @columns.partition_point(marker_column => marker_column < column)
   through = @columns.partition_point(marker_column => marker_column <= column)

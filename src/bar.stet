@@ -29,7 +29,11 @@ pub fn Shade.blend(self, other: Shade) -> Shade {
 }
 
 // `shades` has an item for each spot.
-pub data Bar { shades: List<Shade> }
+pub type Bar { pub readonly shades: List<Shade> }
+  // A space's shade follows from those of the markers on either side.
+  claim @shades.size % 2 == 1 and every right in 1..(@shades.size + 1) / 2 {
+    @shades[2 * right - 1] == @shades[2 * right - 2].blend(@shades[2 * right])
+  }
 
 // Whether two markers are informative, and none between them is.
 pub spec fn is_gap(readings: [Reading], left: Int, right: Int) -> Bool {
@@ -127,18 +131,27 @@ pub fn paint(readings: [Reading], penalties: Penalties) -> Bar {
 // The one shade that stands for the spots from `first` to `last`, when they share a column.
 pub fn Bar.shade_across(self, first: Size, last: Size) -> Shade {
   require first <= last < @shades.size
-  claim every spot in first..last + 1 {
-    if @shades[spot] is :switch { result is :switch }
-  }
 
-  claim if result is :sure(_) {
-    every spot in first..last + 1 { @shades[spot] == result }
-  }
+  // It's a switch exactly if one of them is, and sure exactly if they all are.
+  claim (result is :switch) == any spot in first..last + 1 { @shades[spot] is :switch }
+  claim (result is :sure(_)) == every spot in first..last + 1 { @shades[spot] is :sure(_) }
+
+  // Unless it's a switch, they all have its ancestor.
+  claim result is :switch
+    or every spot in first..last + 1 { @shades[spot].ancestor() == result.ancestor() }
 
   claim if first == last { result == @shades[first] }
 
   var shade = @shades[first]
-  for spot in first + 1..last + 1 { shade = shade.blend(@shades[spot]) }
+  for spot in first + 1..last + 1 {
+    invariant (shade is :switch) == any done in first..spot { @shades[done] is :switch }
+    invariant (shade is :sure(_)) == every done in first..spot { @shades[done] is :sure(_) }
+    invariant shade is :switch
+      or every done in first..spot { @shades[done].ancestor() == shade.ancestor() }
+
+    proof neighbors_agree(self, spot)
+    shade = shade.blend(@shades[spot])
+  }
 
   shade
 }
@@ -202,6 +215,9 @@ fn shade_spots(readings: [Reading], calls: [Call]) -> List<Shade> {
   }
 
   claim runs_to_the_ends(result, readings)
+  claim every right in 1..readings.size {
+    result[2 * right - 1] == result[2 * right - 2].blend(result[2 * right])
+  }
 
   var shades = List<Shade>(), previous: Size? = none
   for marker, reading in readings {
@@ -223,6 +239,10 @@ fn shade_spots(readings: [Reading], calls: [Call]) -> List<Shade> {
       if readings[first] is not none and (every before in 0..first { readings[before] is none }) {
         every spot in 0..2 * first { shades[spot] == shades[2 * first] }
       }
+    }
+
+    invariant every right in 1..(shades.size + 1) / 2 {
+      shades[2 * right - 1] == shades[2 * right - 2].blend(shades[2 * right])
     }
 
     if reading is none { continue }

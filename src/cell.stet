@@ -16,7 +16,7 @@ pub fn cell_at(bar: Bar, readings: [Reading], axis: Axis, column: Int) -> Cell? 
       match readings[marker] {
         none => result == Cell.no_reading(bar.shades[2 * marker])
         some(recorded) => if bar.shades[2 * marker].ancestor() == recorded {
-          result is some(:reading(shown, _)) and shown == recorded
+          result == Cell.reading(recorded, bar.shades[2 * marker])
         } else {
           result == Cell.error(recorded)
         }
@@ -28,6 +28,31 @@ pub fn cell_at(bar: Bar, readings: [Reading], axis: Axis, column: Int) -> Cell? 
   claim every right in 1..axis.columns.size {
     if bar.shades[2 * right - 1] is :switch and axis.covers_space(right, column) {
       result == Cell.paint(:switch)
+    }
+  }
+
+  // Every other column between the ends is paint, so no reading is made up.
+  claim (result is not none) == axis.spans(column)
+  claim if result is some(cell) and cell is not :paint(_) {
+    axis.is_close and axis.columns.has(column)
+  }
+
+  // Paint is a switch exactly if a spot in its column is, and sure exactly if they all are. Unless
+  // it's a switch, they all have its ancestor.
+  claim if result is some(:paint(shown)) {
+    (shown is :switch)
+      == any spot, shade in bar.shades { axis.covers(spot, column) and shade is :switch }
+  }
+
+  claim if result is some(:paint(shown)) {
+    (shown is :sure(_)) == every spot, shade in bar.shades {
+      if axis.covers(spot, column) { shade is :sure(_) }
+    }
+  }
+
+  claim if result is some(:paint(shown)) and shown is not :switch {
+    every spot, shade in bar.shades {
+      if axis.covers(spot, column) { shade.ancestor() == shown.ancestor() }
     }
   }
 

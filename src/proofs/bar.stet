@@ -122,3 +122,14 @@ proof fn shading_is_faithful(
     }
   }
 }
+
+// The ancestor never changes from one spot to the next without a switch.
+proof fn neighbors_agree(bar: Bar, spot: Int) {
+  require 0 < spot < bar.shades.size
+  claim bar.shades[spot - 1] is :switch
+    or bar.shades[spot] is :switch
+    or bar.shades[spot - 1].ancestor() == bar.shades[spot].ancestor()
+
+  right = (spot + 1) / 2
+  prove bar.shades[2 * right - 1] == bar.shades[2 * right - 2].blend(bar.shades[2 * right])
+}
