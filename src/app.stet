@@ -189,6 +189,8 @@ pub fn App.go_to_error(edit self, columns: Size) {
 }
 
 fn App.inspect(edit self, columns: Size, marker: Size) {
+  claim @camera.marker == marker and camera.is_close(@camera.zoom, @chromosome().markers, columns)
+
   zoom = max(@camera.zoom, camera.close_zoom(@chromosome().markers, columns))
   @camera = Camera { marker, zoom }
 }

@@ -25,7 +25,9 @@ pub fn is_roomy(markers: Size, width: Size) -> Bool { width >= close_columns_per
 
 pub fn Axis.new(markers: [Marker], width: Size) -> Axis {
   require width > 0
-  claim result.columns.size == markers.size
+  claim never panics
+  claim result.columns.size == markers.size and result.width == width
+  claim result.is_close == (width >= 4 * markers.size)
   claim every column in result.columns { 0 <= column < width }
 
   close = is_roomy(markers.size, width)

@@ -30,3 +30,13 @@ test "the view is centered on the cursor, but doesn't go past an end" {
   expect Camera { marker: 0, zoom: 2 }.viewport(markers, 40).column_of(0) == 0
   expect Camera { marker: 100, zoom: 2 }.viewport(markers, 40).column_of(100) == 39
 }
+
+test "+ and z both reach close zoom, for few or many markers, in a narrow or a wide window" {
+  (count, columns) = (each(1, 2, 20, 21, 5000), each(1, 2, 80, 30_000))
+  many = List.filled(count, markers[0])
+  var stepped = Camera { marker: count - 1 }, toggled = Camera { marker: count - 1 }
+  for _ in 0..15 { stepped.step_zoom(many, columns, 1) }
+  toggled.toggle_zoom(many, columns)
+  expect stepped.viewport(many, columns).axis.is_close
+  expect toggled.viewport(many, columns).axis.is_close
+}
