@@ -65,6 +65,29 @@ pub fn draw_pair(edit frame: Frame, row: Int, best: Region, scene: Scene, style:
 
 // If both markers are in one column, the brackets are drawn a column wider, so that both show.
 fn bracket_columns(best: Region, scene: Scene) -> (Int, Int) {
+  require best.first <= best.last
+  spec left_column = scene.viewport.column_of(best.left_marker())
+  spec right_column = scene.viewport.column_of(best.right_marker())
+  claim if left_column != right_column {
+    result == (left_column, right_column)
+  } else {
+    result.0 <= left_column <= result.1 and result.1 == result.0 + 1
+  }
+
+  // No part of the region is drawn outside its brackets.
+  claim every spot in best.first..best.last + 1 {
+    every column: Int {
+      if scene.viewport.axis.covers(spot, column) {
+        result.0 <= column - scene.viewport.start <= result.1
+      }
+    }
+  }
+
+  // If both markers are in view, so are both brackets.
+  claim if 0 <= left_column and right_column < scene.layout.columns and scene.layout.columns > 1 {
+    0 <= result.0 < result.1 < scene.layout.columns
+  }
+
   left = scene.viewport.column_of(best.left_marker())
   right = scene.viewport.column_of(best.right_marker())
   if left < right {

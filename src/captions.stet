@@ -1,6 +1,7 @@
 // Says in words what the chart shows.
 import ./app { App }
 import ./cross { Marker }
+import ./region { Region }
 
 fn marker_name(marker: Marker) -> Text { "{marker.name} ({marker.recorded_position})" }
 
@@ -40,16 +41,26 @@ pub fn standing(app: App) -> Text {
   if leaders.size == 1 { "best match" } else { "tied for best" }
 }
 
+fn extent(best: Region, markers: [Marker]) -> Text {
+  // It names the brackets' markers, in order, with their positions as the table wrote them.
+  spec left = markers[best.left_marker()]
+  spec right = markers[best.right_marker()]
+  claim result
+    == "from {left.name} ({left.recorded_position}) to {right.name} ({right.recorded_position})"
+
+  "from {marker_name(markers[best.left_marker()])} to {marker_name(markers[best.right_marker()])}"
+}
+
 // Describes the bracketed region.
 pub fn best_region(app: App) -> Text {
+  claim if app.region() is some(shown) { result.ends_with(extent(shown, app.chromosome().markers)) }
+
   found = app.finding() else return "No region: no seedling has both a score and a reading here."
   best = found.matches.regions[app.region_index]
   markers = app.chromosome().markers
   ties = found.matches.regions.size
   tie = if ties > 1 { "Tie {app.region_index + 1}/{ties}: " } else { "" }
   value = app.grouping.values[app.grouping.value_index]
-  (left, right) =
-    (marker_name(markers[best.left_marker()]), marker_name(markers[best.right_marker()]))
   misfits = found.matches.fewest.with_noun("misfit", "misfits")
-  "{tie}{value} with {best.ancestor.letter}, {misfits} in {found.tested}, from {left} to {right}"
+  "{tie}{value} with {best.ancestor.letter}, {misfits} in {found.tested}, {extent(best, markers)}"
 }

@@ -112,6 +112,12 @@ pub fn best_matches(bars: [Bar], groups: [Group], spots: Size) -> Matches {
     }
   }
 
+  // The counts that the fit track draws are right too.
+  claim result.with_a.size == spots and result.with_b.size == spots and every spot in 0..spots {
+    result.with_a[spot] == misfits(bars, groups, :a, spot)
+      and result.with_b[spot] == misfits(bars, groups, :b, spot)
+  }
+
   // Every spot outside the regions matches worse.
   claim every ancestor: Ancestor {
     every spot in 0..spots {
@@ -127,11 +133,52 @@ pub fn best_matches(bars: [Bar], groups: [Group], spots: Size) -> Matches {
         or misfits(bars, groups, region.ancestor, region.last + 1) > result.fewest)
   }
 
+  // Each bracket's marker is the spot just outside the region, so it matches worse, unless the
+  // region reaches that end of the chromosome.
+  claim every region in result.regions {
+    (region.first == 0 or 2 * region.left_marker() == region.first - 1)
+      and (region.last + 1 == spots or 2 * region.right_marker() == region.last + 1)
+  }
+
   with_a = count_misfits(bars, groups, :a, spots)
   with_b = count_misfits(bars, groups, :b, spots)
   fewest = (with_a + with_b).min() else panic("there's at least one spot")
   regions = runs(with_a, fewest, :a) + runs(with_b, fewest, :b)
+  prove every region in regions {
+    (region.first == 0 or region.first % 2 == 1)
+      and (region.last + 1 == spots or region.last % 2 == 1)
+  } by {
+    if region.first > 0 and region.first % 2 == 0 {
+      no_space_fits_worse(bars, groups, region.ancestor, region.first - 1, region.first)
+    }
+
+    if region.last + 1 < spots and region.last % 2 == 0 {
+      no_space_fits_worse(bars, groups, region.ancestor, region.last + 1, region.last)
+    }
+  }
+
   Matches { with_a, with_b, fewest, regions }
+}
+
+// A seedling that's sure in a space is sure at the markers beside it too, so a region can't end at
+// a marker.
+proof fn no_space_fits_worse(
+  bars: [Bar],
+  groups: [Group],
+  ancestor: Ancestor,
+  space: Int,
+  beside: Int,
+) {
+  require space > 0, space % 2 == 1, beside == space - 1 or beside == space + 1
+  decreases bars.size
+  claim misfits(bars, groups, ancestor, space) <= misfits(bars, groups, ancestor, beside)
+
+  if bars.last() is some(bar) {
+    right = (space + 1) / 2
+    prove space >= bar.shades.size
+      or bar.shades[2 * right - 1] == bar.shades[2 * right - 2].blend(bar.shades[2 * right])
+    no_space_fits_worse(bars[..bars.size - 1], groups, ancestor, space, beside)
+  }
 }
 
 // What a seedling says about a region.
@@ -161,5 +208,14 @@ pub fn Region.role_of(self, bar: Bar, group: Group) -> Role {
 
 // The markers that the brackets stand at. A region ends in a space, unless it reaches an end of the
 // chromosome, so these are the nearest markers that are ruled out.
-pub fn Region.left_marker(self) -> Size { @first / 2 }
-pub fn Region.right_marker(self) -> Size { (@last + 1) / 2 }
+pub fn Region.left_marker(self) -> Size {
+  claim 2 * result <= @first < 2 * (result + 1)
+
+  @first / 2
+}
+
+pub fn Region.right_marker(self) -> Size {
+  claim 2 * (result - 1) < @last <= 2 * result
+
+  (@last + 1) / 2
+}
