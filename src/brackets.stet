@@ -26,8 +26,12 @@ pub fn draw_profile(edit frame: Frame, row: Int, found: Finding, scene: Scene) {
 // Draws every region that ties for best, and names the seedlings at the edges of the chosen one.
 pub fn draw_regions(edit frame: Frame, row: Int, app: App, found: Finding, scene: Scene) {
   chosen = found.matches.regions[app.region_index]
-  for tied in found.matches.regions { draw_span(edit frame, row, tied, scene, looks.muted) }
-  draw_span(edit frame, row, chosen, scene, looks.bracket)
+  for tied in found.matches.regions { draw_line(edit frame, row, tied, scene, looks.muted) }
+  draw_line(edit frame, row, chosen, scene, looks.bracket)
+
+  // The brackets come after all of the lines, since regions for different ancestors can overlap.
+  for tied in found.matches.regions { draw_pair(edit frame, row, tied, scene, looks.muted) }
+  draw_pair(edit frame, row, chosen, scene, looks.bracket)
 
   (left, right) = bracket_columns(chosen, scene)
   if right < 0 { frame.put(1, row, "← region", looks.bracket) }
@@ -48,13 +52,11 @@ pub fn draw_regions(edit frame: Frame, row: Int, app: App, found: Finding, scene
   }
 }
 
-fn draw_span(edit frame: Frame, row: Int, best: Region, scene: Scene, style: Style) {
+fn draw_line(edit frame: Frame, row: Int, best: Region, scene: Scene, style: Style) {
   (left, right) = bracket_columns(best, scene)
   for column in max(left, 0)..min(right, scene.layout.columns) {
     scene.put(edit frame, column, row, Look { glyph: "━", style })
   }
-
-  draw_pair(edit frame, row, best, scene, style)
 }
 
 pub fn draw_pair(edit frame: Frame, row: Int, best: Region, scene: Scene, style: Style) {

@@ -313,3 +313,8 @@ test "after any keys and resizes, the cursor is on the selected seedling's row" 
       and frame.text().lines()[row].starts_with(" S{app.seedling} ")
   }
 }
+
+test "where tied regions overlap, neither's line hides the other's bracket" {
+  shown = cross.parse("id,t,a,b,c,d\n,,1,1,1,1\n,,1,2,3,4\nS1,y,A,A,B,B\n")
+  expect frame_after(shown, each("", "r"), (20, 24)).text().lines()[5] == "      [━━━[━━━]━━━]"
+}

@@ -1,0 +1,297 @@
+// Draws the chart in color for generated crosses, and compares it with a model that tries every
+// painting. The model takes only the markers' columns from the program, and the ruler has to agree.
+import ./captions
+import ./cross { Ancestor, Reading }
+import ./helpers { Drawn, SmallPenalty, all_cheapest, drawn_row, glyphs, strawberry, teal }
+import ./painting { Penalties }
+
+const marker_count = 6
+const spot_count = 2 * marker_count - 1
+const bracket_row = 3
+
+type Score = white | red
+type Place = Int where 0 <= it <= 3
+type Width = Int where 9 <= it <= 60
+
+data Seedling { score: Score?, recorded: [Reading; 6] }
+type Seedlings = List<Seedling> where 1 <= it.size <= 5
+
+type Move =
+  | zoom_in
+  | zoom_out
+  | pan_left
+  | pan_right
+  | next_region
+  | next_value
+  | dearer_switch
+  | dearer_error
+
+type Moves = List<Move> where it.size <= 8
+
+// `gaps` are the distances from each marker to the next.
+fn table_of(seedlings: [Seedling], gaps: [Place]) -> Text {
+  var names = "id,fruit", positions = ",", position = 0
+  for at in 0..marker_count {
+    names.add(",m{at}")
+    positions.add(",{position}")
+    position += (gaps.get(at) else 0).pow(3)
+  }
+
+  var text = "{names}\n,{",1".repeat(marker_count)}\n{positions}\n"
+  for at, seedling in seedlings {
+    letters = seedling.recorded.map(reading => copy (reading?.letter else "-"))
+    text.add("S{at},{seedling.score?.name else "-"},{letters.join(",")}\n")
+  }
+
+  text
+}
+
+fn make_move(edit app: App, move: Move, columns: Size) {
+  match move {
+    :zoom_in => app.step_zoom(columns, 1)
+    :zoom_out => app.step_zoom(columns, -1)
+    :pan_left => app.pan(columns, -1)
+    :pan_right => app.pan(columns, 1)
+    :next_region => app.go_to_region()
+    :next_value => app.next_value()
+    :dearer_switch => app.step_penalties(1, 0)
+    :dearer_error => app.step_penalties(0, 1)
+  }
+}
+
+// For each spot, the ancestor that all the cheapest paintings have there, if they agree.
+fn sure_spots(recorded: [Reading], penalties: Penalties) -> List<Ancestor?> {
+  best = all_cheapest(recorded, penalties)
+  List.filled_by(spot_count, spot => {
+    ancestor = best[0][spot / 2]
+    agree =
+      best.all(painted => painted[spot / 2] == ancestor and painted[(spot + 1) / 2] == ancestor)
+    if agree { ancestor } else { none }
+  })
+}
+
+// A seedling as the model sees it. `has_value` is none if it wasn't scored.
+data Modeled { sure: List<Ancestor?>, has_value: Bool? }
+
+fn Modeled.rules_out(self, spot: Int, ancestor: Ancestor) -> Bool {
+  @has_value is some(has_value)
+    and @sure[spot] is some(painted)
+    and (painted == ancestor) != has_value
+}
+
+// A best stretch of spots, and the markers that its brackets should stand at.
+data Stretch { ancestor: Ancestor, first: Int, last: Int, left: Int, right: Int }
+
+fn best_stretches(modeled: [Modeled]) -> List<Stretch> {
+  counts = Ancestor.all.map(
+    ancestor => List.filled_by(
+      spot_count,
+      spot => modeled.count(each => each.rules_out(spot, ancestor)),
+    )
+  )
+  fewest = (counts[0] + counts[1]).min()
+  var stretches = List<Stretch>()
+  for at, ancestor in Ancestor.all {
+    var first = 0
+    for run in counts[at].chunks_by(count => count == fewest) {
+      last = first + run.size - 1
+      if run[0] == fewest {
+        is_ruled_out = List.filled_by(marker_count, marker => counts[at][2 * marker] != fewest)
+        markers = List.filled_by(marker_count, marker => marker)
+        left = markers.find_last_where(marker => 2 * marker < first and is_ruled_out[marker]) else 0
+        right = markers.find_where(marker => 2 * marker > last and is_ruled_out[marker])
+          else (marker_count - 1)
+        stretches.push(Stretch { ancestor, first, last, left, right })
+      }
+
+      first = last + 1
+    }
+  }
+
+  stretches
+}
+
+fn mark_for(modeled: Modeled, best: Stretch) -> Text {
+  is_left = modeled.rules_out(2 * best.left, best.ancestor)
+    and not modeled.rules_out(best.first, best.ancestor)
+  is_right = modeled.rules_out(2 * best.right, best.ancestor)
+    and not modeled.rules_out(best.last, best.ancestor)
+  if is_left or is_right { return "[".repeat(Int(is_left)) + "]".repeat(Int(is_right)) }
+  for spot in best.first..=best.last {
+    if modeled.rules_out(spot, best.ancestor) { return "!" }
+  }
+
+  ""
+}
+
+// A chart as it was drawn. `columns` has each marker's column, counted from the screen's edge.
+data Chart { frame: Frame, layout: Layout, columns: List<Int>, is_close: Bool }
+
+fn Chart.of(app: App, layout: Layout) -> Chart {
+  var frame = Frame.new((layout.left + layout.columns + 1, 14))
+  draw(edit frame, app, layout, :color)
+  viewport = app.viewport(layout.columns)
+  columns = List.filled_by(marker_count, marker => layout.left + viewport.column_of(marker))
+  Chart { frame, layout, columns, is_close: viewport.axis.width >= 4 * marker_count }
+}
+
+// This takes the last row that begins with the name, since the brackets' row may too.
+fn Chart.seedling_row(self, name: Str) -> List<Drawn> {
+  row = @frame.text().lines().find_last_where(line => line.starts_with(" {name} "))
+    else panic("no {name} in\n{@frame.text()}")
+  drawn_row(@frame, row)
+}
+
+fn Chart.shows(self, column: Int) -> Bool { 0 <= column - @layout.left < @layout.columns }
+
+fn Chart.holds(self, spot: Int, column: Int) -> Bool {
+  (left, right) = (@columns[spot / 2], @columns[(spot + 1) / 2])
+  if @is_close and spot % 2 == 1 { left < column < right } else { left <= column <= right }
+}
+
+fn Chart.bracket_columns(self, best: Stretch) -> (Int, Int) {
+  (left, right) = (@columns[best.left], @columns[best.right])
+  if left != right { return (left, right) }
+  if right == @frame.columns - 2 { (left - 1, right) } else { (left, right + 1) }
+}
+
+fn Chart.expect_ruler(self) {
+  for column, drawn in drawn_row(@frame, 1) {
+    expect (drawn.glyph is '┬' | '┼' | '▼') == (@shows(column) and @columns.has(column))
+  }
+}
+
+fn Chart.expect_bar(self, name: Str, recorded: [Reading], sure: [Ancestor?]) {
+  for column, drawn in @seedling_row(name) {
+    if not @shows(column) { continue }
+    held = List.filled_by(spot_count, spot => spot).filter(spot => @holds(spot, column))
+    agreed = if held.all(spot => sure[spot] == sure[held[0]]) { sure[held[0]] } else { none }
+    is_at_marker = @is_close and @columns.has(column)
+    if is_at_marker and recorded[held[0] / 2] is some(reading) {
+      expect "{drawn.glyph}" == reading.letter
+      if agreed is not none { expect drawn.style.reverse == (agreed != reading) }
+    } else if is_at_marker {
+      expect drawn.glyph == '·' or (drawn.glyph == '░' and agreed is none)
+    } else if recorded.all(reading => reading is none) {
+      expect drawn.glyph == '·'
+    } else {
+      expect if agreed is none { drawn.glyph is '▒' | '░' } else { drawn.glyph == '▇' }
+    }
+
+    if agreed is some(ancestor) and not drawn.style.reverse {
+      expect drawn.style.color == if ancestor is :a { strawberry } else { teal }
+    }
+  }
+}
+
+fn Chart.expect_brackets(self, stretches: [Stretch], chosen: Stretch) {
+  row = drawn_row(@frame, bracket_row)
+  (left, right) = @bracket_columns(chosen)
+  if @shows(left) { expect row[left].glyph == '[' and row[left].style.bold }
+  if @shows(right) { expect row[right].glyph == ']' and row[right].style.bold }
+
+  // A pointer to a region that's out of view covers one end of the row.
+  (is_before, is_after) = (right < @layout.left, left > @frame.columns - 2)
+  expect glyphs(row).contains("← region") == is_before
+  expect glyphs(row).contains("region →") == is_after
+  pairs = stretches.map(tied => @bracket_columns(tied))
+  for column, drawn in row {
+    if (is_before and column <= 8) or (is_after and column >= @frame.columns - 9) { continue }
+    opens = @shows(column) and pairs.any(pair => pair.0 == column)
+    closes = @shows(column) and pairs.any(pair => pair.1 == column)
+    if opens or closes {
+      expect (drawn.glyph == '[' and opens) or (drawn.glyph == ']' and closes)
+    } else {
+      expect drawn.glyph is not '[' | ']'
+      expect (drawn.glyph == '━')
+        == (@shows(column) and pairs.any(pair => pair.0 < column < pair.1))
+    }
+  }
+}
+
+// Expects the names on one side of the brackets, or a count of those that there's no room for.
+fn expect_names(beside: Str, edges: [Text], room: Int) {
+  named = beside.words().filter(word => word.starts_with("S"))
+  expect named.all(name => edges.has(name)) and Set.of(named).size == named.size
+  if room >= 2 {
+    rest = beside.cut('+').1?.trim().to_int() else 0
+    expect named.size + rest == edges.size
+  }
+
+  if room >= edges.join(" ").size { expect named.size == edges.size }
+}
+
+fn expect_chart(app: App, layout: Layout, seedlings: [Seedling]) {
+  chart = Chart.of(app, layout)
+  chart.expect_ruler()
+  value = app.grouping.values.get(app.grouping.value_index)
+  modeled = seedlings.map(seedling => Modeled {
+    sure: sure_spots(seedling.recorded, app.penalties),
+    has_value: seedling.score.map(score => score.name == value),
+  })
+
+  for at, seedling in seedlings {
+    chart.expect_bar("S{at}", seedling.recorded, modeled[at].sure)
+  }
+
+  caption = captions.best_region(app)
+  tested = seedlings.count(
+    each => each.score is not none and each.recorded.any(reading => reading is not none)
+  )
+  if tested == 0 {
+    expect caption.starts_with("No region") and not chart.frame.text().contains("[")
+    return
+  }
+
+  stretches = best_stretches(modeled)
+  chosen = stretches[app.region_index]
+  chart.expect_brackets(stretches, chosen)
+  misfits = modeled.count(each => each.rules_out(chosen.first, chosen.ancestor))
+  expect caption.contains("with {chosen.ancestor.letter}, {misfits} misfit")
+  expect caption.contains(" in {tested}, from m{chosen.left} (")
+    and caption.contains(" to m{chosen.right} (")
+  expect caption.starts_with("Tie {app.region_index + 1}/{stretches.size}:") == (stretches.size > 1)
+
+  var left_edges = List<Text>(), right_edges = List<Text>()
+  for at, each in modeled {
+    mark = mark_for(each, chosen)
+    expect glyphs(chart.seedling_row("S{at}")[layout.left - 2..layout.left]).trim() == mark
+    if mark.contains("[") { left_edges.push("S{at}") }
+    if mark.contains("]") { right_edges.push("S{at}") }
+  }
+
+  if stretches.size > 1 { return }
+  row = drawn_row(chart.frame, bracket_row)
+  (left, right) = chart.bracket_columns(chosen)
+  if chart.shows(left) { expect_names(glyphs(row[..left]), left_edges, left - 2) }
+  if chart.shows(right) {
+    expect_names(glyphs(row[right + 1..]), right_edges, row.size - right - 2)
+  }
+}
+
+fn expect_after_each(
+  moves: [Move],
+  seedlings: [Seedling],
+  gaps: [Place],
+  penalties: Penalties,
+  width: Width,
+) {
+  var app = App.new(cross.parse(table_of(seedlings, gaps)), penalties)
+  layout = Layout.of(app, width) else panic("a Width has room for bars")
+  expect_chart(app, layout, seedlings)
+  for move in moves {
+    make_move(edit app, move, layout.columns)
+    expect_chart(app, layout, seedlings)
+  }
+}
+
+test "the bars, brackets, marks and caption agree with the model, after any moves" (
+  seedlings: Seedlings,
+  gaps: [Place; 5],
+  switch: SmallPenalty,
+  error: SmallPenalty,
+  width: Width,
+  moves: Moves,
+) {
+  expect_after_each(moves, seedlings, gaps, Penalties { switch, error }, width)
+}
