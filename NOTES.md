@@ -18,7 +18,7 @@
 - A penalty is a whole number from 1 to 1,000. The distance between markers doesn't change what a switch costs.
 - Of equally cheap paintings, the bar shows the one that starts with A if it can, and puts off each switch for longest.
 - Markers are sorted by position, and keep the table's order at the same position. A position is a number from 0 up, with a decimal point and not a comma.
-- Spaces around a cell and rows of empty cells are ignored. Names of seedlings and of columns can't repeat. Scores are compared exactly, so "White" isn't "white".
+- Spaces around a cell are ignored. So are rows of empty cells, except where the row of chromosomes or of positions should be, which is a mistake. Names of seedlings and of columns can't repeat. Scores are compared exactly, so "White" isn't "white".
 - All three ways to write a missing reading are drawn as `·`, or as `░` inside a switch's gap.
 - A seedling with no reading on a chromosome isn't painted there, and isn't counted. Nor is an unscored one counted.
 - Seedlings are split into those with one value of the trait, those with any other, and the unscored. The first value is the first in the table.

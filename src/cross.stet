@@ -41,9 +41,7 @@ pub fn parse(text: Str) -> Cross {
   var rows = csv.reader(text, csv.guess_separator(text))
   heading = read_heading(edit rows)
   var cross = heading.empty_cross(), seen = Set<Text>()
-  while next_row(edit rows) {
-    // Spreadsheets often end with rows of empty cells.
-    if rows.row.all(cell => cell.is_blank()) { continue }
+  while next_filled_row(edit rows) {
     check_width(rows, heading.names.size)
     name = rows.row[0].trim()
     if name.is_empty() { fail mistake(rows, "the seedling has no name") }
@@ -62,13 +60,23 @@ fn next_row(edit rows: csv.Reader) -> Bool {
   rows.next() catch e { fail Mistake { line: e.line, message: "{e.kind.message()}" } }
 }
 
+// Spreadsheets often begin or end with rows of empty cells.
+fn next_filled_row(edit rows: csv.Reader) -> Bool {
+  while next_row(edit rows) {
+    if rows.row.any(cell => not cell.is_blank()) { return true }
+  }
+
+  false
+}
+
 fn check_width(rows: csv.Reader, width: Size) {
   if rows.row.size != width {
     fail mistake(rows, "expected {width} cells, as in the first row, but found {rows.row.size}")
   }
 }
 
-// Reads the row of chromosomes or of positions.
+// Reads the row of chromosomes or of positions. An empty one isn't skipped, since that would take
+// the next row for it.
 fn read_map_row(edit rows: csv.Reader, width: Size, what: Str) -> List<Text> {
   if not next_row(edit rows) or not rows.row[0].is_blank() {
     fail mistake(rows, "expected a row of {what}, with its first cell empty")
@@ -79,7 +87,7 @@ fn read_map_row(edit rows: csv.Reader, width: Size, what: Str) -> List<Text> {
 }
 
 fn read_heading(edit rows: csv.Reader) -> Heading {
-  if not next_row(edit rows) { fail mistake(rows, "the table is empty") }
+  if not next_filled_row(edit rows) { fail mistake(rows, "the table is empty") }
   names: List<Text> = rows.row.map(cell => copy cell.trim())
   var seen = Set<Text>()
   for index in 1..names.size {

@@ -31,6 +31,13 @@ test "a spreadsheet's export is read" {
   expect read.seedlings == ["S 1"] and read.chromosomes[0].readings == [readings("A--")]
 }
 
+test "a row of empty cells is ignored above the heading, and refused inside it" {
+  expect complaint(",,,\n{heading}S1,red,A,B\n") == "accepted"
+  expect complaint("id,m1\n,\n,1\n,0\nS1,A\n") == "3: m1 has a position but no chromosome"
+  expect complaint("id,m1\n,1\n,\n,0\nS1,A\n")
+    == `3: the position of m1 is "", but has to be a number from 0 up`
+}
+
 test complaint {
   ""                                   => "1: the table is empty"
   "id,m1\nS1,A\n"                      => "2: expected a row of chromosomes, with its first cell empty"
@@ -52,4 +59,201 @@ test "a position has to be a finite number that isn't negative" {
   cell = each("", "x", "-1", "NaN", "inf", "1e999")
   expect complaint("id,m1\n,1\n,{cell}\nS1,A\n")
     == "3: the position of m1 is \"{cell}\", but has to be a number from 0 up"
+}
+
+// Generated tables. A column has a cell for each of four seedlings, and a table uses the first few.
+type Home = x | y | z
+type Count = Int where 1 <= it <= 4
+
+table Score      | text: Str {
+  white          | "white"
+  capital_white  | "White"
+  two_words      | "pale red"
+  like_a_reading | "A"
+}
+
+// These don't sort as their texts do, and some are one position written in two ways.
+table Place  | written: Str | value: F64 {
+  zero       | "0"          | 0.0
+  minus_zero | "-0.0"       | 0.0
+  two        | "2"          | 2.0
+  also_two   | "2.00"       | 2.0
+  nine       | "9.5"        | 9.5
+  ten        | "10"         | 10.0
+}
+
+type Column = scores([Score?; 4]) | marker(Home, Place, [Reading; 4])
+type Columns = List<Column> where it.size <= 9
+
+table Separator | text: Str {
+  comma         | ","
+  semicolon     | ";"
+  tab           | "\t"
+}
+
+table Missing | text: Str {
+  dash        | "-"
+  na          | "NA"
+  empty       | ""
+}
+
+type Wrapping = bare | spaced | quoted
+
+// How a table is written. A row of empty cells may come before the heading, or before any seedling.
+data Dialect {
+  separator: Separator,
+  missing: Missing,
+  wrapping: Wrapping,
+  uses_crlf: Bool,
+  starts_with_empty_row: Bool,
+  empty_row_before: [Bool; 4],
+}
+
+// Neither the seedlings' names nor the columns' are in order.
+const seedling_names = ["S9", "S10", "R 2", "S1"]
+
+fn column_name(at: Int) -> Text { "c{at * 7 % 10}" }
+
+fn cells_of(columns: [Column], count: Count, missing: Missing) -> List<List<Text>> {
+  var rows: List<List<Text>> = [["id"], [""], [""]]
+  for name in seedling_names[..count] { rows.push([name]) }
+  for at, column in columns {
+    cells: List<Text> = match column {
+      :scores(scores) =>
+        [column_name(at), "", ""] + scores.map(score => copy (score?.text else missing.text))
+      :marker(home, place, recorded) => [column_name(at), home.name, place.written]
+        + recorded.map(reading => copy (reading?.letter else missing.text))
+    }
+
+    for row in 0..rows.size { rows[row].push(cells[row]) }
+  }
+
+  rows
+}
+
+// Returns the text, and the line that each row is on.
+fn written(rows: [List<Text>], dialect: Dialect) -> (Text, List<Int>) {
+  var lines = List<Text>(), numbers = List<Int>()
+  for at, row in rows {
+    if (at == 0 and dialect.starts_with_empty_row) or dialect.empty_row_before.get(at - 3) == true {
+      lines.push(dialect.separator.text.repeat(rows[0].size - 1))
+    }
+
+    cells = row.map(cell => match dialect.wrapping {
+      :bare => copy cell
+      :spaced => " {cell}  "
+      :quoted => "\"{cell}\""
+    })
+
+    lines.push(cells.join(dialect.separator.text))
+    numbers.push(lines.size)
+  }
+
+  (lines.join(if dialect.uses_crlf { "\r\n" } else { "\n" }), numbers)
+}
+
+// The model takes the positions in order, and picks out the columns at each, so it doesn't sort.
+fn expected_chromosome(columns: [Column], count: Count, home: Home) -> Chromosome {
+  var markers = List<Marker>(), rows = List.filled(count, List<Reading>())
+  for position in [0.0, 2.0, 9.5, 10.0] {
+    for at, column in columns {
+      :marker(its_home, place, recorded) = column else continue
+      if its_home != home or place.value != position { continue }
+      markers.push(Marker { name: column_name(at), position, recorded_position: place.written })
+      for seedling in 0..count { rows[seedling].push(recorded[seedling]) }
+    }
+  }
+
+  Chromosome { name: home.name, markers, readings: rows }
+}
+
+fn expected_cross(columns: [Column], count: Count) -> Cross {
+  var traits = List<Trait>(), homes = List<Home>()
+  for at, column in columns {
+    match column {
+      :scores(scores) => traits.push(Trait {
+        name: column_name(at),
+        scores: scores[..count].map(score => score.map(known => copy known.text)),
+      })
+      :marker(home, _, _) => homes.push_unique(home)
+    }
+  }
+
+  Cross {
+    seedlings: seedling_names[..count].map(name => copy name),
+    traits,
+    chromosomes: homes.map(home => expected_chromosome(columns, count, home)),
+  }
+}
+
+test "each reading and score stays with its own seedling and column, however they're mixed" (
+  columns: Columns,
+  count: Count,
+  dialect: Dialect,
+) {
+  (text, _) = written(cells_of(columns, count, dialect.missing), dialect)
+  if columns.any(column => column is :marker(_, _, _)) {
+    expect parse(text) == expected_cross(columns, count)
+  } else {
+    expect complaint(text) != "accepted"
+  }
+}
+
+type Slip =
+  | bad_reading
+  | bad_position
+  | no_chromosome
+  | repeated_column
+  | repeated_seedling
+  | lost_cell
+  | extra_cell
+
+test "one slip anywhere in a table is refused, with its place" (
+  before: Columns,
+  after: Columns,
+  count: Count,
+  seedling: Count,
+  dialect: Dialect,
+) {
+  columns = before.first_items(4)
+    + [Column.marker(:y, :two, [none; 4])]
+    + after.first_items(4)
+    + [Column.marker(:x, :ten, [none; 4])]
+  var rows = cells_of(columns, count, dialect.missing)
+  (row, column) = (2 + min(seedling, count), 1 + min(before.size, 4))
+  (name, width) = (column_name(column - 1), columns.size + 1)
+  (at, message) = match each(Slip.all) {
+    :bad_reading => {
+      rows[row][column] = each("H", "a", "AB")
+      (row, "the reading at {name} is \"{rows[row][column]}\", but has to be A, B or -")
+    }
+    :bad_position => {
+      rows[2][column] = "2 cM"
+      (2, "the position of {name} is \"2 cM\", but has to be a number from 0 up")
+    }
+    :no_chromosome => {
+      rows[1][column] = ""
+      (2, "{name} has a position but no chromosome")
+    }
+    :repeated_column => {
+      rows[0][width - 1] = name
+      (0, "two columns are named {name}")
+    }
+    :repeated_seedling => {
+      if row == 3 { return }
+      rows[row][0] = "S9"
+      (row, "seedling S9 is listed twice")
+    }
+    :lost_cell => {
+      rows[row].remove(column)
+      (row, "expected {width} cells, as in the first row, but found {width - 1}")
+    }
+    :extra_cell => {
+      rows[row].insert(column, "A")
+      (row, "expected {width} cells, as in the first row, but found {width + 1}")
+    }
+  }
+
+  (text, lines) = written(rows, dialect)
+  expect complaint(text) == "{lines[at]}: {message}"
 }
