@@ -14,7 +14,7 @@ pub type App {
   pub readonly penalties: Penalties,
   bars: Frozen<List<List<Bar>>>,  // by chromosome, and then by seedling
   pub readonly grouping: Frozen<Grouping>,
-  findings: Frozen<List<Finding?>> = Frozen.of([]),  // by chromosome
+  findings: Frozen<List<Finding?>>,  // by chromosome
   pub readonly panes: List<Pane> = [],
   pub readonly chromosome_index: Size = 0,
   pub readonly region_index: Size = 0,  // among those that tie on this chromosome
@@ -22,21 +22,38 @@ pub type App {
   pub readonly camera: Camera = Camera {},
   pub shows_help: Bool = false,
 }
+  // The bars and the regions are never left over from other penalties or another trait.
+  claim @bars.value == paint_all(@cross.value, @penalties)
+  claim @findings.value == survey.survey(@bars.value, @grouping.groups)
 
 pub fn App.new(take cross: Cross, penalties: Penalties) -> App {
+  claim result.penalties == penalties
+
   bars = paint_all(cross, penalties)
   grouping = Frozen.of(Grouping.new(cross))
-  var app = App { cross: Frozen.of(cross), penalties, bars: Frozen.of(bars), grouping }
-  app.regroup(grouping.value)
+  findings = Frozen.of(survey.survey(bars, grouping.groups))
+  var app = App { cross: Frozen.of(cross), penalties, bars: Frozen.of(bars), grouping, findings }
+  app.open_leader()
   app
 }
 
 fn paint_all(cross: Cross, penalties: Penalties) -> List<List<Bar>> {
+  claim result.size == cross.chromosomes.size and every at, chromosome in cross.chromosomes {
+    result[at].size == chromosome.readings.size and every seedling, row in chromosome.readings {
+      result[at][seedling] == bar.paint(row, penalties)
+    }
+  }
+
   cross.chromosomes.map(chromosome => chromosome.readings.map(row => bar.paint(row, penalties)))
 }
 
 pub fn App.chromosome(self) -> read Chromosome { @cross.chromosomes[@chromosome_index] }
-pub fn App.bar_of(self, seedling: Size) -> read Bar { @bars.value[@chromosome_index][seedling] }
+
+pub fn App.bar_of(self, seedling: Size) -> read Bar {
+  claim result == bar.paint(@chromosome().readings[seedling], @penalties)
+
+  @bars.value[@chromosome_index][seedling]
+}
 
 pub fn App.finding(self) -> read Finding? { @findings.value[@chromosome_index] }
 pub fn App.leaders(self) -> List<Size> { survey.leaders(@findings.value) }
@@ -106,10 +123,14 @@ pub fn App.step_penalties(edit self, switch: Int, error: Int) {
 pub fn App.next_trait(edit self) { @regroup(@grouping.next_trait(@cross.value)) }
 pub fn App.next_value(edit self) { @regroup(@grouping.next_value(@cross.value)) }
 
-// Opens the chromosome that matches the new grouping best.
 fn App.regroup(edit self, take grouping: Grouping) {
   @findings = Frozen.of(survey.survey(@bars.value, grouping.groups))
   @grouping = Frozen.of(grouping)
+  @open_leader()
+}
+
+// Opens the chromosome that matches the grouping best.
+fn App.open_leader(edit self) {
   @open_chromosome(@leaders().first() else @chromosome_index)
   @seedling = @panes[0].seedlings[0]
 }

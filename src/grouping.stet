@@ -15,6 +15,16 @@ pub data Grouping {
 
 // If the cross has no traits, or this one has no scores, every seedling is unscored.
 pub fn Grouping.new(cross: Cross, trait_index: Size = 0, value_index: Size = 0) -> Grouping {
+  // Each seedling is grouped by its own score.
+  claim if not cross.traits.is_empty() {
+    result.groups.size == cross.traits[trait_index].scores.size
+      and every seedling, score in cross.traits[trait_index].scores {
+        (result.groups[seedling] is :unscored) == (score is none)
+          and (result.groups[seedling] is :with_value)
+            == (score is some(known) and result.values.get(result.value_index) == known)
+      }
+  }
+
   if cross.traits.is_empty() {
     groups = List.filled(cross.seedlings.size, Group.unscored)
     return Grouping { trait_index, trait_name: "", values: [], value_index, groups }

@@ -12,6 +12,13 @@ pub data Finding { matches: Matches, tested: Int, lead: Int }
 // `bars` are by chromosome, and then by seedling. A chromosome has no finding if `tested` would
 // be 0.
 pub fn survey(bars: [List<Bar>], groups: [Group]) -> List<Finding?> {
+  // Each chromosome's regions come from its own bars.
+  claim result.size == bars.size and every at, its_bars in bars {
+    if result[at] is some(found) {
+      found.matches == region.best_matches(its_bars, groups, its_bars[0].shades.size)
+    }
+  }
+
   bars.map(its_bars => finding(its_bars, groups))
 }
 
