@@ -149,7 +149,6 @@ pub fn Bar.shade_across(self, first: Size, last: Size) -> Shade {
     invariant shade is :switch
       or every done in first..spot { @shades[done].ancestor() == shade.ancestor() }
 
-    proof neighbors_agree(self, spot)
     shade = shade.blend(@shades[spot])
   }
 

@@ -173,10 +173,7 @@ proof fn no_space_fits_worse(
   decreases bars.size
   claim misfits(bars, groups, ancestor, space) <= misfits(bars, groups, ancestor, beside)
 
-  if bars.last() is some(bar) {
-    right = (space + 1) / 2
-    prove space >= bar.shades.size
-      or bar.shades[2 * right - 1] == bar.shades[2 * right - 2].blend(bar.shades[2 * right])
+  if bars.size > 0 {
     no_space_fits_worse(bars[..bars.size - 1], groups, ancestor, space, beside)
   }
 }

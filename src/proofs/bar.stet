@@ -70,23 +70,15 @@ proof fn spot_is_faithful(
 
   left = informative_before(readings, spot / 2)
   right = informative_after(readings, (spot + 1) / 2)
-  if left < 0 and right == readings.size {
-    prove every reading in readings { reading is none }
-    prove shades[spot] is :untested
-  } else if left < 0 {
-    prove shades[spot] == shade_of(calls[right])
+
+  // The spot is before the first reading, after the last, or in a gap whose ends agree. In any
+  // other case, its shade doesn't depend on how the markers with no reading are painted.
+  if left < 0 and right < readings.size {
     painting.no_needless_switch(readings, painted, 0, right, painted[right], penalties)
-  } else if right == readings.size {
-    prove shades[spot] == shade_of(calls[left])
+  } else if left >= 0 and right == readings.size {
     painting.no_needless_switch(readings, painted, left, right - 1, painted[left], penalties)
-  } else if left < right {
-    prove is_gap(readings, left, right) and 2 * left < spot < 2 * right
-    prove fills_gap(shades[spot], calls[left], calls[right])
-    if painted[left] == painted[right] {
-      painting.no_needless_switch(readings, painted, left, right, painted[left], penalties)
-    }
-  } else {
-    prove spot == 2 * left and shades[spot] == shade_of(calls[left])
+  } else if 0 <= left < right and painted[left] == painted[right] {
+    painting.no_needless_switch(readings, painted, left, right, painted[left], penalties)
   }
 }
 
@@ -121,15 +113,4 @@ proof fn shading_is_faithful(
       spot_is_faithful(readings, calls, shades, painted, spot, penalties)
     }
   }
-}
-
-// The ancestor never changes from one spot to the next without a switch.
-proof fn neighbors_agree(bar: Bar, spot: Int) {
-  require 0 < spot < bar.shades.size
-  claim bar.shades[spot - 1] is :switch
-    or bar.shades[spot] is :switch
-    or bar.shades[spot - 1].ancestor() == bar.shades[spot].ancestor()
-
-  right = (spot + 1) / 2
-  prove bar.shades[2 * right - 1] == bar.shades[2 * right - 2].blend(bar.shades[2 * right])
 }

@@ -131,7 +131,6 @@ proof fn best_start_meets_the_bound(
   if at > 0 {
     best_start_meets_the_bound(readings, at - 1, ancestor, penalties)
     best_start_meets_the_bound(readings, at - 1, ancestor.other(), penalties)
-    prove start[..at] == best_start(readings, at - 1, start[at - 1], penalties)
   }
 }
 
@@ -160,8 +159,6 @@ proof fn best_finish_meets_the_bound(readings: [Reading], start: [Ancestor], pen
     last = start[start.size - 1]
     best_finish_meets_the_bound(readings, start + [last], penalties)
     best_finish_meets_the_bound(readings, start + [last.other()], penalties)
-    prove (start + [last])[..start.size] == start
-      and (start + [last.other()])[..start.size] == start
   }
 }
 
@@ -180,17 +177,13 @@ proof fn some_painting_meets_the_bound(
   best_start_meets_the_bound(readings, at, ancestor, penalties)
   best_finish_meets_the_bound(readings, start, penalties)
   whole = best_finish(readings, start, penalties)
-  prove cost(readings, whole, penalties) == least_through(readings, at, ancestor, penalties)
   prove every other: [Ancestor] {
     if other.size == readings.size {
       cost(readings, whole, penalties) <= cost(readings, other, penalties)
     }
   } by {
-    bound_on_start(readings, other, 0, penalties)
     bound_on_rest(readings, other, 0, penalties)
   }
-
-  prove is_cheapest(readings, whole, penalties) and whole[at] == ancestor
 }
 
 // What a painting pays at one marker, with any switch on the way to it.
