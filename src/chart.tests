@@ -7,6 +7,7 @@ import ./painting { Penalties }
 
 const marker_count = 6
 const spot_count = 2 * marker_count - 1
+const fit_row = 2
 const bracket_row = 3
 
 type Score = white | red
@@ -79,15 +80,16 @@ fn Modeled.rules_out(self, spot: Int, ancestor: Ancestor) -> Bool {
     and (painted == ancestor) != has_value
 }
 
+fn misfits_at(modeled: [Modeled], spot: Int, ancestor: Ancestor) -> Int {
+  modeled.count(each => each.rules_out(spot, ancestor))
+}
+
 // A best stretch of spots, and the markers that its brackets should stand at.
 data Stretch { ancestor: Ancestor, first: Int, last: Int, left: Int, right: Int }
 
 fn best_stretches(modeled: [Modeled]) -> List<Stretch> {
   counts = Ancestor.all.map(
-    ancestor => List.filled_by(
-      spot_count,
-      spot => modeled.count(each => each.rules_out(spot, ancestor)),
-    )
+    ancestor => List.filled_by(spot_count, spot => misfits_at(modeled, spot, ancestor))
   )
   fewest = (counts[0] + counts[1]).min()
   var stretches = List<Stretch>()
@@ -109,6 +111,17 @@ fn best_stretches(modeled: [Modeled]) -> List<Stretch> {
   }
 
   stretches
+}
+
+// The most by which the seedlings that surely fit outnumber the misfits, anywhere in a stretch.
+fn lead_in(modeled: [Modeled], best: Stretch) -> Int? {
+  List
+    .filled_by(best.last + 1 - best.first, at => best.first + at)
+    .map(
+      spot => misfits_at(modeled, spot, best.ancestor.other())
+        - misfits_at(modeled, spot, best.ancestor)
+    )
+    .max()
 }
 
 fn mark_for(modeled: Modeled, best: Stretch) -> Text {
@@ -144,9 +157,11 @@ fn Chart.seedling_row(self, name: Str) -> List<Drawn> {
 
 fn Chart.shows(self, column: Int) -> Bool { 0 <= column - @layout.left < @layout.columns }
 
-fn Chart.holds(self, spot: Int, column: Int) -> Bool {
-  (left, right) = (@columns[spot / 2], @columns[(spot + 1) / 2])
-  if @is_close and spot % 2 == 1 { left < column < right } else { left <= column <= right }
+fn Chart.spots_in(self, column: Int) -> List<Int> {
+  List.filled_by(spot_count, spot => spot).filter(spot => {
+    (left, right) = (@columns[spot / 2], @columns[(spot + 1) / 2])
+    if @is_close and spot % 2 == 1 { left < column < right } else { left <= column <= right }
+  })
 }
 
 fn Chart.bracket_columns(self, best: Stretch) -> (Int, Int) {
@@ -164,7 +179,7 @@ fn Chart.expect_ruler(self) {
 fn Chart.expect_bar(self, name: Str, recorded: [Reading], sure: [Ancestor?]) {
   for column, drawn in @seedling_row(name) {
     if not @shows(column) { continue }
-    held = List.filled_by(spot_count, spot => spot).filter(spot => @holds(spot, column))
+    held = @spots_in(column)
     agreed = if held.all(spot => sure[spot] == sure[held[0]]) { sure[held[0]] } else { none }
     is_at_marker = @is_close and @columns.has(column)
     if is_at_marker and recorded[held[0] / 2] is some(reading) {
@@ -181,6 +196,28 @@ fn Chart.expect_bar(self, name: Str, recorded: [Reading], sure: [Ancestor?]) {
     if agreed is some(ancestor) and not drawn.style.reverse {
       expect drawn.style.color == if ancestor is :a { strawberry } else { teal }
     }
+  }
+}
+
+// The track falls from full with no misfits to its lowest when half of those tested are.
+fn Chart.expect_fit(self, modeled: [Modeled], tested: Int) {
+  for column, drawn in drawn_row(@frame, fit_row) {
+    if not @shows(column) { continue }
+    [with_a, with_b] = Ancestor.all.map(
+      ancestor => @spots_in(column).map(spot => misfits_at(modeled, spot, ancestor)).min()
+        else panic("a column in view has a spot")
+    ) else panic("there are two ancestors")
+    expect drawn.glyph == "▁▂▃▄▅▆▇█".char_list()[7 * (tested - 2 * min(with_a, with_b)) / tested]
+    expect drawn.style.color == if with_a <= with_b { strawberry } else { teal }
+  }
+}
+
+// In each group, the seedlings at the edges come first, and then the misfits.
+fn Chart.expect_marks_in_order(self) {
+  rows = @frame.text().lines()[bracket_row + 1..].filter(line => not line.is_empty())
+  for group in rows.split_where(line => not line.starts_with(" S")) {
+    marks = group.map(line => line[@layout.left - 2])
+    expect marks.map(mark => "[]! ".find(mark) else panic("it isn't a mark")).is_sorted()
   }
 }
 
@@ -246,7 +283,10 @@ fn expect_chart(app: App, layout: Layout, seedlings: [Seedling]) {
   stretches = best_stretches(modeled)
   chosen = stretches[app.region_index]
   chart.expect_brackets(stretches, chosen)
-  misfits = modeled.count(each => each.rules_out(chosen.first, chosen.ancestor))
+  chart.expect_fit(modeled, tested)
+  chart.expect_marks_in_order()
+  expect app.finding()?.lead == stretches.filter_map(best => lead_in(modeled, best)).max()
+  misfits = misfits_at(modeled, chosen.first, chosen.ancestor)
   expect caption.contains("with {chosen.ancestor.letter}, {misfits} misfit")
   expect caption.contains(" in {tested}, from m{chosen.left} (")
     and caption.contains(" to m{chosen.right} (")

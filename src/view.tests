@@ -283,6 +283,18 @@ test "? opens the help, which fits the usual window, and Esc closes it" {
   expect screen_after("?\x1b") == screen_after("") and screen_after("?j?") == screen_after("")
 }
 
+test "q quits, even from the help" {
+  var app = App.new(small_cross(), usual), session = ui.Session.new((80, 24))
+  for key in each("q", "?q").chars {
+    _ = render(edit session, edit app)
+    expect not session.has_quit()
+    session.send_keys("{key}")
+  }
+
+  _ = render(edit session, edit app)
+  expect session.has_quit()
+}
+
 type Score = white | red | pink
 type Seedlings = List<(Score?, [cross.Reading; 7])> where 1 <= it.size <= 6
 type Step = key(u8) | resize(columns: u8, rows: u8)
