@@ -12,6 +12,10 @@ import ./painting { Call, Penalties, could_be, is_cheapest }
 pub type Shade = sure(Ancestor) | toss_up(Ancestor) | switch | untested
 
 pub fn Shade.ancestor(self) -> Ancestor? {
+  claim every ancestor: Ancestor {
+    (result == ancestor) == (self == :sure(ancestor) or self == :toss_up(ancestor))
+  }
+
   match self {
     :sure(ancestor) | :toss_up(ancestor) => ancestor
     :switch | :untested => none

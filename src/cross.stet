@@ -10,6 +10,8 @@ pub table Ancestor | letter: Str {
 }
 
 pub fn Ancestor.other(self) -> Ancestor {
+  claim result != self
+
   if self is :a { :b } else { :a }
 }
 
