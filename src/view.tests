@@ -1,5 +1,6 @@
 // A Session runs the view with no terminal.
 import ./cross { Cross }
+import ./demo
 import ./helpers { Drawn, drawn_row, glyphs, row_of, small_cross, small_text, strawberry, teal }
 import ./painting { Penalties }
 
@@ -329,4 +330,22 @@ test "after any keys and resizes, the cursor is on the selected seedling's row" 
 test "where tied regions overlap, neither's line hides the other's bracket" {
   shown = cross.parse("id,t,a,b,c,d\n,,1,1,1,1\n,,1,2,3,4\nS1,y,A,A,B,B\n")
   expect frame_after(shown, each("", "r"), (20, 24)).text().lines()[5] == "      [━━━[━━━]━━━]"
+}
+
+// Whether the screen has all of a text, on one row or on several.
+fn says(frame: tui.Frame, text: Str) -> Bool {
+  frame.text().words().list().join("").contains(text.words().list().join(""))
+}
+
+test "the penalties can be read on a chromosome that isn't the best" {
+  expect frame_after(demo.simulated_cross(), "c").text().contains("penalties: switch 4, error 3")
+}
+
+test "the names of a strawberry array's markers fit the usual window" {
+  shown =
+    cross.parse(small_text().replace(",m", ",AX-16651234").replace("\nS", "\nUCD-17C321P00-0"))
+  screen = frame_after(shown, "x").text()
+  expect screen.contains("UCD-17C321P00-04  AX-166512344 (30): read B, judged an error")
+  expect screen.contains("0 switches, 1 error, cost 3")
+  expect says(frame_after(shown, "sss"), "from AX-166512343 (20) to AX-166512344 (30)")
 }
