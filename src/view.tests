@@ -349,3 +349,43 @@ test "the names of a strawberry array's markers fit the usual window" {
   expect screen.contains("0 switches, 1 error, cost 3")
   expect says(frame_after(shown, "sss"), "from AX-166512343 (20) to AX-166512344 (30)")
 }
+
+type NameLength = Int where 1 <= it <= 30
+type UsualColumns = Int where 60 <= it <= 120
+type UsualRows = Int where 24 <= it <= 30
+type Keys = List<u8> where it.size <= 6
+
+test "in a usual window no caption is cut off, whatever the names and the keys" (
+  lengths: [NameLength; 4],
+  columns: UsualColumns,
+  rows: UsualRows,
+  switch: painting.Penalty,
+  error: painting.Penalty,
+  choices: Keys,
+) {
+  [seedling, marker, chromosome, value] =
+    lengths.map(length => "w".repeat(length)) else panic("there are four")
+  shown = cross.parse(
+    "id,fruit,{marker}1,{marker}2,{marker}3,{marker}4\n"
+      + ",,{chromosome}1,{chromosome}1,{chromosome}1,{chromosome}2\n"
+      + ",,12345678,23456789,34567890,12345678\n"
+      + "{seedling}1,{value},A,B,A,A\n{seedling}2,red,B,B,A,A\n"
+  )
+
+  keys = "hljc[]xrv"
+  var app = App.new(shown, Penalties { switch, error }), session = ui.Session.new((columns, rows))
+  for choice in choices {
+    session.send_keys("{Char(keys[choice % keys.size])}")
+    frame = render(edit session, edit app)
+    for text in [
+      "Chromosome {app.chromosome().name}",
+      captions.standing(app),
+      captions.best_region(app),
+      "{app.cross.seedlings[app.seedling]} {captions.reading(app)}",
+      captions.seedling(app),
+      "penalties: switch {switch}, error {error}",
+    ] {
+      expect says(frame, text)
+    }
+  }
+}
