@@ -1,6 +1,6 @@
 // What the screen shows, and what each key does.
 import extra/term_ui as ui
-import extra/tui { Key, Mods }
+import extra/tui { Key, Mods, Run }
 import ./app { App }
 import ./captions
 import ./cell { Cell }
@@ -9,8 +9,11 @@ import ./help
 import ./looks { Palette }
 import ./scene { Layout }
 
-// The text above and below the bars takes nine rows.
+// The text above and below the bars takes ten rows, unless it wraps.
 const min_rows = 11
+
+// This many of those rows are captions, which wrap if they're too long.
+const caption_count = 4
 
 // This runs again after every key, so the state changes only inside a handler.
 pub fn show(edit app: App, palette: Palette) {
@@ -20,10 +23,13 @@ pub fn show(edit app: App, palette: Palette) {
       return ui.text("Make the window taller, or press q to quit.")
     }
 
-    title(app, layout.columns)
-    ui.label(" {captions.best_region(app)}")
+    // The captions share the spare rows, so that the selected bar always has one.
+    caption_rows = 1 + (rows - min_rows) / caption_count
+    caption(title(app, layout.columns), caption_rows)
+    caption([Run { text: captions.best_region(app) }], caption_rows)
     ui.canvas((edit frame) => chart.draw(edit frame, app, layout, palette))
-    selection(app)
+    caption(selection(app), caption_rows)
+    caption(cost(app), caption_rows)
     legend(palette)
     ui.label(
       " ←→ pan  +- zoom  ↑↓ select  c chromosome  t trait  [] edges  ? help  q quit",
@@ -47,25 +53,35 @@ pub fn show(edit app: App, palette: Palette) {
   }
 }
 
-fn title(app: App, columns: Size) {
-  zoom = app.camera.shown_zoom(app.chromosome().markers, columns)
-  ui.row(gap: 2, padding: (1, 0), () => {
-    ui.label("Chromosome {app.chromosome().name}", style: looks.strong)
-    ui.label("{app.chromosome_index + 1}/{app.cross.chromosomes.size}", style: looks.muted)
-    ui.label("zoom {1 << zoom}×")
-    ui.label(captions.standing(app), style: looks.bracket)
-    ui.spacer()
-    ui.label("penalties: switch {app.penalties.switch}, error {app.penalties.error}")
-  })
+fn caption(take runs: List<Run>, max_rows: Size) {
+  ui.column(height: :at_most(max_rows), padding: (1, 0), () => ui.styled_text(runs))
 }
 
-fn selection(app: App) {
-  ui.row(gap: 2, padding: (1, 0), () => {
-    ui.label(app.cross.seedlings[app.seedling], style: looks.strong)
-    ui.label(captions.reading(app))
-    ui.spacer()
-    ui.label(captions.seedling(app))
-  })
+fn title(app: App, columns: Size) -> List<Run> {
+  zoom = app.camera.shown_zoom(app.chromosome().markers, columns)
+  [
+    Run { text: "Chromosome {app.chromosome().name}", style: looks.strong },
+    Run { text: "  {app.chromosome_index + 1}/{app.cross.chromosomes.size}", style: looks.muted },
+    Run { text: "  zoom {1 << zoom}×" },
+    Run { text: "  {captions.standing(app)}", style: looks.bracket },
+  ]
+}
+
+fn selection(app: App) -> List<Run> {
+  [
+    Run { text: app.cross.seedlings[app.seedling], style: looks.strong },
+    Run { text: "  {captions.reading(app)}" },
+  ]
+}
+
+fn cost(app: App) -> List<Run> {
+  [
+    Run { text: captions.seedling(app) },
+    Run {
+      text: "  penalties: switch {app.penalties.switch}, error {app.penalties.error}",
+      style: looks.muted,
+    },
+  ]
 }
 
 fn legend(palette: Palette) {

@@ -99,7 +99,7 @@ fn toss_up_cross() -> Cross {
 }
 
 test "in color, each ancestor has its own, and a toss-up or a switch has its own character" {
-  frame = frame_after(toss_up_cross(), "", (36, 24), :color)
+  frame = frame_after(toss_up_cross(), "", (36, 28), :color)
   expect glyphs(row_of(frame, "S2")[6..35]) == "▇▇▇▇▇▇▇▇░░░░░▇▇▇▇▇▇▇▇▇▇▇▇▇▇▇▇"
   expect colors(row_of(frame, "S2")[6..35]) == "ssssssss.....tttttttttttttttt"
   expect glyphs(row_of(frame, "S8")[6..35]) == "▇▇▇▇▇▇▇▇▒▒▒▒▒▒▒▒░░░░░▇▇▇▇▇▇▇▇"
@@ -109,7 +109,7 @@ test "in color, each ancestor has its own, and a toss-up or a switch has its own
 }
 
 test "without color, a toss-up has a character for each ancestor" {
-  screen = frame_after(toss_up_cross(), "", (36, 24)).text()
+  screen = frame_after(toss_up_cross(), "", (36, 28)).text()
   expect bar_on(screen, "S8") == "████████▓▓▓▓▓▓▓▓░░░░░────────"
   expect bar_on(screen, "S9") == "────────┄┄┄┄┄┄┄┄░░░░░████████"
 }
@@ -170,7 +170,7 @@ test "every reading can be seen at close zoom, however the markers are crowded" 
 fn outline(screen: Str) -> List<Text> {
   screen.lines().filter_map(line => {
     if line.contains("-") and line.contains(" of ") { return line.trim().cut_text("  ").0 }
-    if line.starts_with(" S") and not line.contains("cost") { line.words().first() } else { none }
+    if line.starts_with(" S") and not line.contains("): ") { line.words().first() } else { none }
   })
 }
 
@@ -202,9 +202,16 @@ test "a table with no traits can still be browsed" {
   expect outline(frame_after(shown, "tvg").text()) == ["all seedlings", "S1"]
 }
 
+// Returns the screen's rows from the fit track down, however many the captions above it take.
+fn from_fit_track(screen: Str) -> List<Text> {
+  lines = screen.lines()
+  top = lines.find_where(line => line.starts_with(" fit ")) else panic("no fit track in\n{screen}")
+  lines[top..].map(line => copy line)
+}
+
 test "brackets show the region, and the seedlings that define its edges" {
   screen = screen_after("", (36, 24))
-  expect screen.lines()[4..8] == [
+  expect from_fit_track(screen)[..4] == [
     " fit  ▃▃▃▃▅▅▅▅█████████████▅▅▅▅▃▃▃▃",
     "           S2 [━━━━━━━━━━━] S3",
     " fruit white  1-3 of 3    ]",
@@ -329,7 +336,8 @@ test "after any keys and resizes, the cursor is on the selected seedling's row" 
 
 test "where tied regions overlap, neither's line hides the other's bracket" {
   shown = cross.parse("id,t,a,b,c,d\n,,1,1,1,1\n,,1,2,3,4\nS1,y,A,A,B,B\n")
-  expect frame_after(shown, each("", "r"), (20, 24)).text().lines()[5] == "      [━━━[━━━]━━━]"
+  expect from_fit_track(frame_after(shown, each("", "r"), (20, 24)).text())[1]
+    == "      [━━━[━━━]━━━]"
 }
 
 // Whether the screen has all of a text, on one row or on several.
