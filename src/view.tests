@@ -397,3 +397,20 @@ test "in a usual window no caption is cut off, whatever the names and the keys" 
     }
   }
 }
+
+// Only the middle marker is ruled out, so one region ends there and another begins.
+fn split_cross() -> Cross {
+  cross.parse("id,t,a,b,c,d,e\n,,1,1,1,1,1\n,,1,2,3,4,5\nS1,y,A,A,B,A,A\nS2,y,A,A,A,A,A\n")
+}
+
+test "where one tied region ends and the next begins, neither's bracket is lost" {
+  screen = frame_after(split_cross(), each("sss", "sssr"), (24, 24)).text()
+  expect from_fit_track(screen)[1] == "      [━━━━━━━╋━━━━━━━]"
+}
+
+test "the pointer to the chosen region doesn't cover a tied one's bracket" {
+  expect from_fit_track(frame_after(split_cross(), "sssr+++^", (14, 24)).text())[1]
+    == "      [━━━━━━→"
+  expect from_fit_track(frame_after(split_cross(), "sss+++$", (14, 24)).text())[1]
+    == " ←    ━━━━━━]"
+}
