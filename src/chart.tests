@@ -224,25 +224,23 @@ fn Chart.expect_marks_in_order(self) {
 fn Chart.expect_brackets(self, stretches: [Stretch], chosen: Stretch) {
   row = drawn_row(@frame, bracket_row)
   (left, right) = @bracket_columns(chosen)
-  if @shows(left) { expect row[left].glyph == '[' and row[left].style.bold }
-  if @shows(right) { expect row[right].glyph == ']' and row[right].style.bold }
+  if @shows(left) { expect row[left].style.bold }
+  if @shows(right) { expect row[right].style.bold }
 
-  // A pointer to a region that's out of view covers one end of the row.
-  (is_before, is_after) = (right < @layout.left, left > @frame.columns - 2)
-  expect glyphs(row).contains("← region") == is_before
-  expect glyphs(row).contains("region →") == is_after
+  // A region that's out of view is pointed to, in words if no other could be under them.
+  expect glyphs(row).contains(if stretches.size > 1 { "←" } else { "← region" })
+    == (right < @layout.left)
+  expect glyphs(row).contains(if stretches.size > 1 { "→" } else { "region →" })
+    == (left > @frame.columns - 2)
+
+  // Every region shows all of its line and both of its brackets, as far as they're in view.
   pairs = stretches.map(tied => @bracket_columns(tied))
   for column, drawn in row {
-    if (is_before and column <= 8) or (is_after and column >= @frame.columns - 9) { continue }
     opens = @shows(column) and pairs.any(pair => pair.0 == column)
     closes = @shows(column) and pairs.any(pair => pair.1 == column)
-    if opens or closes {
-      expect (drawn.glyph == '[' and opens) or (drawn.glyph == ']' and closes)
-    } else {
-      expect drawn.glyph is not '[' | ']'
-      expect (drawn.glyph == '━')
-        == (@shows(column) and pairs.any(pair => pair.0 < column < pair.1))
-    }
+    is_inside = @shows(column) and pairs.any(pair => pair.0 < column < pair.1)
+    expect (drawn.glyph is '[' | '╋') == opens and (drawn.glyph is ']' | '╋') == closes
+    expect (drawn.glyph == '━') == (is_inside and not opens and not closes)
   }
 }
 
