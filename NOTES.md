@@ -24,7 +24,7 @@
 - Seedlings are split into those with one value of the trait, those with any other, and the unscored. The first value is the first in the table.
 - In each group, the seedlings at the edges come first, then the misfits, and then the rest by how near the region they switch.
 - The best chromosome is the one whose region has the most seedlings that surely fit, less its misfits. The program goes there at the start, and when the trait or its value changes.
-- Regions that tie are all bracketed. Where two brackets share a column, the chosen region's is drawn, and a pointer to a region that's out of view covers one end of the row. In a tie, the edge seedlings are marked only beside the bars, for one region at a time.
+- Regions that tie are all bracketed. Where one ends in the column where another begins, `╋` stands for both brackets. An arrow points to the chosen region if it's out of view. In a tie, the edge seedlings are marked only beside the bars, for one region at a time.
 - The zoom is close once there are four columns for each marker. Each marker then gets two columns of extra room, so the ruler isn't exactly to scale.
 - Further out, a column that holds any part of a switch's gap is drawn as uncertain, and errors aren't marked.
 - Nothing is saved, and the table is never changed. It exits with 0 after `q`, 1 for a table or a terminal that it can't use, 2 for a wrong option and 130 after Ctrl-C.

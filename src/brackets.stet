@@ -33,12 +33,27 @@ pub fn draw_regions(edit frame: Frame, row: Int, app: App, found: Finding, scene
   for tied in found.matches.regions { draw_pair(edit frame, row, tied, scene, looks.muted) }
   draw_pair(edit frame, row, chosen, scene, looks.bracket)
 
+  // Where one region ends and another begins, a cross stands for both brackets.
   (left, right) = bracket_columns(chosen, scene)
-  if right < 0 { frame.put(1, row, "← region", looks.bracket) }
-  if left >= scene.layout.columns { frame.put(frame.columns - 9, row, "region →", looks.bracket) }
+  pairs = found.matches.regions.map(tied => bracket_columns(tied, scene))
+  for column in Set.of(pairs.map(pair => pair.0)).intersection(Set.of(pairs.map(pair => pair.1))) {
+    style = if column == left or column == right { looks.bracket } else { looks.muted }
+    scene.put(edit frame, column, row, Look { glyph: "╋", style })
+  }
 
-  // A name would hide the brackets of another region, so with a tie only the bars are marked.
-  if found.matches.regions.size > 1 { return }
+  // Words would hide the other regions of a tie. Then the pointer is just an arrow in the margin,
+  // and the edge seedlings are only marked beside their bars.
+  is_tie = pairs.size > 1
+  if right < 0 {
+    frame.put(1, row, if is_tie { "←" } else { "← region" }, looks.bracket)
+  }
+
+  if left >= scene.layout.columns {
+    pointer = if is_tie { "→" } else { "region →" }
+    frame.put(frame.columns - tui.display_width(pointer), row, pointer, looks.bracket)
+  }
+
+  if is_tie { return }
   if 0 <= left < scene.layout.columns {
     end = scene.layout.left + left - 1
     names = list_within(names_with(app, role => role.is_left_edge), end - 1)

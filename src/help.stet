@@ -24,6 +24,7 @@ const terms: [(Str, Str)] = [
   ("toss-up", "an equally cheap painting has the other ancestor here"),
   ("misfit", "a seedling that has the wrong ancestor for its trait"),
   ("edge", "a seedling that fits the region, but not that bracket"),
+  ("╋", "one tied region ends here, and another begins"),
 ]
 
 // `children` handles the keys, since only those inside a dialog are heard.

@@ -287,7 +287,7 @@ test "a penalty stops at 1" {
 
 test "? opens the help, which fits the usual window, and Esc closes it" {
   expect screen_after("?").contains("pan by a marker")
-    and screen_after("?").contains("that bracket")
+    and screen_after("?").contains("another begins")
   expect screen_after("?\x1b") == screen_after("") and screen_after("?j?") == screen_after("")
 }
 
