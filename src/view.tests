@@ -414,3 +414,13 @@ test "the pointer to the chosen region doesn't cover a tied one's bracket" {
   expect from_fit_track(frame_after(split_cross(), "sss+++$", (14, 24)).text())[1]
     == " ←    ━━━━━━]"
 }
+
+test "a toss-up at the first marker shows, though there's no paint beside it" {
+  // Calling the A an error costs 3. A switch costs the same after one s, and less after two.
+  shown = cross.parse("id,a,b,c\n,1,1,1\n,1,2,3\nS1,A,B,B\n")
+  palette = each(Palette.all)
+  toss_up = frame_after(shown, "s", palette: palette)
+  sure = frame_after(shown, "ss", palette: palette)
+  expect row_of(toss_up, "S1") != row_of(sure, "S1")
+  expect toss_up.text().contains("read A, a toss-up\n") and sure.text().contains("read A\n")
+}
