@@ -4,7 +4,13 @@ import ./bar { Bar, Shade }
 import ./cross { Ancestor, Reading }
 
 // `reading` and `error` hold the ancestor that was recorded, whatever was painted.
-pub type Cell = paint(Shade) | reading(Ancestor, Shade) | error(Ancestor) | no_reading(Shade)
+pub type Cell = paint(Shade) | reading(Ancestor, Shade) | error(Ancestor, Shade) | no_reading(Shade)
+
+pub spec fn Cell.shade(self) -> Shade {
+  match self {
+    :paint(shade) | :reading(_, shade) | :error(_, shade) | :no_reading(shade) => shade
+  }
+}
 
 // Returns none if the column is beyond the ends of the chromosome.
 pub fn cell_at(bar: Bar, readings: [Reading], axis: Axis, column: Int) -> Cell? {
@@ -18,7 +24,7 @@ pub fn cell_at(bar: Bar, readings: [Reading], axis: Axis, column: Int) -> Cell? 
         some(recorded) => if bar.shades[2 * marker].ancestor() == recorded {
           result == Cell.reading(recorded, bar.shades[2 * marker])
         } else {
-          result == Cell.error(recorded)
+          result == Cell.error(recorded, bar.shades[2 * marker])
         }
       }
     }
@@ -61,5 +67,5 @@ pub fn cell_at(bar: Bar, readings: [Reading], axis: Axis, column: Int) -> Cell? 
   if not axis.is_close or spots.first % 2 == 1 { return :paint(shade) }
   marker = spots.first / 2
   recorded = readings[marker] else return :no_reading(shade)
-  if bar.is_error(marker, recorded) { :error(recorded) } else { :reading(recorded, shade) }
+  if bar.is_error(marker, recorded) { :error(recorded, shade) } else { :reading(recorded, shade) }
 }

@@ -44,16 +44,16 @@ fn style_of(shade: Shade) -> Style {
 
 pub fn cell_look(cell: Cell, palette: Palette) -> Look {
   // A reading is drawn as the letter that was recorded, and nothing else is drawn as a letter.
-  claim (result.glyph == "A") == (cell is :reading(:a, _) | :error(:a))
-  claim (result.glyph == "B") == (cell is :reading(:b, _) | :error(:b))
+  claim (result.glyph == "A") == (cell is :reading(:a, _) | :error(:a, _))
+  claim (result.glyph == "B") == (cell is :reading(:b, _) | :error(:b, _))
 
   // Errors stand out, even without color, and nothing else does.
-  claim result.style.reverse == (cell is :error(_))
+  claim result.style.reverse == (cell is :error(_, _))
 
   match cell {
     :paint(shade) => Look { glyph: glyph_of(shade, palette), style: style_of(shade) }
     :reading(recorded, shade) => Look { glyph: recorded.letter, style: style_of(shade) }
-    :error(recorded) => Look { glyph: recorded.letter, style: error_style }
+    :error(recorded, _) => Look { glyph: recorded.letter, style: error_style }
     :no_reading(:switch) => Look { glyph: glyph_of(:switch, palette), style: plain }
     :no_reading(shade) => Look { glyph: "·", style: style_of(shade) }
   }
@@ -71,4 +71,15 @@ pub proof fn shades_can_be_told_apart(one: Shade, another: Shade, palette: Palet
   claim (cell_look(:paint(one), :color).style.color
       == cell_look(:paint(another), :color).style.color)
     == (one.ancestor() == another.ancestor())
+}
+
+// Whatever two columns hold, a toss-up in one never looks like a sure shade in the other. That
+// doesn't depend on color.
+pub proof fn no_toss_up_looks_sure(doubtful: Cell, sure: Cell, palette: Palette) {
+  require doubtful.shade() is :toss_up(_), sure.shade() is :sure(_)
+
+  spec one = cell_look(doubtful, palette)
+  spec another = cell_look(sure, palette)
+  claim one.glyph != another.glyph
+    or Style { ..one.style, color: :usual } != Style { ..another.style, color: :usual }
 }

@@ -90,7 +90,7 @@ fn legend(palette: Palette) {
     (:paint(:sure(:b)), "B"),
     (:paint(:switch), "switch"),
     (:paint(:toss_up(:a)), "toss-up"),
-    (:error(:a), "error"),
+    (:error(:a, :sure(:b)), "error"),
     (:no_reading(:untested), "no reading"),
   ]
   ui.row(gap: 2, padding: (1, 0), () => {
