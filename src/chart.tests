@@ -185,6 +185,7 @@ fn Chart.expect_bar(self, name: Str, recorded: [Reading], sure: [Ancestor?]) {
     if is_at_marker and recorded[held[0] / 2] is some(reading) {
       expect "{drawn.glyph}" == reading.letter
       if agreed is not none { expect drawn.style.reverse == (agreed != reading) }
+      expect drawn.style.underline == (agreed is none)
     } else if is_at_marker {
       expect drawn.glyph == '·' or (drawn.glyph == '░' and agreed is none)
     } else if recorded.all(reading => reading is none) {

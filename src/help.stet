@@ -21,7 +21,7 @@ const keys: [(Str, Str)] = [
 ]
 
 const terms: [(Str, Str)] = [
-  ("toss-up", "an equally cheap painting has the other ancestor here"),
+  ("toss-up", "pale or underlined: the other ancestor costs the same"),
   ("misfit", "a seedling that has the wrong ancestor for its trait"),
   ("edge", "a seedling that fits the region, but not that bracket"),
   ("╋", "one tied region ends here, and another begins"),

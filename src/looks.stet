@@ -42,6 +42,11 @@ fn style_of(shade: Shade) -> Style {
   Style { color: color_of(ancestor) }
 }
 
+// A letter or a dot is the same character in every shade, so it's underlined in a toss-up.
+fn lettered(glyph: Str, shade: Shade, style: Style) -> Look {
+  Look { glyph, style: Style { ..style, underline: shade is :toss_up(_) } }
+}
+
 pub fn cell_look(cell: Cell, palette: Palette) -> Look {
   // A reading is drawn as the letter that was recorded, and nothing else is drawn as a letter.
   claim (result.glyph == "A") == (cell is :reading(:a, _) | :error(:a, _))
@@ -52,10 +57,10 @@ pub fn cell_look(cell: Cell, palette: Palette) -> Look {
 
   match cell {
     :paint(shade) => Look { glyph: glyph_of(shade, palette), style: style_of(shade) }
-    :reading(recorded, shade) => Look { glyph: recorded.letter, style: style_of(shade) }
-    :error(recorded, _) => Look { glyph: recorded.letter, style: error_style }
+    :reading(recorded, shade) => lettered(recorded.letter, shade, style_of(shade))
+    :error(recorded, shade) => lettered(recorded.letter, shade, error_style)
     :no_reading(:switch) => Look { glyph: glyph_of(:switch, palette), style: plain }
-    :no_reading(shade) => Look { glyph: "·", style: style_of(shade) }
+    :no_reading(shade) => lettered("·", shade, style_of(shade))
   }
 }
 
