@@ -112,3 +112,12 @@ test "where there's no color, A and B have different characters" {
   expect glyphs([row[10], row[30], row[40]]) == "█░─"
   expect row.all(drawn => drawn.style.color is :usual)
 }
+
+test "a letter that a spreadsheet didn't save as UTF-8 is reported with its line" {
+  run_as_written()
+  (before, after) = small_text().cut_text("red,B")
+  Fs.files["small.csv"] = concat([before, "ros", [0xe9], ",B", after else panic("S5 is red")])
+  expect main() == 1
+  expect Log.lines
+    == ["strawberry: small.csv, line 8: this isn't UTF-8, so save the table as UTF-8"]
+}
