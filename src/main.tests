@@ -121,3 +121,23 @@ test "a letter that a spreadsheet didn't save as UTF-8 is reported with its line
   expect Log.lines
     == ["strawberry: small.csv, line 8: this isn't UTF-8, so save the table as UTF-8"]
 }
+
+type SeedlingLine = Int where 4 <= it <= 10
+
+test "whatever byte spoils a reading, the table is refused with its line" (
+  byte: u8,
+  line: SeedlingLine,
+  uses_crlf: Bool,
+) {
+  run_as_written()
+  var contents = List<u8>()
+  for at, row in small_text().replace("white", "白").lines() {
+    contents.extend(row)
+    if at + 1 == line { contents.extend([byte, 'A']) }
+    contents.extend(if uses_crlf { "\r\n" } else { "\n" })
+  }
+
+  Fs.files["small.csv"] = contents
+  place = if byte == '\n' { line + 1 } else { line }
+  expect main() == 1 and Log.lines[0].starts_with("strawberry: small.csv, line {place}: ")
+}
