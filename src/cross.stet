@@ -39,6 +39,16 @@ data MarkerColumn { index: Size, marker: Marker }
 // What the first three rows say. `markers` is keyed by the name of the chromosome.
 data Heading { names: List<Text>, traits: List<Size>, markers: Map<Text, List<MarkerColumn>> }
 
+// Another encoding is refused, since telling which it is would be a guess.
+pub fn parse_file(contents: [u8]) -> Cross {
+  if contents.find_invalid_utf8() is some(offset) {
+    line = 1 + contents[..offset].count(byte => byte == '\n')
+    fail Mistake { line, message: "this isn't UTF-8, so save the table as UTF-8" }
+  }
+
+  parse(contents.utf8() else panic("it has no invalid bytes"))
+}
+
 pub fn parse(text: Str) -> Cross {
   var rows = csv.reader(text, csv.guess_separator(text))
   heading = read_heading(edit rows)

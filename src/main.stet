@@ -51,8 +51,8 @@ fn run_on_screen(edit app: App) -> ui.Ending {
 }
 
 fn load(file: cli.File) -> Cross {
-  text = io.read_text(file.path()) catch e { fail Failure { message: "{e}" } }
-  cross.parse(text) catch e {
+  contents = io.read(file.path()) catch e { fail Failure { message: "{e}" } }
+  cross.parse_file(contents) catch e {
     fail Failure { message: "{file}, line {e.line}: {system.unquoted_line(e.message)}" }
   }
 }
