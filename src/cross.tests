@@ -257,3 +257,9 @@ test "one slip anywhere in a table is refused, with its place" (
   (text, lines) = written(rows, dialect)
   expect complaint(text) == "{lines[at]}: {message}"
 }
+
+test "a no-break space around a cell is ignored like any other" {
+  read = parse("id,fruit,m1,m2\n,,1,1\u{a0}\n,,0,5\nS1,white\u{a0},A,B\nS2,\u{a0},A,B\n")
+  expect read.traits[0].scores == [some("white"), none]
+  expect read.chromosomes.size == 1
+}
