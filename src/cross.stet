@@ -3,6 +3,7 @@
 // The table's first three rows give each column's name, chromosome and position. The first column
 // names the seedlings, and any other column with no chromosome is a trait.
 import csv
+import unicode
 
 pub table Ancestor | letter: Str {
   a                | "A"
@@ -55,7 +56,7 @@ pub fn parse(text: Str) -> Cross {
   var cross = heading.empty_cross(), seen = Set<Text>()
   while next_filled_row(edit rows) {
     check_width(rows, heading.names.size)
-    name = rows.row[0].trim()
+    name = unicode.trim(rows.row[0])
     if name.is_empty() { fail mistake(rows, "the seedling has no name") }
     if seen.has(name) { fail mistake(rows, "seedling {name} is listed twice") }
     seen.add(name)
@@ -75,7 +76,7 @@ fn next_row(edit rows: csv.Reader) -> Bool {
 // Spreadsheets often begin or end with rows of empty cells.
 fn next_filled_row(edit rows: csv.Reader) -> Bool {
   while next_row(edit rows) {
-    if rows.row.any(cell => not cell.is_blank()) { return true }
+    if rows.row.any(cell => not unicode.trim(cell).is_empty()) { return true }
   }
 
   false
@@ -90,17 +91,17 @@ fn check_width(rows: csv.Reader, width: Size) {
 // Reads the row of chromosomes or of positions. An empty one isn't skipped, since that would take
 // the next row for it.
 fn read_map_row(edit rows: csv.Reader, width: Size, what: Str) -> List<Text> {
-  if not next_row(edit rows) or not rows.row[0].is_blank() {
+  if not next_row(edit rows) or not unicode.trim(rows.row[0]).is_empty() {
     fail mistake(rows, "expected a row of {what}, with its first cell empty")
   }
 
   check_width(rows, width)
-  rows.row.map(cell => copy cell.trim())
+  rows.row.map(cell => copy unicode.trim(cell))
 }
 
 fn read_heading(edit rows: csv.Reader) -> Heading {
   if not next_filled_row(edit rows) { fail mistake(rows, "the table is empty") }
-  names: List<Text> = rows.row.map(cell => copy cell.trim())
+  names: List<Text> = rows.row.map(cell => copy unicode.trim(cell))
   var seen = Set<Text>()
   for index in 1..names.size {
     name = names[index]
@@ -156,7 +157,7 @@ fn Heading.empty_cross(self) -> Cross {
 fn Cross.add_seedling(edit self, name: Str, heading: Heading, rows: csv.Reader) {
   @seedlings.push(name)
   for at, index in heading.traits {
-    cell = rows.row[index].trim()
+    cell = unicode.trim(rows.row[index])
     @traits[at].scores.push(if is_missing(cell) { none } else { cell })
   }
 
@@ -167,7 +168,7 @@ fn Cross.add_seedling(edit self, name: Str, heading: Heading, rows: csv.Reader) 
 }
 
 fn read_reading(rows: csv.Reader, column: MarkerColumn) -> Reading {
-  match rows.row[column.index].trim() {
+  match unicode.trim(rows.row[column.index]) {
     "A" => :a
     "B" => :b
     cell if is_missing(cell) => none

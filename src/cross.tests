@@ -97,7 +97,12 @@ table Missing | text: Str {
   empty       | ""
 }
 
-type Wrapping = bare | spaced | quoted
+table Wrapping   | before: Str | after: Str {
+  bare           | ""          | ""
+  spaced         | " "         | "  "
+  unicode_spaced | "\u{3000}"  | " \u{a0}"
+  quoted         | "\""        | "\""
+}
 
 // How a table is written. A row of empty cells may come before the heading, or before any seedling.
 data Dialect {
@@ -131,21 +136,19 @@ fn cells_of(columns: [Column], count: Count, missing: Missing) -> List<List<Text
   rows
 }
 
+fn Dialect.line_of(self, cells: [Text]) -> Text {
+  cells.map(cell => "{@wrapping.before}{cell}{@wrapping.after}").join(@separator.text)
+}
+
 // Returns the text, and the line that each row is on.
 fn written(rows: [List<Text>], dialect: Dialect) -> (Text, List<Int>) {
   var lines = List<Text>(), numbers = List<Int>()
   for at, row in rows {
     if (at == 0 and dialect.starts_with_empty_row) or dialect.empty_row_before.get(at - 3) == true {
-      lines.push(dialect.separator.text.repeat(rows[0].size - 1))
+      lines.push(dialect.line_of(rows[0].map(_ => Text())))
     }
 
-    cells = row.map(cell => match dialect.wrapping {
-      :bare => copy cell
-      :spaced => " {cell}  "
-      :quoted => "\"{cell}\""
-    })
-
-    lines.push(cells.join(dialect.separator.text))
+    lines.push(dialect.line_of(row))
     numbers.push(lines.size)
   }
 
