@@ -286,7 +286,9 @@ fn expect_chart(app: App, layout: Layout, seedlings: [Seedling]) {
   chart.expect_marks_in_order()
   expect app.finding()?.lead == stretches.filter_map(best => lead_in(modeled, best)).max()
   misfits = misfits_at(modeled, chosen.first, chosen.ancestor)
-  expect caption.contains("with {chosen.ancestor.letter}, {misfits} misfit")
+  expect caption.contains(
+    "{value else panic("a seedling is scored")} with {chosen.ancestor.letter}, {misfits} misfit"
+  )
   expect caption.contains(" in {tested}, from m{chosen.left} (")
     and caption.contains(" to m{chosen.right} (")
   expect caption.starts_with("Tie {app.region_index + 1}/{stretches.size}:") == (stretches.size > 1)

@@ -424,3 +424,31 @@ test "a toss-up at the first marker shows, though there's no paint beside it" {
   expect row_of(toss_up, "S1") != row_of(sure, "S1")
   expect toss_up.text().contains("read A, a toss-up\n") and sure.text().contains("read A\n")
 }
+
+test "a change of penalties can end a tie while its second region is chosen" {
+  expect screen_after("sssrSSS")
+    .contains("\n white with B, 0 misfits in 6, from m3 (20) to m6 (50)")
+}
+
+// Shows one chromosome, with its top seedling selected. The title is left out.
+fn rows_on(shown: Cross, chromosome: Str, keys: Str) -> List<List<Drawn>> {
+  is_open = frame_after(shown, "").text().contains("Chromosome {chromosome} ")
+  frame = frame_after(shown, "{if is_open { "" } else { "c" }}KK{keys}", palette: :color)
+  List.filled_by(frame.rows - 1, row => drawn_row(frame, row + 1))
+}
+
+test "a chromosome is shown the same, whatever is on the one before it" (
+  seedlings: Seedlings,
+  choices: Keys,
+) {
+  var text = "id,fruit,a,b,c,d,e,f,g\n,,1,1,1,2,2,2,2\n,,0,1,2,3,4,5,6\n"
+  for at, (score, recorded) in seedlings {
+    letters = recorded.map(reading => copy (reading?.letter else "-"))
+    text.add("S{at},{score?.name else "-"},{letters.join(",")}\n")
+  }
+
+  both = cross.parse(text)
+  alone = Cross { ..both, chromosomes: [both.chromosomes[1]] }
+  keys = choices.map(choice => "{Char("hljr[]xs"[choice % 8])}").join("")
+  expect rows_on(both, "2", keys) == rows_on(alone, "2", keys)
+}
