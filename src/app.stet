@@ -55,11 +55,32 @@ pub fn App.bar_of(self, seedling: Size) -> read Bar {
   @bars.value[@chromosome_index][seedling]
 }
 
-pub fn App.finding(self) -> read Finding? { @findings.value[@chromosome_index] }
+pub fn App.finding(self) -> read Finding? {
+  // The regions that are shown are this chromosome's.
+  spec bars = paint_all(@cross.value, @penalties)[@chromosome_index]
+  claim if result is some(found) {
+    found.matches == region.best_matches(bars, @grouping.groups, bars[0].shades.size)
+  }
+
+  @findings.value[@chromosome_index]
+}
+
 pub fn App.leaders(self) -> List<Size> { survey.leaders(@findings.value) }
-pub fn App.region(self) -> Region? { (try @finding()).matches.regions[@region_index] }
+
+pub fn App.region(self) -> Region? {
+  claim (result is none) == (@finding() is none)
+  claim if result is some(best) {
+    @finding() is some(found) and found.matches.regions.has(best)
+  }
+
+  (try @finding()).matches.regions[@region_index]
+}
 
 pub fn App.role_of(self, seedling: Size) -> Role {
+  // A seedling is marked for its own readings on this chromosome, and its own group.
+  spec own_bar = bar.paint(@chromosome().readings[seedling], @penalties)
+  claim if @region() is some(shown) { result == shown.role_of(own_bar, @grouping.groups[seedling]) }
+
   best = @region() else return Role {}
   best.role_of(@bar_of(seedling), @grouping.groups[seedling])
 }

@@ -25,6 +25,15 @@ pub fn Grouping.new(cross: Cross, trait_index: Size = 0, value_index: Size = 0) 
       }
   }
 
+  // It's the trait and the value that were asked for, and any score can be that value.
+  claim result.trait_index == trait_index and result.value_index == value_index
+  claim if not cross.traits.is_empty() {
+    result.trait_name == cross.traits[trait_index].name
+      and every score in cross.traits[trait_index].scores {
+        if score is some(known) { result.values.has(known) }
+      }
+  }
+
   if cross.traits.is_empty() {
     groups = List.filled(cross.seedlings.size, Group.unscored)
     return Grouping { trait_index, trait_name: "", values: [], value_index, groups }
