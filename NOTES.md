@@ -1,13 +1,8 @@
 # Notes
 
 ## Open questions about the spec
-- **What does the table look like?** The spec doesn't say. It's the comma-separated layout of R/qtl, which many breeders have, with the readings A, B and "none". A heterozygous reading (H) is refused, since it names no single ancestor.
-- **What if two paintings cost the same?** The bar shows one of them, and is shaded as a toss-up wherever another differs. A toss-up never counts against a region, so that an arbitrary choice can't narrow the brackets.
-- **What's painted beyond a seedling's first and last readings?** The nearest reading's paint runs on to the end, since a switch there would only add cost.
-- **What is "best matching"?** On a chromosome, it's where the fewest seedlings surely have the wrong ancestor for their trait. It's a count, and not a test of significance.
 - **Should a stretch count as a match when no seedling is sure there?** It does, since it has no misfits. If the last few markers of a chromosome have A and B swapped, every seedling switches in one gap, and that gap is bracketed with "0 misfits in 100" ahead of the gene's stretch with 1. Another chromosome is then called better. The alternative is to rank stretches by sure fits less misfits, as chromosomes are, but then a missing reading could narrow the brackets.
 - **Which scores mean "not scored"?** Only `-`, `NA` and an empty cell. `N/A`, `na` or `?` is a value like any other, so that seedling counts as not white. The alternative is a longer list, or an option.
-- **Should a group's heading give way to the brackets?** It's drawn over the copy of them on its own row, so that its words and numbers stay whole. The row of brackets above is never covered. The alternative is to move the heading aside as the view pans.
 
 ## Rules that must always hold
 1. No other way to paint a seedling costs less than its bar, under the penalties that I gave.
@@ -18,16 +13,20 @@
 6. A table that can't be read as it stands is refused with the place of the mistake, and is never guessed at.
 
 ## Other rules
+- The table has the layout of R/qtl, with the readings A, B and "none". A heterozygous reading (H) is refused, since it names no single ancestor.
 - A penalty is a whole number from 1 to 1,000. The distance between markers doesn't change what a switch costs.
-- Of equally cheap paintings, the bar shows the one that starts with A if it can, and puts off each switch for longest.
+- Of equally cheap paintings, the bar shows the one that starts with A if it can, and puts off each switch for longest. It's shaded as a toss-up wherever another differs. A toss-up is never a misfit, so that an arbitrary choice can't narrow the brackets.
+- Beyond a seedling's first and last readings, the nearest reading's paint runs on to the end, since a switch there would only add cost.
 - Markers are sorted by position, and keep the table's order at the same position. A position is a number from 0 up, with a decimal point and not a comma.
 - Spaces around a cell are ignored, including no-break ones. So are rows of empty cells, except where the row of chromosomes or of positions should be, which is a mistake. Names of seedlings and of columns can't repeat. Scores are compared exactly, so "White" isn't "white".
 - All three ways to write a missing reading are drawn as `·`, or as `░` inside a switch's gap.
 - A seedling with no reading on a chromosome isn't painted there, and isn't counted. Nor is an unscored one counted.
 - Seedlings are split into those with one value of the trait, those with any other, and the unscored. The first value is the first in the table.
 - In each group, the seedlings at the edges come first, then the misfits, and then the rest by how near the region they switch.
+- The best match on a chromosome is where the fewest seedlings surely have the wrong ancestor for their trait. It's a count, and not a test of significance.
 - The best chromosome is the one whose region has the most seedlings that surely fit, less its misfits. The program goes there at the start, and when the trait or its value changes.
 - Regions that tie are all bracketed. Where one ends in the column where another begins, `╋` stands for both brackets. An arrow points to the chosen region if it's out of view. In a tie, the edge seedlings are marked only beside the bars, for one region at a time.
+- A group's heading is drawn over the copy of the brackets on its own row, so that its words and numbers stay whole. The row of brackets above is never covered.
 - The zoom is close once there are four columns for each marker. Each marker then gets two columns of extra room, so the ruler isn't exactly to scale.
 - Further out, a column that holds any part of a switch's gap is drawn as uncertain, and errors aren't marked.
 - A name is cut to 14 columns beside its bar, and given in full below when it's selected. Captions wrap, and are cut short only if the window has too few rows for that.

@@ -25,7 +25,7 @@ test "markers are put in order, with their readings, and ties keep the table's o
 }
 
 test "a spreadsheet's export is read" {
-  separator = each(",", ";", "\t")
+  separator = each(",", ";", "\t", "|")
   text = "\u{feff}id,m1,m2,m3\r\n,1,1,1\r\n,0,1,2\r\n\"S 1\", A ,NA,\r\n,,,\r\n"
   read = parse(text.replace(",", separator))
   expect read.seedlings == ["S 1"] and read.chromosomes[0].readings == [readings("A--")]
@@ -89,6 +89,7 @@ table Separator | text: Str {
   comma         | ","
   semicolon     | ";"
   tab           | "\t"
+  bar           | "|"
 }
 
 table Missing | text: Str {
