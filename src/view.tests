@@ -452,3 +452,94 @@ test "a chromosome is shown the same, whatever is on the one before it" (
   keys = choices.map(choice => "{Char("hljr[]xs"[choice % 8])}").join("")
   expect rows_on(both, "2", keys) == rows_on(alone, "2", keys)
 }
+
+// A cross with one chromosome, whose markers are m1, m2 and so on, at 0, 10 and so on. Each
+// seedling is given as its fruit and its readings.
+fn cross_of(seedlings: [(Str, Str)]) -> Cross {
+  markers = seedlings[0].1.size
+  names = List.filled_by(markers, at => "m{at + 1}").join(",")
+  positions = List.filled_by(markers, at => "{10 * at}").join(",")
+  var text = "id,fruit,{names}\n,{",1".repeat(markers)}\n,,{positions}\n"
+  for at, (fruit, letters) in seedlings {
+    text.add("S{at + 1},{fruit},{letters.char_list().map(letter => "{letter}").join(",")}\n")
+  }
+
+  cross.parse(text)
+}
+
+// Returns the mark beside each of the first few seedlings, from S1 on, or a dot if it has none.
+fn marks(frame: tui.Frame, count: Size) -> Text {
+  List.filled_by(count, at => glyphs(row_of(frame, "S{at + 1}")[4..5]).replace(" ", ".")).join("")
+}
+
+// On chromosome 1, A and B are swapped from m7 on.
+fn swapped_cross() -> Cross {
+  cross.parse("""
+    id,fruit,m1,m2,m3,m4,m5,m6,m7,m8,m9,other
+    ,,1,1,1,1,1,1,1,1,1,2
+    ,,0,10,20,30,40,50,60,70,80,0
+    S1,white,B,B,B,B,B,B,A,A,A,A
+    S2,white,B,B,B,A,A,A,B,B,B,A
+    S3,white,B,B,B,B,B,B,A,A,A,B
+    S4,red,A,A,A,A,A,A,B,B,B,B
+    S5,red,A,A,A,B,B,B,A,A,A,B
+    S6,red,B,B,B,B,B,B,A,A,A,A
+    """)
+}
+
+test "the gap where markers are swapped isn't taken for the gene" {
+  frame = frame_after(swapped_cross(), "")
+  expect frame.text().contains("Chromosome 1  1/2  zoom 1×  best match")
+  expect frame.text().contains("\n white with B, 1 misfit in 6, from m1 (0) to m4 (30)")
+  expect marks(frame, 6) == ".]..]!"
+  expect frame_after(swapped_cross(), "c").text().contains("1 is better")
+}
+
+test "the fit track has ? where markers are swapped, at close zoom and further out" {
+  close = frame_after(swapped_cross(), "", (47, 24))
+  expect bar_on(close.text(), "S1") == "B────B────B────B────B───B░░░░A████A████A"
+  expect from_fit_track(close.text())[0] == " fit  ▅▅▅▅▅▅▅▅▅▅▅▅▅▅▅▁▁▁▁▁▁▁▁▁▁????▁▁▁▁▁▁▁▁▁▁▁"
+
+  far = frame_after(swapped_cross(), "", (24, 24))
+  expect bar_on(far.text(), "S1") == "──────────░░░████"
+  expect from_fit_track(far.text())[0] == " fit  ▅▅▅▅▅▅▅▁▁▁???▁▁▁▁"
+}
+
+test "a region runs over a blind gap, where the gene could still lie" {
+  white = ("white", "BBBAAA")
+  red = ("red", "AAABBB")
+  shown = cross_of([white, white, white, red, red, ("red", "BBBAAA")])
+  (first, second) = (frame_after(shown, ""), frame_after(shown, "r"))
+  expect first.text().contains("Tie 1/2: white with A, 1 misfit in 6, from m3 (20) to m6 (50)")
+  expect second.text().contains("Tie 2/2: white with B, 1 misfit in 6, from m1 (0) to m4 (30)")
+  expect marks(first, 6) == "[[[[[!" and marks(second, 6) == "]]]]]!"
+}
+
+test "a gap isn't blind if exactly half of the counted seedlings are sure" {
+  two: List<(Str, Str)> = [("white", "BBBAAA"), ("red", "AAAAAA")]
+  half = frame_after(cross_of(two + List.filled(each(0, 3), ("-", "BBBAAA"))), "").text()
+  expect half.contains("\n white with B, 0 misfits in 2, from m1 (0) to m4 (30)")
+  expect not from_fit_track(half)[0].contains("?")
+
+  fewer = frame_after(cross_of(two + [("white", "BBBAAA")]), "", (33, 24))
+  expect says(fewer, "white with B, 0 misfits in 3, from m1 (0) to m4 (30)")
+  expect bar_on(fewer.text(), "S1") == "B────B────B░░░░A████A████A"
+  expect from_fit_track(fewer.text())[0] == " fit  ███████████????▃▃▃▃▃▃▃▃▃▃▃"
+}
+
+test "a chromosome that's blind from end to end has no region, and isn't the best" {
+  shown = cross_of([("white", "AB"), ("red", "BA")])
+  frame = frame_after(shown, "", (60, 24))
+  expect frame.text().lines()[..2]
+    == [" Chromosome 1  1/1  zoom 1×", " No region: too few seedlings are sure here."]
+  expect from_fit_track(frame.text())[..3]
+    == [" fit  {"?".repeat(53)}", "", " fruit white  1-1 of 1"]
+  expect marks(frame, 2) == ".."
+  expect frame_after(shown, each("b", "r", "[", "]"), (60, 24)).text() == frame.text()
+}
+
+test "the help explains the fit track's ?" {
+  frame = frame_after(small_cross(), "?")
+  expect says(frame, "fewer than half of the seedlings are sure")
+  expect says(frame, "check for swapped markers")
+}
