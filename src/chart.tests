@@ -84,21 +84,35 @@ fn misfits_at(modeled: [Modeled], spot: Int, ancestor: Ancestor) -> Int {
   modeled.count(each => each.rules_out(spot, ancestor))
 }
 
+// A spot is blind if fewer than half of the `tested` seedlings are sure there.
+fn is_blind(modeled: [Modeled], tested: Int, spot: Int) -> Bool {
+  2 * modeled.count(each => each.has_value is not none and each.sure[spot] is not none) < tested
+}
+
+// Returns none if every spot is blind.
+fn fewest_misfits(modeled: [Modeled], tested: Int) -> Int? {
+  List
+    .filled_by(spot_count, spot => spot)
+    .filter(spot => not is_blind(modeled, tested, spot))
+    .flat_map(spot => [misfits_at(modeled, spot, :a), misfits_at(modeled, spot, :b)])
+    .min()
+}
+
 // A best stretch of spots, and the markers that its brackets should stand at.
 data Stretch { ancestor: Ancestor, first: Int, last: Int, left: Int, right: Int }
 
-fn best_stretches(modeled: [Modeled]) -> List<Stretch> {
+fn best_stretches(modeled: [Modeled], tested: Int, fewest: Int) -> List<Stretch> {
   counts = Ancestor.all.map(
     ancestor => List.filled_by(spot_count, spot => misfits_at(modeled, spot, ancestor))
   )
-  fewest = (counts[0] + counts[1]).min()
   var stretches = List<Stretch>()
   for at, ancestor in Ancestor.all {
     var first = 0
-    for run in counts[at].chunks_by(count => count == fewest) {
+    for run in counts[at].chunks_by(count => count <= fewest) {
       last = first + run.size - 1
-      if run[0] == fewest {
-        is_ruled_out = List.filled_by(marker_count, marker => counts[at][2 * marker] != fewest)
+      blind = List.filled_by(run.size, step => is_blind(modeled, tested, first + step))
+      if run[0] <= fewest and blind.has(false) {
+        is_ruled_out = List.filled_by(marker_count, marker => counts[at][2 * marker] > fewest)
         markers = List.filled_by(marker_count, marker => marker)
         left = markers.find_last_where(marker => 2 * marker < first and is_ruled_out[marker]) else 0
         right = markers.find_where(marker => 2 * marker > last and is_ruled_out[marker])
@@ -200,10 +214,16 @@ fn Chart.expect_bar(self, name: Str, recorded: [Reading], sure: [Ancestor?]) {
   }
 }
 
-// The track falls from full with no misfits to its lowest when half of those tested are.
+// The track falls from full with no misfits to its lowest when half of those tested are. It has a
+// question mark for any blind spot.
 fn Chart.expect_fit(self, modeled: [Modeled], tested: Int) {
   for column, drawn in drawn_row(@frame, fit_row) {
     if not @shows(column) { continue }
+    if @spots_in(column).any(spot => is_blind(modeled, tested, spot)) {
+      expect drawn.glyph == '?'
+      continue
+    }
+
     [with_a, with_b] = Ancestor.all.map(
       ancestor => @spots_in(column).map(spot => misfits_at(modeled, spot, ancestor)).min()
         else panic("a column in view has a spot")
@@ -279,13 +299,19 @@ fn expect_chart(app: App, layout: Layout, seedlings: [Seedling]) {
     return
   }
 
-  stretches = best_stretches(modeled)
+  chart.expect_fit(modeled, tested)
+  misfits = fewest_misfits(modeled, tested) else {
+    expect caption.starts_with("No region: too few seedlings are sure")
+    expect not chart.frame.text().chars.any(glyph => glyph is '[' | ']' | '!')
+    expect captions.standing(app).is_empty()
+    return
+  }
+
+  stretches = best_stretches(modeled, tested, misfits)
   chosen = stretches[app.region_index]
   chart.expect_brackets(stretches, chosen)
-  chart.expect_fit(modeled, tested)
   chart.expect_marks_in_order()
   expect app.finding()?.lead == stretches.filter_map(best => lead_in(modeled, best)).max()
-  misfits = misfits_at(modeled, chosen.first, chosen.ancestor)
   expect caption.contains(
     "{value else panic("a seedling is scored")} with {chosen.ancestor.letter}, {misfits} misfit"
   )

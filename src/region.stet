@@ -25,6 +25,26 @@ pub spec fn misfits(bars: [Bar], groups: [Group], ancestor: Ancestor, spot: Int)
   misfits(bars[..last], groups, ancestor, spot) + if is_misfit { 1 } else { 0 }
 }
 
+// How many scored seedlings have a reading on the chromosome.
+pub spec fn counted(bars: [Bar], groups: [Group]) -> Int {
+  if bars.size == 0 or bars.size > groups.size { return 0 }
+  last = bars.size - 1
+  counts = groups[last] is not :unscored and bars[last].shades[0] is not :untested
+  counted(bars[..last], groups) + if counts { 1 } else { 0 }
+}
+
+// How many scored seedlings are surely A or B at a spot.
+pub spec fn sure_at(bars: [Bar], groups: [Group], spot: Int) -> Int {
+  if bars.size == 0 or bars.size > groups.size { return 0 }
+  last = bars.size - 1
+  is_sure = groups[last] is not :unscored and bars[last].shades.get(spot) is some(:sure(_))
+  sure_at(bars[..last], groups, spot) + if is_sure { 1 } else { 0 }
+}
+
+pub spec fn is_blind(bars: [Bar], groups: [Group], spot: Int) -> Bool {
+  2 * sure_at(bars, groups, spot) < counted(bars, groups)
+}
+
 // The shade that makes a seedling in this group a misfit.
 fn wrong_shade(group: Group, ancestor: Ancestor) -> Shade? {
   match group {
@@ -110,6 +130,11 @@ pub fn best_matches(bars: [Bar], groups: [Group], spots: Size) -> Matches {
     region.first <= region.last < spots and every spot in region.first..region.last + 1 {
       misfits(bars, groups, region.ancestor, spot) == result.fewest
     }
+  }
+
+  // No region rests on doubt alone.
+  claim every region in result.regions {
+    any spot in region.first..region.last + 1 { not is_blind(bars, groups, spot) }
   }
 
   // The counts that the fit track draws are right too.

@@ -53,6 +53,22 @@ test "regions agree with a model that tries every painting" (
     seedlings.map(seedling => seedling.1),
     9,
   )
+  tested = seedlings.count(
+    ((recorded, group)) => group is not :unscored and recorded.any(reading => reading is not none)
+  )
+  is_clear = List.filled_by(9, spot => {
+    var sure = 0
+    for at, (_, group) in seedlings {
+      had = paintings[at].flat_map(painted => [painted[spot / 2], painted[(spot + 1) / 2]])
+      if group is not :unscored and had.all(ancestor => ancestor == had[0]) { sure += 1 }
+    }
+
+    2 * sure >= tested
+  })
+
+  expect found.regions.is_empty() == not is_clear.has(true)
+  expect found.regions.all(region => is_clear[region.first..=region.last].has(true))
+  fewest = some(found.fewest) else return
   for ancestor in Ancestor.all {
     for spot in 0..9 {
       var count = 0
@@ -69,7 +85,14 @@ test "regions agree with a model that tries every painting" (
       is_inside = found.regions.any(
         region => region.ancestor == ancestor and region.first <= spot <= region.last
       )
-      expect if is_inside { count == found.fewest } else { count > found.fewest }
+      is_beside = found.regions.any(
+        region => region.ancestor == ancestor and region.first - 1 <= spot <= region.last + 1
+      )
+      if is_inside {
+        expect if is_clear[spot] { count == fewest } else { count <= fewest }
+      } else if is_clear[spot] or is_beside {
+        expect count > fewest
+      }
     }
   }
 }

@@ -56,3 +56,22 @@ test "with no testing errors, simulated genes are between the brackets" {
 test "with testing errors, they're at most one marker outside" {
   expect_genes_found(demo.simulated_cross(each(1..=8)), 1)
 }
+
+// Every 50th score is wrong, so the gene's own stretch has more misfits than a swap's gap can.
+test "wherever swapped markers begin, the gene's chromosome is still the best" {
+  var simulated = demo.simulated_cross(each(1..=3))
+  home = demo.genes[0].chromosome
+  first_swapped = 5 * each(1..12)
+  for edit row in simulated.chromosomes[home].readings {
+    for edit reading in row[first_swapped..] { reading = reading.map(read => read.other()) }
+  }
+
+  var groups = Grouping.new(simulated).groups
+  for seedling in 0..groups.size by 50 {
+    groups[seedling] = if groups[seedling] is :with_value { :without_value } else { :with_value }
+  }
+
+  bars =
+    simulated.chromosomes.map(chromosome => chromosome.readings.map(row => bar.paint(row, usual)))
+  expect leaders(survey(bars, groups)) == [home]
+}
