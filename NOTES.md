@@ -1,16 +1,17 @@
 # Notes
 
 ## Open questions about the spec
-- **Should a stretch count as a match when no seedling is sure there?** It does, since it has no misfits. If the last few markers of a chromosome have A and B swapped, every seedling switches in one gap, and that gap is bracketed with "0 misfits in 100" ahead of the gene's stretch with 1. Another chromosome is then called better. The alternative is to rank stretches by sure fits less misfits, as chromosomes are, but then a missing reading could narrow the brackets.
+- **May a blind place in a region decide which chromosome is best?** It may, since chromosomes are compared at the clearest place anywhere in a region. That takes a blind place whose few sure seedlings agree better than the many elsewhere in the region, so it needs a poor match. The alternative is to compare only at places that aren't blind.
 - **Which scores mean "not scored"?** Only `-`, `NA` and an empty cell. `N/A`, `na` or `?` is a value like any other, so that seedling counts as not white. The alternative is a longer list, or an option.
 
 ## Rules that must always hold
 1. No other way to paint a seedling costs less than its bar, under the penalties that I gave.
 2. A switch is never drawn more exactly than my readings place it: the whole gap between the informative markers on either side is uncertain.
 3. At close zoom I can see every reading exactly as I recorded it, including those judged to be errors.
-4. No stretch matches the trait better than the bracketed one, and no stretch that matches as well is left out.
+4. Every region has a place where at least half of the counted seedlings are sure, and no such place outside the regions matches as well.
 5. The seedlings named at a bracket are exactly those that rule out the marker at that edge but not the stretch just inside it.
 6. A table that can't be read as it stands is refused with the place of the mistake, and is never guessed at.
+7. On a chromosome with no blind place, the regions are exactly the stretches with the fewest misfits, each as long as it can be.
 
 ## Other rules
 - The table has the layout of R/qtl, with the readings A, B and "none". A heterozygous reading (H) is refused, since it names no single ancestor.
@@ -23,7 +24,10 @@
 - A seedling with no reading on a chromosome isn't painted there, and isn't counted. Nor is an unscored one counted.
 - Seedlings are split into those with one value of the trait, those with any other, and the unscored. The first value is the first in the table.
 - In each group, the seedlings at the edges come first, then the misfits, and then the rest by how near the region they switch.
-- The best match on a chromosome is where the fewest seedlings surely have the wrong ancestor for their trait. It's a count, and not a test of significance.
+- A place is a marker, or the gap between two. It's blind if fewer than half of the seedlings counted on that chromosome are surely A or B there. Exactly half isn't blind. Swapped markers are never guessed at or repaired.
+- The best match on a chromosome is the fewest misfits at any place that isn't blind, and that's the number in the caption. It's a count, and not a test of significance.
+- A region is a stretch, as long as it can be, with at most that many misfits for one ancestor at every place, and at least one place that isn't blind. The misfits on the two sides of a blind gap may be different seedlings, so more can be marked `!` than the caption counts.
+- If every place is blind, there's no region, the caption says that too few seedlings are sure, and that chromosome is never the best. Its fit track is still drawn.
 - The best chromosome is the one whose region has the most seedlings that surely fit, less its misfits. The program goes there at the start, and when the trait or its value changes.
 - Regions that tie are all bracketed. Where one ends in the column where another begins, `╋` stands for both brackets. An arrow points to the chosen region if it's out of view. In a tie, the edge seedlings are marked only beside the bars, for one region at a time.
 - A group's heading is drawn over the copy of the brackets on its own row, so that its words and numbers stay whole. The row of brackets above is never covered.

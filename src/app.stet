@@ -65,15 +65,23 @@ pub fn App.finding(self) -> read Finding? {
   @findings.value[@chromosome_index]
 }
 
-pub fn App.leaders(self) -> List<Size> { survey.leaders(@findings.value) }
+pub fn App.leaders(self) -> List<Size> {
+  // A chromosome with no region is never the best.
+  claim every at in result {
+    @findings.value[at] is some(found) and not found.matches.regions.is_empty()
+  }
+
+  survey.leaders(@findings.value)
+}
 
 pub fn App.region(self) -> Region? {
-  claim (result is none) == (@finding() is none)
+  claim (result is not none) == (@finding() is some(found) and not found.matches.regions.is_empty())
   claim if result is some(best) {
     @finding() is some(found) and found.matches.regions.has(best)
   }
 
-  (try @finding()).matches.regions[@region_index]
+  regions = (try @finding()).matches.regions
+  if regions.is_empty() { none } else { regions[@region_index] }
 }
 
 pub fn App.role_of(self, seedling: Size) -> Role {
@@ -198,7 +206,7 @@ pub fn App.go_to_best_chromosome(edit self) {
 // Goes to the middle of the region, or of the next one if several tie.
 pub fn App.go_to_region(edit self) {
   count = @finding()?.matches.regions.size else return
-  @choose_region((@region_index + 1) % count)
+  if count > 0 { @choose_region((@region_index + 1) % count) }
 }
 
 pub type Side = left | right

@@ -10,22 +10,28 @@ import ./survey { Finding }
 const levels = ["▁", "▂", "▃", "▄", "▅", "▆", "▇", "█"]
 
 // A column is full if no seedling is a misfit, and lowest if half are, as they would be by chance.
-// It has the color of the ancestor that the value comes with.
+// It has the color of the ancestor that the value comes with. One that holds a blind spot is a `?`.
 pub fn draw_profile(edit frame: Frame, row: Int, found: Finding, scene: Scene) {
   if scene.layout.left > "fit".size + 1 { frame.put(1, row, "fit", looks.muted) }
+  tested = found.matches.tested
   for column in 0..scene.layout.columns {
     spots = scene.viewport.axis.spots_in(scene.viewport.start + column) else continue
+    if found.matches.blind[spots.first..=spots.last].has(true) {
+      scene.put(edit frame, column, row, Look { glyph: "?", style: looks.strong })
+      continue
+    }
+
     with_a = found.matches.with_a[spots.first..=spots.last].min() else panic("it has a spot")
     with_b = found.matches.with_b[spots.first..=spots.last].min() else panic("it has a spot")
     ancestor: Ancestor = if with_a <= with_b { :a } else { :b }
-    level = (found.tested - 2 * min(with_a, with_b)) * (levels.size - 1) / found.tested
+    level = (tested - 2 * min(with_a, with_b)) * (levels.size - 1) / tested
     scene.put(edit frame, column, row, Look { glyph: levels[level], style: looks.faded(ancestor) })
   }
 }
 
 // Draws every region that ties for best, and names the seedlings at the edges of the chosen one.
 pub fn draw_regions(edit frame: Frame, row: Int, app: App, found: Finding, scene: Scene) {
-  chosen = found.matches.regions[app.region_index]
+  chosen = app.region() else return
   for tied in found.matches.regions { draw_line(edit frame, row, tied, scene, looks.muted) }
   draw_line(edit frame, row, chosen, scene, looks.bracket)
 

@@ -25,6 +25,10 @@ const terms: [(Str, Str)] = [
   ("misfit", "a seedling that has the wrong ancestor for its trait"),
   ("edge", "a seedling that fits the region, but not that bracket"),
   ("╋", "one tied region ends here, and another begins"),
+  (
+    "? on fit track",
+    "blind: fewer than half of the seedlings are sure here, so check for swapped markers",
+  ),
 ]
 
 // `children` handles the keys, since only those inside a dialog are heard.

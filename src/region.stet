@@ -2,7 +2,8 @@
 //
 // Suppose that the trait's value comes with one ancestor's copy of some spot. A seedling is a
 // misfit there if its bar surely contradicts that. One that's uncertain could go either way, so it
-// isn't.
+// isn't. So where few seedlings are sure, having few misfits says nothing. A spot is blind if fewer
+// than half are, and a region may run over such a spot, but can't be made of them alone.
 import ./bar { Bar, Shade }
 import ./cross { Ancestor }
 import ./grouping { Group }
@@ -70,11 +71,23 @@ fn count_misfits(bars: [Bar], groups: [Group], ancestor: Ancestor, spots: Size) 
   counts
 }
 
-spec fn is_whole_run(counts: [Int], fewest: Int, region: Region) -> Bool {
+fn count_tested(bars: [Bar], groups: [Group]) -> Int {
+  require bars.size == groups.size
+  claim result == counted(bars, groups)
+
+  var tested = 0
+  for seedling, bar in bars {
+    if bar.is_tested() and groups[seedling] is not :unscored { tested += 1 }
+  }
+
+  tested
+}
+
+spec fn is_whole_run(counts: [Int], most: Int, region: Region) -> Bool {
   region.first <= region.last < counts.size
-    and (every spot in region.first..region.last + 1 { counts[spot] == fewest })
-    and (region.first == 0 or counts[region.first - 1] != fewest)
-    and (region.last + 1 == counts.size or counts[region.last + 1] != fewest)
+    and (every spot in region.first..region.last + 1 { counts[spot] <= most })
+    and (region.first == 0 or counts[region.first - 1] > most)
+    and (region.last + 1 == counts.size or counts[region.last + 1] > most)
 }
 
 pub spec fn is_covered(regions: [Region], ancestor: Ancestor, spot: Int) -> Bool {
@@ -83,33 +96,36 @@ pub spec fn is_covered(regions: [Region], ancestor: Ancestor, spot: Int) -> Bool
   }
 }
 
-// Returns each run of spots that have `fewest` misfits.
-fn runs(counts: [Int], fewest: Int, ancestor: Ancestor) -> List<Region> {
+// Returns each run of spots that have at most `most` misfits, unless it's blind from end to end.
+fn runs(counts: [Int], blind: [Bool], most: Int, ancestor: Ancestor) -> List<Region> {
+  require blind.size == counts.size
   claim every region in result {
-    region.ancestor == ancestor and is_whole_run(counts, fewest, region)
+    region.ancestor == ancestor
+      and is_whole_run(counts, most, region)
+      and any spot in region.first..region.last + 1 { not blind[spot] }
   }
 
   claim every spot in 0..counts.size {
-    if counts[spot] == fewest { is_covered(result, ancestor, spot) }
+    if counts[spot] <= most and not blind[spot] { is_covered(result, ancestor, spot) }
   }
 
   var regions = List<Region>(), first: Size = 0
   for at, count in counts {
-    invariant every spot in first..at { counts[spot] == fewest }
-    invariant if at < counts.size and counts[at] == fewest {
-      first == 0 or counts[first - 1] != fewest
+    invariant every spot in first..at { counts[spot] <= most }
+    invariant if at < counts.size and counts[at] <= most {
+      first == 0 or counts[first - 1] > most
     } else {
       first == at
     }
 
     invariant every spot in 0..first {
-      if counts[spot] == fewest { is_covered(regions, ancestor, spot) }
+      if counts[spot] <= most and not blind[spot] { is_covered(regions, ancestor, spot) }
     }
 
-    if count != fewest {
+    if count > most {
       first = at + 1
-    } else if counts.get(at + 1) != fewest {
-      regions.push(Region { ancestor, first, last: at })
+    } else if at + 1 == counts.size or counts[at + 1] > most {
+      if blind[first..at + 1].has(false) { regions.push(Region { ancestor, first, last: at }) }
       first = at + 1
     }
   }
@@ -117,19 +133,53 @@ fn runs(counts: [Int], fewest: Int, ancestor: Ancestor) -> List<Region> {
   regions
 }
 
-// How well each spot of a chromosome matches. `with_a` counts its misfits if the value comes with
-// ancestor A, and `with_b` if it comes with B. `regions` are all the stretches that have `fewest`.
-pub data Matches { with_a: List<Int>, with_b: List<Int>, fewest: Int, regions: List<Region> }
+// Returns none if every spot is blind.
+fn fewest_misfits(with_a: [Int], with_b: [Int], blind: [Bool]) -> Int? {
+  require with_a.size == blind.size, with_b.size == blind.size
+  claim every spot in 0..blind.size {
+    blind[spot] or (result is some(least) and least <= with_a[spot] and least <= with_b[spot])
+  }
+
+  claim if result is some(least) {
+    any spot in 0..blind.size { not blind[spot] and least == min(with_a[spot], with_b[spot]) }
+  }
+
+  var fewest: Int? = none
+  for at in 0..blind.size {
+    if blind[at] { continue }
+    here = min(with_a[at], with_b[at])
+    fewest = min(fewest else here, here)
+  }
+
+  fewest
+}
+
+// How well each spot of a chromosome matches.
+pub data Matches {
+  tested: Int,        // the scored seedlings that have a reading on this chromosome
+  with_a: List<Int>,  // each spot's misfits, if the value comes with ancestor A
+  with_b: List<Int>,
+  blind: List<Bool>,
+  fewest: Int?,  // among the spots that aren't blind, if there are any
+  regions: List<Region>,
+}
 
 pub fn best_matches(bars: [Bar], groups: [Group], spots: Size) -> Matches {
   require spots > 0, bars.size == groups.size, bars.all(bar => bar.shades.size == spots)
 
-  // There's always a region, and it has the stated number of misfits all the way along.
-  claim result.regions.size > 0
+  // There's a region and a number of misfits, unless every spot is blind.
+  claim result.regions.is_empty() == every spot in 0..spots { is_blind(bars, groups, spot) }
+  claim result.regions.is_empty() == (result.fewest is none)
+
+  // A region has the stated number of misfits all the way along, or fewer where it's blind.
   claim every region in result.regions {
-    region.first <= region.last < spots and every spot in region.first..region.last + 1 {
-      misfits(bars, groups, region.ancestor, spot) == result.fewest
-    }
+    region.first <= region.last < spots
+      and result.fewest is some(fewest)
+      and every spot in region.first..region.last + 1 {
+        misfits(bars, groups, region.ancestor, spot) == fewest
+          or (is_blind(bars, groups, spot)
+            and misfits(bars, groups, region.ancestor, spot) < fewest)
+      }
   }
 
   // No region rests on doubt alone.
@@ -137,25 +187,31 @@ pub fn best_matches(bars: [Bar], groups: [Group], spots: Size) -> Matches {
     any spot in region.first..region.last + 1 { not is_blind(bars, groups, spot) }
   }
 
-  // The counts that the fit track draws are right too.
+  // What the fit track draws is right too.
+  claim result.tested == counted(bars, groups)
   claim result.with_a.size == spots and result.with_b.size == spots and every spot in 0..spots {
     result.with_a[spot] == misfits(bars, groups, :a, spot)
       and result.with_b[spot] == misfits(bars, groups, :b, spot)
   }
 
-  // Every spot outside the regions matches worse.
+  claim result.blind.size == spots
+    and every spot in 0..spots { result.blind[spot] == is_blind(bars, groups, spot) }
+
+  // Every spot outside the regions is blind, or matches worse.
   claim every ancestor: Ancestor {
     every spot in 0..spots {
       is_covered(result.regions, ancestor, spot)
-        or misfits(bars, groups, ancestor, spot) > result.fewest
+        or is_blind(bars, groups, spot)
+        or (result.fewest is some(fewest) and misfits(bars, groups, ancestor, spot) > fewest)
     }
   }
 
-  // A region doesn't stop until it has to.
+  // A region doesn't stop until it has to, even at a blind spot.
   claim every region in result.regions {
-    (region.first == 0 or misfits(bars, groups, region.ancestor, region.first - 1) > result.fewest)
+    result.fewest is some(fewest)
+      and (region.first == 0 or misfits(bars, groups, region.ancestor, region.first - 1) > fewest)
       and (region.last + 1 == spots
-        or misfits(bars, groups, region.ancestor, region.last + 1) > result.fewest)
+        or misfits(bars, groups, region.ancestor, region.last + 1) > fewest)
   }
 
   // Each bracket's marker is the spot just outside the region, so it matches worse, unless the
@@ -165,10 +221,17 @@ pub fn best_matches(bars: [Bar], groups: [Group], spots: Size) -> Matches {
       and (region.last + 1 == spots or 2 * region.right_marker() == region.last + 1)
   }
 
+  tested = count_tested(bars, groups)
   with_a = count_misfits(bars, groups, :a, spots)
   with_b = count_misfits(bars, groups, :b, spots)
-  fewest = (with_a + with_b).min() else panic("there's at least one spot")
-  regions = runs(with_a, fewest, :a) + runs(with_b, fewest, :b)
+  prove every spot in 0..spots { sure_at(bars, groups, spot) == with_a[spot] + with_b[spot] } by {
+    sure_is_one_misfit(bars, groups, spot)
+  }
+
+  blind = List.filled_by(spots, spot => 2 * (with_a[spot] + with_b[spot]) < tested)
+  fewest = fewest_misfits(with_a, with_b, blind)
+    else return Matches { tested, with_a, with_b, blind, fewest: none, regions: [] }
+  regions = runs(with_a, blind, fewest, :a) + runs(with_b, blind, fewest, :b)
   prove every region in regions {
     (region.first == 0 or region.first % 2 == 1)
       and (region.last + 1 == spots or region.last % 2 == 1)
@@ -182,7 +245,16 @@ pub fn best_matches(bars: [Bar], groups: [Group], spots: Size) -> Matches {
     }
   }
 
-  Matches { with_a, with_b, fewest, regions }
+  Matches { tested, with_a, with_b, blind, fewest, regions }
+}
+
+// A scored seedling that's sure is a misfit for exactly one ancestor.
+proof fn sure_is_one_misfit(bars: [Bar], groups: [Group], spot: Int) {
+  decreases bars.size
+  claim sure_at(bars, groups, spot)
+    == misfits(bars, groups, :a, spot) + misfits(bars, groups, :b, spot)
+
+  if bars.size > 0 { sure_is_one_misfit(bars[..bars.size - 1], groups, spot) }
 }
 
 // A seedling that's sure in a space is sure at the markers beside it too, so a region can't end at

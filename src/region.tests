@@ -68,7 +68,7 @@ test "regions agree with a model that tries every painting" (
 
   expect found.regions.is_empty() == not is_clear.has(true)
   expect found.regions.all(region => is_clear[region.first..=region.last].has(true))
-  fewest = some(found.fewest) else return
+  fewest = found.fewest else return
   for ancestor in Ancestor.all {
     for spot in 0..9 {
       var count = 0

@@ -3,14 +3,13 @@ import ./bar { Bar }
 import ./grouping { Group }
 import ./region { Matches, Region }
 
-// `tested` counts the scored seedlings that have a reading on this chromosome.
-//
 // `lead` is how many more seedlings surely fit than surely don't, at the clearest spot in a region.
 // Chromosomes are compared by that and not by misfits, or one that's hardly been tested would win.
-pub data Finding { matches: Matches, tested: Int, lead: Int }
+// It's none if there's no region.
+pub data Finding { matches: Matches, lead: Int? }
 
-// `bars` are by chromosome, and then by seedling. A chromosome has no finding if `tested` would
-// be 0.
+// `bars` are by chromosome, and then by seedling. A chromosome has no finding if no scored seedling
+// has a reading on it.
 pub fn survey(bars: [List<Bar>], groups: [Group]) -> List<Finding?> {
   // Each chromosome's regions come from its own bars.
   claim result.size == bars.size and every at, its_bars in bars {
@@ -19,30 +18,36 @@ pub fn survey(bars: [List<Bar>], groups: [Group]) -> List<Finding?> {
     }
   }
 
+  // Only a chromosome that has a region has a lead.
+  claim every each in result {
+    if each is some(found) { (found.lead is none) == found.matches.regions.is_empty() }
+  }
+
   bars.map(its_bars => finding(its_bars, groups))
 }
 
 fn finding(bars: [Bar], groups: [Group]) -> Finding? {
-  var tested = 0
-  for seedling, bar in bars {
-    if bar.is_tested() and groups[seedling] is not :unscored { tested += 1 }
-  }
-
-  if tested == 0 { return none }
   matches = region.best_matches(bars, groups, bars[0].shades.size)
+  if matches.tested == 0 { return none }
+  lead = matches.regions.map(best => lead_in(matches, best)).max()
+  Finding { matches, lead }
+}
+
+fn lead_in(matches: Matches, best: Region) -> Int {
   var lead = 0
-  for best in matches.regions {
+  for spot in best.first..=best.last {
     // A seedling that's a misfit for one ancestor surely fits the other.
-    for spot in best.first..=best.last {
-      lead = max(lead, (matches.with_a[spot] - matches.with_b[spot]).abs())
-    }
+    lead_of_b = matches.with_a[spot] - matches.with_b[spot]
+    lead = max(lead, if best.ancestor is :b { lead_of_b } else { -lead_of_b })
   }
 
-  Finding { matches, tested, lead }
+  lead
 }
 
 // Returns the chromosomes that have the greatest lead. There are several if they tie.
 pub fn leaders(findings: [Finding?]) -> List<Size> {
+  claim every at in result { at < findings.size and findings[at]?.lead is not none }
+
   greatest = findings.filter_map(found => found?.lead).max() else return []
   var indexes = List<Size>()
   for at, found in findings {

@@ -15,8 +15,24 @@ test "a chromosome that's hardly been tested doesn't win for having no misfits" 
     two_and_two,
   )
   expect findings.map(found => found?.lead) == [none, some(1), some(2)]
-  expect findings.map(found => found?.tested) == [none, some(1), some(4)]
+  expect findings.map(found => found?.matches.tested) == [none, some(1), some(4)]
   expect leaders(findings) == [2]
+}
+
+test "misfits at a blind spot in a region don't add to its lead" {
+  // Three fit A and two don't, except at the last marker, where the three are toss-ups.
+  bars = ["AAB", "AAB", "AAB", "BBB", "BBB"].map(row => bar.paint(readings(row), Penalties {
+    switch: 3,
+    error: 3,
+  }))
+
+  found = finding(bars, List.filled(5, Group.with_value)) else panic("they're all tested")
+  expect found.matches.regions == [Region { ancestor: :a, first: 0, last: 4 }] and found.lead == 1
+}
+
+test "a chromosome that's blind from end to end loses even to one with no lead" {
+  findings = survey([bars_of(["AB", "AB", "BA", "BA"]), bars_of(["A", "B", "A", "B"])], two_and_two)
+  expect findings.map(found => found?.lead) == [none, some(0)] and leaders(findings) == [1]
 }
 
 test "chromosomes can tie" {
