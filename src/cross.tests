@@ -267,3 +267,8 @@ test "a no-break space around a cell is ignored like any other" {
   expect read.traits[0].scores == [some("white"), none]
   expect read.chromosomes.size == 1
 }
+
+test "H isn't a missing reading" {
+  expect complaint(small_text().replace("B,-,A", "B,H,A"))
+    == `6: the reading at m5 is "H", but has to be A, B or -`
+}

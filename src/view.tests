@@ -543,3 +543,21 @@ test "the help explains the fit track's ?" {
   expect says(frame, "fewer than half of the seedlings are sure")
   expect says(frame, "check for swapped markers")
 }
+
+// The screen for the small example, with one piece of its text changed.
+fn screen_with(before: Str, after: Str) -> Text {
+  frame_after(cross.parse(small_text().replace(before, after)), "").text()
+}
+
+test "a seedling that's scored N/A isn't scored, and doesn't pull a bracket in" {
+  screen = screen_with("S7,-", "S7,{each("N/A", "n/a", "na", "#N/A", "?")}")
+  expect screen.contains("white with B, 0 misfits in 6, from m3 (20) to m6 (50)")
+  expect screen == screen_after("")
+}
+
+test "any other score is a value" {
+  expect outline(screen_with("S7,-", "S7,none")).join(", ")
+    == "fruit white, S2, S3, S1, fruit not white, S7, S5, S6, S4"
+}
+
+test "a reading of #N/A is missing" { expect screen_with("B,-,A", "B,#N/A,A") == screen_after("") }
