@@ -1,4 +1,4 @@
-import ./helpers { readings, small_text }
+import ./helpers { Missing, readings, small_text }
 
 const heading = "id,fruit,m1,m2\n,,1,1\n,,0,5\n"
 
@@ -70,6 +70,10 @@ table Score      | text: Str {
   capital_white  | "White"
   two_words      | "pale red"
   like_a_reading | "A"
+  the_word_none  | "none"
+  starts_like_na | "navy"
+  unsure         | "red?"
+  negative       | "-1"
 }
 
 // These don't sort as their texts do, and some are one position written in two ways.
@@ -90,12 +94,6 @@ table Separator | text: Str {
   semicolon     | ";"
   tab           | "\t"
   bar           | "|"
-}
-
-table Missing | text: Str {
-  dash        | "-"
-  na          | "NA"
-  empty       | ""
 }
 
 table Wrapping   | before: Str | after: Str {
@@ -126,9 +124,9 @@ fn cells_of(columns: [Column], count: Count, missing: Missing) -> List<List<Text
   for at, column in columns {
     cells: List<Text> = match column {
       :scores(scores) =>
-        [column_name(at), "", ""] + scores.map(score => copy (score?.text else missing.text))
+        [column_name(at), "", ""] + scores.map(score => copy (score?.text else missing.text()))
       :marker(home, place, recorded) => [column_name(at), home.name, place.written]
-        + recorded.map(reading => copy (reading?.letter else missing.text))
+        + recorded.map(reading => copy (reading?.letter else missing.text()))
     }
 
     for row in 0..rows.size { rows[row].push(cells[row]) }

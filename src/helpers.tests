@@ -16,6 +16,24 @@ pub fn readings(letters: Str) -> List<Reading> {
   })
 }
 
+pub table Spelling | text: Str {
+  empty            | ""
+  dash             | "-"
+  question         | "?"
+  na               | "NA"
+  slashed          | "N/A"
+  excel            | "#N/A"
+}
+
+// One way to write that a score or a reading is missing.
+pub data Missing { spelling: Spelling, has_small_n: Bool, has_small_a: Bool }
+
+pub fn Missing.text(self) -> Text {
+  @spelling.text
+    .replace("N", if @has_small_n { "n" } else { "N" })
+    .replace("A", if @has_small_a { "a" } else { "A" })
+}
+
 // The slow model of a painting's cost, written from the spec's words.
 pub fn plain_cost(recorded: [Reading], painted: [Ancestor], penalties: Penalties) -> Int {
   var switches = 0, errors = 0

@@ -1,7 +1,9 @@
 // A Session runs the view with no terminal.
 import ./cross { Cross }
 import ./demo
-import ./helpers { Drawn, drawn_row, glyphs, row_of, small_cross, small_text, strawberry, teal }
+import ./helpers {
+  Drawn, Missing, drawn_row, glyphs, row_of, small_cross, small_text, strawberry, teal,
+}
 import ./painting { Penalties }
 
 const usual = Penalties { switch: 4, error: 3 }
@@ -561,3 +563,35 @@ test "any other score is a value" {
 }
 
 test "a reading of #N/A is missing" { expect screen_with("B,-,A", "B,#N/A,A") == screen_after("") }
+
+// All that a screen says of the match: the title, the caption, the fit track, the brackets, and the
+// marks of the first `count` seedlings.
+fn verdict(shown: Cross, keys: Str, count: Size) -> (List<Text>, Text) {
+  frame = frame_after(shown, keys, (80, 30))
+  above_bars = frame.text().lines().split_where(line => line.starts_with(" fruit "))[0]
+  (above_bars.map(line => copy line), marks(frame, count))
+}
+
+type Scored = List<(Score, [cross.Reading; 7])> where 1 <= it.size <= 4
+type Unscored = List<(Missing, [cross.Reading; 7])> where 1 <= it.size <= 4
+
+fn line_for(name: Str, score: Str, recorded: [cross.Reading]) -> Text {
+  "{name},{score},{recorded.map(reading => copy (reading?.letter else "-")).join(",")}\n"
+}
+
+test "a seedling whose score is missing never counts for or against a region" (
+  scored: Scored,
+  unscored: Unscored,
+  choices: Keys,
+) {
+  heading = "id,fruit,a,b,c,d,e,f,g\n,,1,1,1,1,1,2,2\n,,0,1,2,3,4,5,6\n"
+  var rows = "", extra_rows = ""
+  for at, (score, recorded) in scored { rows.add(line_for("S{at + 1}", score.name, recorded)) }
+  for at, (missing, recorded) in unscored {
+    extra_rows.add(line_for("U{at}", missing.text(), recorded))
+  }
+
+  keys = choices.map(choice => "{Char("cbrvs[]"[choice % 7])}").join("")
+  expect verdict(cross.parse(heading + extra_rows + rows), keys, scored.size)
+    == verdict(cross.parse(heading + rows), keys, scored.size)
+}
