@@ -2,7 +2,6 @@
 
 ## Open questions about the spec
 - **May a blind place in a region decide which chromosome is best?** It may, since chromosomes are compared at the clearest place anywhere in a region. That takes a blind place whose few sure seedlings agree better than the many elsewhere in the region, so it needs a poor match. The alternative is to compare only at places that aren't blind.
-- **Which scores mean "not scored"?** Only `-`, `NA` and an empty cell. `N/A`, `na` or `?` is a value like any other, so that seedling counts as not white. The alternative is a longer list, or an option.
 
 ## Rules that must always hold
 1. No other way to paint a seedling costs less than its bar, under the penalties that I gave.
@@ -12,6 +11,7 @@
 5. The seedlings named at a bracket are exactly those that rule out the marker at that edge but not the stretch just inside it.
 6. A table that can't be read as it stands is refused with the place of the mistake, and is never guessed at.
 7. On a chromosome with no blind place, the regions are exactly the stretches with the fewest misfits, each as long as it can be.
+8. A seedling whose score is missing never counts for or against a region.
 
 ## Other rules
 - The table has the layout of R/qtl, with the readings A, B and "none". A heterozygous reading (H) is refused, since it names no single ancestor.
@@ -19,8 +19,9 @@
 - Of equally cheap paintings, the bar shows the one that starts with A if it can, and puts off each switch for longest. It's shaded as a toss-up wherever another differs. A toss-up is never a misfit, so that an arbitrary choice can't narrow the brackets.
 - Beyond a seedling's first and last readings, the nearest reading's paint runs on to the end, since a switch there would only add cost.
 - Markers are sorted by position, and keep the table's order at the same position. A position is a number from 0 up, with a decimal point and not a comma.
-- Spaces around a cell are ignored, including no-break ones. So are rows of empty cells, except where the row of chromosomes or of positions should be, which is a mistake. Names of seedlings and of columns can't repeat. Scores are compared exactly, so "White" isn't "white".
-- All three ways to write a missing reading are drawn as `·`, or as `░` inside a switch's gap.
+- Spaces around a cell are ignored, including no-break ones. So are rows of empty cells, except where the row of chromosomes or of positions should be, which is a mistake. Names of seedlings and of columns can't repeat. Scores are compared exactly, so "White" isn't "white", and "none" is a value.
+- The spellings of a missing cell may mix their cases, so `Na` is missing too.
+- However a missing reading is written, it's drawn as `·`, or as `░` inside a switch's gap.
 - A seedling with no reading on a chromosome isn't painted there, and isn't counted. Nor is an unscored one counted.
 - Seedlings are split into those with one value of the trait, those with any other, and the unscored. The first value is the first in the table.
 - In each group, the seedlings at the edges come first, then the misfits, and then the rest by how near the region they switch.

@@ -142,7 +142,11 @@ fn parse_position(cell: Str) -> F64? {
   if 0.0 <= position <= F64.max_value() { position } else { none }
 }
 
-fn is_missing(cell: Str) -> Bool { cell is "" | "-" | "NA" }
+const missing_spellings = ["", "-", "?", "NA", "N/A", "#N/A"]
+
+fn is_missing(cell: Str) -> Bool {
+  missing_spellings.any(spelling => cell.equals_no_case_ascii(spelling))
+}
 
 fn Heading.empty_cross(self) -> Cross {
   Cross {
