@@ -595,3 +595,22 @@ test "a seedling whose score is missing never counts for or against a region" (
   expect verdict(cross.parse(heading + extra_rows + rows), keys, scored.size)
     == verdict(cross.parse(heading + rows), keys, scored.size)
 }
+
+// The legend and the key hints.
+fn last_two_rows(frame: tui.Frame) -> List<Text> {
+  frame.text().lines().last_items(2).map(line => copy line)
+}
+
+test "a narrow window still says how to get help and quit, and cuts no item short" {
+  shown = demo.simulated_cross()
+  expect last_two_rows(frame_after(shown, "", (80, 24))) == [
+    " █ A  ─ B  ░ switch  ▓ toss-up  A error  · no reading  [] edge  ! misfit",
+    " ←→ pan  +- zoom  ↑↓ select  c chromosome  t trait  [] edges  ? help  q quit",
+  ]
+  expect last_two_rows(frame_after(shown, "", (60, 24))) == [
+    " █ A  ─ B  ░ switch  ▓ toss-up  A error  · no reading",
+    " ←→ pan  +- zoom  ↑↓ select  c chromosome  ? help  q quit",
+  ]
+  expect last_two_rows(frame_after(shown, "", (40, 24)))
+    == [" █ A  ─ B  ░ switch  ▓ toss-up  A error", " ←→ pan  +- zoom  ? help  q quit"]
+}
