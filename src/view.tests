@@ -614,3 +614,19 @@ test "a narrow window still says how to get help and quit, and cuts no item shor
   expect last_two_rows(frame_after(shown, "", (40, 24)))
     == [" █ A  ─ B  ░ switch  ▓ toss-up  A error", " ←→ pan  +- zoom  ? help  q quit"]
 }
+
+fn items_in(row: Str) -> List<Text> { row.trim().split_text("  ").map(item => copy item) }
+
+test "at any width, the legend and the hints lose only whole items, and only for lack of room" {
+  (columns, rows) = (each(8..=80), each(min_rows, 24))
+  wide = last_two_rows(frame_after(small_cross(), "", (120, rows)))
+  for at, row in last_two_rows(frame_after(small_cross(), "", (columns, rows))) {
+    (all_items, shown) = (items_in(wide[at]), items_in(row))
+    expect shown == all_items.filter(item => shown.has(item))
+
+    // They go from the right, except that help and quit go last.
+    by_need = all_items.sorted_by(item => item is not "? help" | "q quit")
+    expect by_need[..shown.size].all(item => shown.has(item))
+    if by_need.get(shown.size) is some(next) { expect "{row}  {next}".char_count() > columns }
+  }
+}
