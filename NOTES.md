@@ -35,4 +35,5 @@
 - The zoom is close once there are four columns for each marker. Each marker then gets two columns of extra room, so the ruler isn't exactly to scale.
 - Further out, a column that holds any part of a switch's gap is drawn as uncertain, and errors aren't marked.
 - A name is cut to 14 columns beside its bar, and given in full below when it's selected. Captions wrap, and are cut short only if the window has too few rows for that.
+- In a narrow window, the legend and the key hints leave out whole items from the right, and never cut one. "q quit" and then "? help" are the last to go.
 - Nothing is saved, and the table is never changed. It exits with 0 after `q`, 1 for a table or a terminal that it can't use, 2 for a wrong option and 130 after Ctrl-C.

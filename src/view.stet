@@ -30,11 +30,8 @@ pub fn show(edit app: App, palette: Palette) {
     ui.canvas((edit frame) => chart.draw(edit frame, app, layout, palette))
     caption(selection(app), caption_rows)
     caption(cost(app), caption_rows)
-    legend(palette)
-    ui.label(
-      " ←→ pan  +- zoom  ↑↓ select  c chromosome  t trait  [] edges  ? help  q quit",
-      style: looks.muted,
-    )
+    legend(palette, columns)
+    key_hints(columns)
     camera_keys(edit app, layout.columns)
     seedling_keys(edit app, rows)
     chromosome_keys(edit app)
@@ -84,7 +81,13 @@ fn cost(app: App) -> List<Run> {
   ]
 }
 
-fn legend(palette: Palette) {
+// One entry of the legend or of the key hints. It's shown whole, or left out.
+type Item = List<Run>
+
+const item_margin = " "
+const item_gap = "  "
+
+fn legend(palette: Palette, columns: Size) {
   entries: [(Cell, Str)] = [
     (:paint(:sure(:a)), "A"),
     (:paint(:sure(:b)), "B"),
@@ -93,18 +96,39 @@ fn legend(palette: Palette) {
     (:error(:a, :sure(:b)), "error"),
     (:no_reading(:untested), "no reading"),
   ]
-  ui.row(gap: 2, padding: (1, 0), () => {
-    for (cell, meaning) in entries { legend_entry(looks.cell_look(cell, palette), meaning) }
-    legend_entry(looks.Look { glyph: "[]", style: looks.bracket }, "edge")
-    legend_entry(looks.Look { glyph: "!", style: looks.bracket }, "misfit")
-  })
+  items = entries.map(((cell, meaning)) => legend_item(looks.cell_look(cell, palette), meaning)) + [
+    legend_item(looks.Look { glyph: "[]", style: looks.bracket }, "edge"),
+    legend_item(looks.Look { glyph: "!", style: looks.bracket }, "misfit"),
+  ]
+  item_row(items[..count_fitting(items, columns)])
 }
 
-fn legend_entry(look: looks.Look, meaning: Str) {
-  ui.row(gap: 1, () => {
-    ui.label(look.glyph, style: look.style)
-    ui.label(meaning, style: looks.muted)
-  })
+fn legend_item(look: looks.Look, meaning: Str) -> Item {
+  [Run { text: look.glyph, style: look.style }, Run { text: " {meaning}", style: looks.muted }]
+}
+
+fn key_hints(columns: Size) {
+  usual = ["←→ pan", "+- zoom", "↑↓ select", "c chromosome", "t trait", "[] edges"].map(hint)
+  last_to_go = ["? help", "q quit"].map(hint)
+  count = count_fitting(last_to_go + usual, columns)
+  item_row(usual[..max(count - last_to_go.size, 0)] + last_to_go.first_items(count))
+}
+
+fn hint(text: Str) -> Item { [Run { text, style: looks.muted }] }
+
+// Returns how many items, from the first on, `item_row` has room to show whole.
+fn count_fitting(items: [Item], columns: Size) -> Size {
+  var end = item_margin.size - item_gap.size
+  for at, item in items {
+    end += item_gap.size + item.sum(run => tui.display_width(run.text))
+    if end > columns { return at }
+  }
+
+  items.size
+}
+
+fn item_row(items: [Item]) {
+  ui.styled_text([Run { text: item_margin }] + items.join([Run { text: item_gap }]), wraps: false)
 }
 
 fn is_typed(char: Char) -> Bool { ui.is_pressed(:char(char)) }
