@@ -149,6 +149,8 @@ pub fn Bar.shade_across(self, first: Size, last: Size) -> Shade {
   var shade = @shades[first]
   for spot in first + 1..last + 1 {
     invariant (shade is :switch) == any done in first..spot { @shades[done] is :switch }
+
+    // One doubtful spot is enough to make the whole stretch doubtful.
     invariant (shade is :sure(_)) == every done in first..spot { @shades[done] is :sure(_) }
     invariant shade is :switch
       or every done in first..spot { @shades[done].ancestor() == shade.ancestor() }
@@ -238,6 +240,7 @@ fn shade_spots(readings: [Reading], calls: [Call]) -> List<Shade> {
       }
     }
 
+    // The first reading's paint runs back to the start.
     invariant every first in 0..marker {
       if readings[first] is not none and (every before in 0..first { readings[before] is none }) {
         every spot in 0..2 * first { shades[spot] == shades[2 * first] }

@@ -224,9 +224,9 @@ pub fn best_matches(bars: [Bar], groups: [Group], spots: Size) -> Matches {
   tested = count_tested(bars, groups)
   with_a = count_misfits(bars, groups, :a, spots)
   with_b = count_misfits(bars, groups, :b, spots)
-  prove every spot in 0..spots { sure_at(bars, groups, spot) == with_a[spot] + with_b[spot] } by {
-    sure_is_one_misfit(bars, groups, spot)
-  }
+
+  // A scored seedling that's sure is a misfit for exactly one ancestor.
+  prove every spot in 0..spots { sure_at(bars, groups, spot) == with_a[spot] + with_b[spot] }
 
   blind = List.filled_by(spots, spot => 2 * (with_a[spot] + with_b[spot]) < tested)
   fewest = fewest_misfits(with_a, with_b, blind)
@@ -246,15 +246,6 @@ pub fn best_matches(bars: [Bar], groups: [Group], spots: Size) -> Matches {
   }
 
   Matches { tested, with_a, with_b, blind, fewest, regions }
-}
-
-// A scored seedling that's sure is a misfit for exactly one ancestor.
-proof fn sure_is_one_misfit(bars: [Bar], groups: [Group], spot: Int) {
-  decreases bars.size
-  claim sure_at(bars, groups, spot)
-    == misfits(bars, groups, :a, spot) + misfits(bars, groups, :b, spot)
-
-  if bars.size > 0 { sure_is_one_misfit(bars[..bars.size - 1], groups, spot) }
 }
 
 // A seedling that's sure in a space is sure at the markers beside it too, so a region can't end at
