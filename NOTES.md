@@ -1,7 +1,7 @@
 # Notes
 
 ## Open questions about the spec
-- **May a blind place in a region decide which chromosome is best?** It may, since chromosomes are compared at the clearest place anywhere in a region. That takes a blind place whose few sure seedlings agree better than the many elsewhere in the region, so it needs a poor match. The alternative is to compare only at places that aren't blind.
+- **May a blind place in a region decide which chromosome is best?** It may, since chromosomes are compared at the clearest place anywhere in a region. It only matters where a blind place's sure fits, less its misfits, are more than at every other place in the region, and they're always under half of the counted seedlings. The alternative is to compare only at places that aren't blind.
 
 ## Rules that must always hold
 1. No other way to paint a seedling costs less than its bar, under the penalties that I gave.
