@@ -14,7 +14,7 @@
 8. A seedling whose score is missing never counts for or against a region.
 
 ## Other rules
-- The table has the layout of R/qtl, with the readings A, B and "none". A heterozygous reading (H) is refused, since it names no single ancestor.
+- The table has the layout of R/qtl, and a reading is A, B or missing. A heterozygous reading (H) is refused, since it names no single ancestor.
 - A penalty is a whole number from 1 to 1,000. The distance between markers doesn't change what a switch costs.
 - Of equally cheap paintings, the bar shows the one that starts with A if it can, and puts off each switch for longest. It's shaded as a toss-up wherever another differs. A toss-up is never a misfit, so that an arbitrary choice can't narrow the brackets.
 - Beyond a seedling's first and last readings, the nearest reading's paint runs on to the end, since a switch there would only add cost.
