@@ -1,7 +1,7 @@
 # Notes
 
 ## Open questions about the spec
-- **May a blind place in a region decide which chromosome is best?** It may, since chromosomes are compared at the clearest place anywhere in a region. It only matters where a blind place's sure fits, less its misfits, are more than at every other place in the region, and they're always under half of the counted seedlings. The alternative is to compare only at places that aren't blind.
+- **May the slack's caption wrap, as the other captions do?** It doesn't, since the outer brackets and their caption may take only two rows. If it's too long for its row, it leaves out the positions, or else the markers' names, or else both. The alternative is to keep it whole, and take more rows from the bars in a narrow window or with long names.
 
 ## Rules that must always hold
 1. No other way to paint a seedling costs less than its bar, under the penalties that I gave.
@@ -12,6 +12,9 @@
 6. A table that can't be read as it stands is refused with the place of the mistake, and is never guessed at.
 7. On a chromosome with no blind place, the regions are exactly the stretches with the fewest misfits, each as long as it can be.
 8. A seedling whose score is missing never counts for or against a region.
+9. The outer brackets hold every region, and every place that isn't blind and is within the slack of the fewest misfits. More slack never narrows them.
+10. The sheet has exactly the seedlings that the screen counts to retest, with my readings and never the painted ones.
+11. No file that already exists is ever changed.
 
 ## Other rules
 - The table has the layout of R/qtl, and a reading is A, B or missing. A heterozygous reading (H) is refused, since it names no single ancestor.
@@ -24,16 +27,23 @@
 - However a missing reading is written, it's drawn as `·`, or as `░` inside a switch's gap.
 - A seedling with no reading on a chromosome isn't painted there, and isn't counted. Nor is an unscored one counted.
 - Seedlings are split into those with one value of the trait, those with any other, and the unscored. The first value is the first in the table.
-- In each group, the seedlings at the edges come first, then the misfits, and then the rest by how near the region they switch.
+- In each group, the seedlings at the edges come first, then the misfits, then those marked `*`, and then the rest. Within each of those, they go by how near the region they switch.
 - A place is a marker, or the gap between two. It's blind if fewer than half of the seedlings counted on that chromosome are surely A or B there. Exactly half isn't blind. Swapped markers are never guessed at or repaired.
 - The best match on a chromosome is the fewest misfits at any place that isn't blind, and that's the number in the caption. It's a count, and not a test of significance.
 - A region is a stretch, as long as it can be, with at most that many misfits for one ancestor at every place, and at least one place that isn't blind. The misfits on the two sides of a blind gap may be different seedlings, so more can be marked `!` than the caption counts.
 - If every place is blind, there's no region, the caption says that too few seedlings are sure, and that chromosome is never the best. Its fit track is still drawn.
-- The best chromosome is the one whose region has the most seedlings that surely fit, less its misfits. The program goes there at the start, and when the trait or its value changes.
+- The best chromosome is the one whose region has the most seedlings that surely fit, less its misfits, at any one place, which may be blind. The program goes there at the start, and when the trait or its value changes.
 - Regions that tie are all bracketed. Where one ends in the column where another begins, `╋` stands for both brackets. An arrow points to the chosen region if it's out of view. In a tie, the edge seedlings are marked only beside the bars, for one region at a time.
+- The slack is a whole number from 0 to 1,000. Changing it changes no bar, region, edge or best chromosome, and leaves the view and the selection where they are.
+- The outer brackets stand at the leftmost and rightmost markers that would bracket a region, for either ancestor, if the fewest misfits plus the slack were allowed. A chromosome has one pair, or none if it has no region.
+- The outer brackets have a row of their own, and their caption has the next. Where a region's brackets are drawn a column wider, so are they. If the selected bar would be left with no row, the caption is left out, and then they are.
+- A seedling is to retest for the first of these that applies: it's an `edge` of any of the chromosome's regions, it's a `misfit` in any, or its bar isn't surely one ancestor from `{` to `}`, which is `unscored` or `uncertain`. One with no reading on the chromosome never is, and nor is any where there's no region.
+- In a tie, an edge or a misfit of another region than the chosen one is marked `*`.
+- The sheet is the first of retest-1.csv, retest-2.csv and so on that nothing in the current folder is named. Its cells are as the table has them, less the spaces around them, so nothing is added to one that a spreadsheet would take for a formula.
+- What `w` did is shown in place of the selected bar's cost and the penalties, until the next key.
 - A group's heading is drawn over the copy of the brackets on its own row, so that its words and numbers stay whole. The row of brackets above is never covered.
 - The zoom is close once there are four columns for each marker. Each marker then gets two columns of extra room, so the ruler isn't exactly to scale.
 - Further out, a column that holds any part of a switch's gap is drawn as uncertain, and errors aren't marked.
-- A name is cut to 14 columns beside its bar, and given in full below when it's selected. Captions wrap, and are cut short only if the window has too few rows for that.
-- In a narrow window, the legend and the key hints leave out whole items from the right, and never cut one. "q quit" and then "? help" are the last to go.
-- Nothing is saved, and the table is never changed. It exits with 0 after `q`, 1 for a table or a terminal that it can't use, 2 for a wrong option and 130 after Ctrl-C.
+- A name is cut to 14 columns beside its bar, and given in full below when it's selected. Captions other than the slack's wrap, and are cut short only if the window has too few rows for that.
+- In a narrow window, the legend and the key hints leave out whole items from the right, and never cut one. "q quit" and then "? help" are the last to go. If the legend has no room for `*` or `{}`, they're explained beside the slack's caption, where they fit.
+- Nothing is saved but the sheets. It exits with 0 after `q`, 1 for a table or a terminal that it can't use, 2 for a wrong option and 130 after Ctrl-C.
