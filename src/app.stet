@@ -3,6 +3,7 @@ import ./bar { Bar }
 import ./camera { Camera, Viewport }
 import ./cross { Chromosome, Cross }
 import ./grouping { Group, Grouping }
+import ./outer { Outer, Slack }
 import ./painting { Penalties, Penalty }
 import ./panes { Pane }
 import ./region { Region, Role }
@@ -12,6 +13,7 @@ import ./survey { Finding }
 pub type App {
   pub readonly cross: Frozen<Cross>,
   pub readonly penalties: Penalties,
+  pub readonly slack: Slack,
   bars: Frozen<List<List<Bar>>>,  // by chromosome, and then by seedling
   pub readonly grouping: Frozen<Grouping>,
   findings: Frozen<List<Finding?>>,  // by chromosome
@@ -26,13 +28,21 @@ pub type App {
   claim @bars.value == paint_all(@cross.value, @penalties)
   claim @findings.value == survey.survey(@bars.value, @grouping.groups)
 
-pub fn App.new(take cross: Cross, penalties: Penalties) -> App {
-  claim result.penalties == penalties
+pub fn App.new(take cross: Cross, penalties: Penalties, slack: Slack = outer.usual_slack) -> App {
+  claim result.penalties == penalties and result.slack == slack
 
   bars = paint_all(cross, penalties)
   grouping = Frozen.of(Grouping.new(cross))
   findings = Frozen.of(survey.survey(bars, grouping.groups))
-  var app = App { cross: Frozen.of(cross), penalties, bars: Frozen.of(bars), grouping, findings }
+  var app = App {
+    cross: Frozen.of(cross),
+    penalties,
+    slack,
+    bars: Frozen.of(bars),
+    grouping,
+    findings,
+  }
+
   app.open_leader()
   app
 }
@@ -83,6 +93,8 @@ pub fn App.region(self) -> Region? {
   regions = (try @finding()).matches.regions
   if regions.is_empty() { none } else { regions[@region_index] }
 }
+
+pub fn App.outer(self) -> Outer? { outer.find((try @finding()).matches, @slack) }
 
 pub fn App.role_of(self, seedling: Size) -> Role {
   // A seedling is marked for its own readings on this chromosome, and its own group.
@@ -148,6 +160,9 @@ pub fn App.step_penalties(edit self, switch: Int, error: Int) {
   @region_index = 0
   @arrange()
 }
+
+// It does nothing if the slack would go out of range.
+pub fn App.step_slack(edit self, step: Int) { @slack = Slack.of(@slack + step) else return }
 
 pub fn App.next_trait(edit self) { @regroup(@grouping.next_trait(@cross.value)) }
 pub fn App.next_value(edit self) { @regroup(@grouping.next_value(@cross.value)) }

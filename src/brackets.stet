@@ -3,6 +3,7 @@ import extra/tui { Frame, Style }
 import ./app { App }
 import ./cross { Ancestor }
 import ./looks { Look }
+import ./outer { Outer }
 import ./region { Region, Role }
 import ./scene { Scene }
 import ./survey { Finding }
@@ -120,6 +121,30 @@ fn bracket_columns(best: Region, scene: Scene) -> (Int, Int) {
   } else {
     (left, right + 1)
   }
+}
+
+// The outer brackets have a row to themselves, since they can share a column with a region's.
+pub fn draw_outer(edit frame: Frame, row: Int, wider: Outer, found: Finding, scene: Scene) {
+  (left, right) = outer_columns(wider, found.matches.regions, scene)
+  for column in max(left, 0)..min(right, scene.layout.columns) {
+    scene.put(edit frame, column, row, Look { glyph: "╌", style: looks.muted })
+  }
+
+  scene.put(edit frame, left, row, Look { glyph: "\{", style: looks.bracket })
+  scene.put(edit frame, right, row, Look { glyph: "}", style: looks.bracket })
+}
+
+// Where a region's brackets are drawn a column wider, these move out with them. So both show, even
+// if their markers share a column.
+fn outer_columns(wider: Outer, regions: [Region], scene: Scene) -> (Int, Int) {
+  var left = scene.viewport.column_of(wider.left), right = scene.viewport.column_of(wider.right)
+  for best in regions {
+    (inner_left, inner_right) = bracket_columns(best, scene)
+    left = min(left, inner_left)
+    right = max(right, inner_right)
+  }
+
+  (left, right)
 }
 
 fn names_with(app: App, has_role: fn(Role) -> Bool) -> List<Text> {

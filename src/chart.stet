@@ -18,6 +18,12 @@ pub fn draw(edit frame: Frame, app: App, layout: Layout, palette: Palette) {
     brackets.draw_profile(edit frame, top, found, scene)
     brackets.draw_regions(edit frame, top + 1, app, found, scene)
     top += 2
+
+    // This gives way in a short window, so that the selected bar has a row.
+    if app.outer() is some(wider) and top + 1 < frame.rows {
+      brackets.draw_outer(edit frame, top, wider, found, scene)
+      top += 1
+    }
   }
 
   for at, shown in panes.visible_rows(app.panes, app.seedling, max(frame.rows - top, 0)) {

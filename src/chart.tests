@@ -9,9 +9,12 @@ const marker_count = 6
 const spot_count = 2 * marker_count - 1
 const fit_row = 2
 const bracket_row = 3
+const outer_row = 4
+const first_pane_row = 5
 
 type Score = white | red
 type Place = Int where 0 <= it <= 3
+type SmallSlack = Int where 0 <= it <= 2
 type Width = Int where 9 <= it <= 60
 
 data Seedling { score: Score?, recorded: [Reading; 6] }
@@ -26,6 +29,8 @@ type Move =
   | next_value
   | dearer_switch
   | dearer_error
+  | less_slack
+  | more_slack
 
 type Moves = List<Move> where it.size <= 8
 
@@ -57,6 +62,8 @@ fn make_move(edit app: App, move: Move, columns: Size) {
     :next_value => app.next_value()
     :dearer_switch => app.step_penalties(1, 0)
     :dearer_error => app.step_penalties(0, 1)
+    :less_slack => app.step_slack(-1)
+    :more_slack => app.step_slack(1)
   }
 }
 
@@ -155,7 +162,7 @@ fn mark_for(modeled: Modeled, best: Stretch) -> Text {
 data Chart { frame: Frame, layout: Layout, columns: List<Int>, is_close: Bool }
 
 fn Chart.of(app: App, layout: Layout) -> Chart {
-  var frame = Frame.new((layout.left + layout.columns + 1, 14))
+  var frame = Frame.new((layout.left + layout.columns + 1, 16))
   draw(edit frame, app, layout, :color)
   viewport = app.viewport(layout.columns)
   columns = List.filled_by(marker_count, marker => layout.left + viewport.column_of(marker))
@@ -235,7 +242,7 @@ fn Chart.expect_fit(self, modeled: [Modeled], tested: Int) {
 
 // In each group, the seedlings at the edges come first, and then the misfits.
 fn Chart.expect_marks_in_order(self) {
-  rows = @frame.text().lines()[bracket_row + 1..].filter(line => not line.is_empty())
+  rows = @frame.text().lines()[first_pane_row..].filter(line => not line.is_empty())
   for group in rows.split_where(line => not line.starts_with(" S")) {
     marks = group.map(line => line[@layout.left - 2])
     expect marks.map(mark => "[]! ".find(mark) else panic("it isn't a mark")).is_sorted()
@@ -262,6 +269,25 @@ fn Chart.expect_brackets(self, stretches: [Stretch], chosen: Stretch) {
     is_inside = @shows(column) and pairs.any(pair => pair.0 < column < pair.1)
     expect (drawn.glyph is '[' | '╋') == opens and (drawn.glyph is ']' | '╋') == closes
     expect (drawn.glyph == '━') == (is_inside and not opens and not closes)
+  }
+}
+
+// The markers of the outer brackets, which are around all of the stretches that the slack allows.
+fn outer_markers(stretches: [Stretch]) -> (Int, Int) {
+  lefts = stretches.map(stretch => stretch.left).sorted()
+  rights = stretches.map(stretch => stretch.right).sorted()
+  (lefts[0], rights[rights.size - 1])
+}
+
+// They're at their markers, unless a region's bracket is drawn further out.
+fn Chart.expect_outer(self, markers: (Int, Int), stretches: [Stretch]) {
+  ends = [@columns[markers.0], @columns[markers.1]]
+    + stretches.map(tied => @bracket_columns(tied)).flat_map(pair => [pair.0, pair.1])
+  for column, drawn in drawn_row(@frame, outer_row) {
+    expect (drawn.glyph == '{') == (@shows(column) and ends.min() == column)
+    expect (drawn.glyph == '}') == (@shows(column) and ends.max() == column)
+    expect (drawn.glyph != ' ')
+      == (@shows(column) and ends.any(end => end <= column) and ends.any(end => end >= column))
   }
 }
 
@@ -295,14 +321,15 @@ fn expect_chart(app: App, layout: Layout, seedlings: [Seedling]) {
     each => each.score is not none and each.recorded.any(reading => reading is not none)
   )
   if tested == 0 {
-    expect caption.starts_with("No region") and not chart.frame.text().contains("[")
+    expect caption.starts_with("No region")
+      and not chart.frame.text().chars.any(glyph => glyph is '[' | '{')
     return
   }
 
   chart.expect_fit(modeled, tested)
   misfits = fewest_misfits(modeled, tested) else {
     expect caption.starts_with("No region: too few seedlings are sure")
-    expect not chart.frame.text().chars.any(glyph => glyph is '[' | ']' | '!')
+    expect not chart.frame.text().chars.any(glyph => glyph is '[' | ']' | '!' | '{' | '}')
     expect captions.standing(app).is_empty()
     return
   }
@@ -310,6 +337,8 @@ fn expect_chart(app: App, layout: Layout, seedlings: [Seedling]) {
   stretches = best_stretches(modeled, tested, misfits)
   chosen = stretches[app.region_index]
   chart.expect_brackets(stretches, chosen)
+  wider = outer_markers(best_stretches(modeled, tested, misfits + app.slack))
+  chart.expect_outer(wider, stretches)
   chart.expect_marks_in_order()
   expect app.finding()?.lead == stretches.filter_map(best => lead_in(modeled, best)).max()
   expect caption.contains(
@@ -341,9 +370,10 @@ fn expect_after_each(
   seedlings: [Seedling],
   gaps: [Place],
   penalties: Penalties,
+  slack: SmallSlack,
   width: Width,
 ) {
-  var app = App.new(cross.parse(table_of(seedlings, gaps)), penalties)
+  var app = App.new(cross.parse(table_of(seedlings, gaps)), penalties, slack)
   layout = Layout.of(app, width) else panic("a Width has room for bars")
   expect_chart(app, layout, seedlings)
   for move in moves {
@@ -357,8 +387,9 @@ test "the bars, brackets, marks and caption agree with the model, after any move
   gaps: [Place; 5],
   switch: SmallPenalty,
   error: SmallPenalty,
+  slack: SmallSlack,
   width: Width,
   moves: Moves,
 ) {
-  expect_after_each(moves, seedlings, gaps, Penalties { switch, error }, width)
+  expect_after_each(moves, seedlings, gaps, Penalties { switch, error }, slack, width)
 }

@@ -11,6 +11,7 @@ import ./app { App }
 import ./cross { Cross }
 import ./demo
 import ./looks { Palette }
+import ./outer { Slack }
 import ./painting { Penalties, Penalty }
 import ./view
 
@@ -18,12 +19,13 @@ import ./view
 // a simulated cross.
 data Options {
   file: cli.File?,
-  switch: Penalty = 4,  // the penalty for each switch
-  error: Penalty = 3,   // the penalty for each testing error
+  switch: Penalty = 4,               // the penalty for each switch
+  error: Penalty = 3,                // the penalty for each testing error
+  slack: Slack = outer.usual_slack,  // how many more misfits the outer brackets allow
 }
 
 Options is cli.Cli {
-  file as "TABLE", switch as "-s --switch N", error as "-e --error N"
+  file as "TABLE", switch as "-s --switch N", error as "-e --error N", slack as "--slack N"
 }
 
 type Failure { message: LogLine }
@@ -59,7 +61,8 @@ fn load(file: cli.File) -> Cross {
 
 fn run(options: Options) -> ui.Ending {
   shown = if options.file is some(file) { load(file) } else { demo.simulated_cross() }
-  var app = App.new(shown, Penalties { switch: options.switch, error: options.error })
+  penalties = Penalties { switch: options.switch, error: options.error }
+  var app = App.new(shown, penalties, options.slack)
   run_on_screen(edit app) catch e { fail Failure { message: "can't use the terminal: {e}" } }
 }
 

@@ -81,6 +81,12 @@ test "a penalty that's out of range is refused" {
   expect main() == 2
 }
 
+test "a slack that's out of range is refused" {
+  Env.arguments = ["small.csv", "--slack", each("-1", "1001", "x")]
+  Stdin.after(1s, "q")
+  expect main() == 2
+}
+
 test "with no table, it shows the demo" {
   run_as_written()
   Env.arguments = []

@@ -97,7 +97,7 @@ pub spec fn is_covered(regions: [Region], ancestor: Ancestor, spot: Int) -> Bool
 }
 
 // Returns each run of spots that have at most `most` misfits, unless it's blind from end to end.
-fn runs(counts: [Int], blind: [Bool], most: Int, ancestor: Ancestor) -> List<Region> {
+pub fn runs(counts: [Int], blind: [Bool], most: Int, ancestor: Ancestor) -> List<Region> {
   require blind.size == counts.size
   claim every region in result {
     region.ancestor == ancestor

@@ -37,6 +37,7 @@ pub fn show(edit app: App, palette: Palette) {
     chromosome_keys(edit app)
     trait_keys(edit app)
     penalty_keys(edit app)
+    retest_keys(edit app)
     jump_keys(edit app, layout.columns)
   })
 
@@ -175,6 +176,11 @@ fn penalty_keys(edit app: App) {
   if is_typed('S') { app.step_penalties(1, 0) }
   if is_typed('e') { app.step_penalties(0, -1) }
   if is_typed('E') { app.step_penalties(0, 1) }
+}
+
+fn retest_keys(edit app: App) {
+  if is_typed('o') { app.step_slack(-1) }
+  if is_typed('O') { app.step_slack(1) }
 }
 
 fn jump_keys(edit app: App, columns: Size) {

@@ -213,9 +213,10 @@ fn from_fit_track(screen: Str) -> List<Text> {
 
 test "brackets show the region, and the seedlings that define its edges" {
   screen = screen_after("", (36, 24))
-  expect from_fit_track(screen)[..4] == [
+  expect from_fit_track(screen)[..5] == [
     " fit  ▃▃▃▃▅▅▅▅█████████████▅▅▅▅▃▃▃▃",
     "           S2 [━━━━━━━━━━━] S3",
+    "      \{╌╌╌╌╌╌╌╌╌╌╌╌╌╌╌╌╌╌╌╌╌╌╌╌╌╌╌}",
     " fruit white  1-3 of 3    ]",
     " S2 [ ████████░░░░░────────────────",
   ]
@@ -320,7 +321,7 @@ test "after any keys and resizes, the cursor is on the selected seedling's row" 
     text.add("S{at},{score?.name else "-"},{letters.join(",")}\n")
   }
 
-  keys = "hlHL^$+-zjkJKgcCtvbr[]xsSeE"
+  keys = "hlHL^$+-zjkJKgcCtvbr[]xsSeEoO"
   var app = App.new(cross.parse(text), usual), session = ui.Session.new((30, 14))
   for step in steps {
     match step {
@@ -629,4 +630,21 @@ test "at any width, the legend and the hints lose only whole items, and only for
     expect by_need[..shown.size].all(item => shown.has(item))
     if by_need.get(shown.size) is some(next) { expect "{row}  {next}".char_count() > columns }
   }
+}
+
+test "o and O move the outer brackets, which show even where the region's stand" {
+  rows = ["", "o", "oo", "ooo", "oooO"].map(keys => from_fit_track(screen_after(keys, (36, 24))))
+  expect rows.all(shown => shown[1] == "           S2 [━━━━━━━━━━━] S3")
+  expect rows.map(shown => shown[2]) == [
+    "      \{╌╌╌╌╌╌╌╌╌╌╌╌╌╌╌╌╌╌╌╌╌╌╌╌╌╌╌}",
+    "          \{╌╌╌╌╌╌╌╌╌╌╌╌╌╌╌╌╌╌╌}",
+    "              \{╌╌╌╌╌╌╌╌╌╌╌}",
+    "              \{╌╌╌╌╌╌╌╌╌╌╌}",
+    "          \{╌╌╌╌╌╌╌╌╌╌╌╌╌╌╌╌╌╌╌}",
+  ]
+}
+
+test "both outer brackets show on a chromosome of one marker" {
+  shown = cross_of([("white", "B"), ("red", "A")])
+  expect from_fit_track(frame_after(shown, "").text())[1..3] == ["      []", "      \{}"]
 }
