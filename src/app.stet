@@ -3,10 +3,11 @@ import ./bar { Bar }
 import ./camera { Camera, Viewport }
 import ./cross { Chromosome, Cross }
 import ./grouping { Group, Grouping }
-import ./outer { Outer, Slack }
+import ./outer { Slack }
 import ./painting { Penalties, Penalty }
 import ./panes { Pane }
 import ./region { Region, Role }
+import ./retest { Plan }
 import ./survey { Finding }
 
 // The state is copied for each key, so the large parts are shared.
@@ -17,6 +18,7 @@ pub type App {
   bars: Frozen<List<List<Bar>>>,  // by chromosome, and then by seedling
   pub readonly grouping: Frozen<Grouping>,
   findings: Frozen<List<Finding?>>,  // by chromosome
+  plan: Frozen<Plan?>,               // for the open chromosome
   pub readonly panes: List<Pane> = [],
   pub readonly chromosome_index: Size = 0,
   pub readonly region_index: Size = 0,  // among those that tie on this chromosome
@@ -34,6 +36,7 @@ pub fn App.new(take cross: Cross, penalties: Penalties, slack: Slack = outer.usu
   bars = paint_all(cross, penalties)
   grouping = Frozen.of(Grouping.new(cross))
   findings = Frozen.of(survey.survey(bars, grouping.groups))
+  plan = Frozen.of(plan_on(0, bars, grouping.groups, findings.value, slack))
   var app = App {
     cross: Frozen.of(cross),
     penalties,
@@ -41,6 +44,7 @@ pub fn App.new(take cross: Cross, penalties: Penalties, slack: Slack = outer.usu
     bars: Frozen.of(bars),
     grouping,
     findings,
+    plan,
   }
 
   app.open_leader()
@@ -55,6 +59,17 @@ fn paint_all(cross: Cross, penalties: Penalties) -> List<List<Bar>> {
   }
 
   cross.chromosomes.map(chromosome => chromosome.readings.map(row => bar.paint(row, penalties)))
+}
+
+fn plan_on(
+  chromosome: Size,
+  bars: [List<Bar>],
+  groups: [Group],
+  findings: [Finding?],
+  slack: Slack,
+) -> Plan? {
+  found = try findings[chromosome]
+  retest.plan(bars[chromosome], groups, found.matches, slack)
 }
 
 pub fn App.chromosome(self) -> read Chromosome { @cross.chromosomes[@chromosome_index] }
@@ -94,7 +109,11 @@ pub fn App.region(self) -> Region? {
   if regions.is_empty() { none } else { regions[@region_index] }
 }
 
-pub fn App.outer(self) -> Outer? { outer.find((try @finding()).matches, @slack) }
+pub fn App.retest_plan(self) -> read Plan? { @plan.value }
+
+pub fn App.is_to_retest(self, seedling: Size) -> Bool {
+  @retest_plan() is some(plan) and plan.reasons[seedling] is not none
+}
 
 pub fn App.role_of(self, seedling: Size) -> Role {
   // A seedling is marked for its own readings on this chromosome, and its own group.
@@ -135,6 +154,7 @@ pub fn App.step_chromosome(edit self, step: Int) {
 
 fn App.open_chromosome(edit self, index: Size) {
   @chromosome_index = index
+  @plan = Frozen.of(plan_on(index, @bars.value, @grouping.groups, @findings.value, @slack))
   @camera = Camera {}
   @choose_region(0)
 }
@@ -157,12 +177,19 @@ pub fn App.step_penalties(edit self, switch: Int, error: Int) {
 
   @bars = Frozen.of(paint_all(@cross.value, @penalties))
   @findings = Frozen.of(survey.survey(@bars.value, @grouping.groups))
+  @plan =
+    Frozen.of(plan_on(@chromosome_index, @bars.value, @grouping.groups, @findings.value, @slack))
   @region_index = 0
   @arrange()
 }
 
 // It does nothing if the slack would go out of range.
-pub fn App.step_slack(edit self, step: Int) { @slack = Slack.of(@slack + step) else return }
+pub fn App.step_slack(edit self, step: Int) {
+  @slack = Slack.of(@slack + step) else return
+  @plan =
+    Frozen.of(plan_on(@chromosome_index, @bars.value, @grouping.groups, @findings.value, @slack))
+  @arrange()
+}
 
 pub fn App.next_trait(edit self) { @regroup(@grouping.next_trait(@cross.value)) }
 pub fn App.next_value(edit self) { @regroup(@grouping.next_value(@cross.value)) }
@@ -188,7 +215,13 @@ fn App.pane_of(self, group: Group) -> Pane {
   best = @region() else return Pane { group, seedlings: members }
   Pane {
     group,
-    seedlings: survey.by_interest(members, @bars.value[@chromosome_index], group, best),
+    seedlings: survey.by_interest(
+      members,
+      @bars.value[@chromosome_index],
+      group,
+      best,
+      seedling => @is_to_retest(seedling),
+    ),
   }
 }
 
@@ -199,6 +232,14 @@ pub fn App.step_seedling(edit self, rows: Int) {
   order = @order()
   at = order.find(@seedling) else panic("every seedling is in a pane")
   @seedling = order[(at + rows).clamp(0, order.size - 1)]
+}
+
+// Selects the next seedling to retest, down the screen and round again to the top.
+pub fn App.next_to_retest(edit self) {
+  order = @order()
+  at = order.find(@seedling) else panic("every seedling is in a pane")
+  around = order[at + 1..] + order[..at]
+  @seedling = around.first_where(seedling => @is_to_retest(seedling)) else return
 }
 
 // Selects the top of the next pane.

@@ -20,8 +20,8 @@ pub fn draw(edit frame: Frame, app: App, layout: Layout, palette: Palette) {
     top += 2
 
     // This gives way in a short window, so that the selected bar has a row.
-    if app.outer() is some(wider) and top + 1 < frame.rows {
-      brackets.draw_outer(edit frame, top, wider, found, scene)
+    if app.retest_plan() is some(plan) and top + 1 < frame.rows {
+      brackets.draw_outer(edit frame, top, plan.outer, found, scene)
       top += 1
     }
   }
@@ -75,7 +75,8 @@ fn draw_seedling(edit frame: Frame, row: Int, app: App, scene: Scene, seedling: 
   is_selected = seedling == app.seedling
   name = tui.truncate(app.cross.seedlings[seedling], scene.layout.name_columns)
   frame.put(1, row, name, Style { reverse: is_selected })
-  frame.put(scene.layout.left - 2, row, role_mark(app.role_of(seedling)), looks.bracket)
+  mark = role_mark(app.role_of(seedling), app.is_to_retest(seedling))
+  frame.put(scene.layout.left - 2, row, mark, looks.bracket)
   if is_selected {
     frame.cursor = (scene.layout.left + scene.viewport.column_of(app.camera.marker), row)
   }
@@ -89,10 +90,11 @@ fn draw_seedling(edit frame: Frame, row: Int, app: App, scene: Scene, seedling: 
   }
 }
 
-table role_mark(role: Role) -> Str {
-  Role { is_left_edge: true, is_right_edge: true, .. } => "[]"
-  Role { is_left_edge: true, .. }  => "["
-  Role { is_right_edge: true, .. } => "]"
-  Role { is_misfit: true, .. }     => "!"
-  else                             => ""
+table role_mark(role: Role, is_to_retest: Bool) -> Str {
+  Role { is_left_edge: true, is_right_edge: true, .. } | _ => "[]"
+  Role { is_left_edge: true, .. }  | _                     => "["
+  Role { is_right_edge: true, .. } | _                     => "]"
+  Role { is_misfit: true, .. }     | _                     => "!"
+  _                                | true                  => "*"
+  _                                | false                 => ""
 }

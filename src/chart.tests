@@ -4,6 +4,7 @@ import ./captions
 import ./cross { Ancestor, Reading }
 import ./helpers { Drawn, SmallPenalty, all_cheapest, drawn_row, glyphs, strawberry, teal }
 import ./painting { Penalties }
+import ./retest { Reason }
 
 const marker_count = 6
 const spot_count = 2 * marker_count - 1
@@ -158,6 +159,22 @@ fn mark_for(modeled: Modeled, best: Stretch) -> Text {
   ""
 }
 
+// `markers` are those of the outer brackets.
+fn reason_for(
+  modeled: Modeled,
+  recorded: [Reading],
+  stretches: [Stretch],
+  markers: (Int, Int),
+) -> Reason? {
+  if recorded.all(reading => reading is none) { return none }
+  marks = stretches.map(best => mark_for(modeled, best))
+  if marks.any(mark => mark is "[" | "]" | "[]") { return :edge }
+  if marks.has("!") { return :misfit }
+  between = modeled.sure[2 * markers.0..=2 * markers.1]
+  if Ancestor.all.any(ancestor => between.all(sure => sure == ancestor)) { return none }
+  if modeled.has_value is none { :unscored } else { :uncertain }
+}
+
 // A chart as it was drawn. `columns` has each marker's column, counted from the screen's edge.
 data Chart { frame: Frame, layout: Layout, columns: List<Int>, is_close: Bool }
 
@@ -240,12 +257,13 @@ fn Chart.expect_fit(self, modeled: [Modeled], tested: Int) {
   }
 }
 
-// In each group, the seedlings at the edges come first, and then the misfits.
+// In each group, the seedlings at the edges come first, then the misfits, and then the others to
+// retest.
 fn Chart.expect_marks_in_order(self) {
   rows = @frame.text().lines()[first_pane_row..].filter(line => not line.is_empty())
   for group in rows.split_where(line => not line.starts_with(" S")) {
     marks = group.map(line => line[@layout.left - 2])
-    expect marks.map(mark => "[]! ".find(mark) else panic("it isn't a mark")).is_sorted()
+    expect marks.map(mark => "[]!* ".find(mark) else panic("it isn't a mark")).is_sorted()
   }
 }
 
@@ -329,7 +347,7 @@ fn expect_chart(app: App, layout: Layout, seedlings: [Seedling]) {
   chart.expect_fit(modeled, tested)
   misfits = fewest_misfits(modeled, tested) else {
     expect caption.starts_with("No region: too few seedlings are sure")
-    expect not chart.frame.text().chars.any(glyph => glyph is '[' | ']' | '!' | '{' | '}')
+    expect not chart.frame.text().chars.any(glyph => glyph is '[' | ']' | '!' | '*' | '{' | '}')
     expect captions.standing(app).is_empty()
     return
   }
@@ -350,7 +368,10 @@ fn expect_chart(app: App, layout: Layout, seedlings: [Seedling]) {
 
   var left_edges = List<Text>(), right_edges = List<Text>()
   for at, each in modeled {
-    mark = mark_for(each, chosen)
+    reason = reason_for(each, seedlings[at].recorded, stretches, wider)
+    expect app.retest_plan() is some(plan) and plan.reasons[at] == reason
+    var mark = mark_for(each, chosen)
+    if mark.is_empty() and reason is not none { mark = "*" }
     expect glyphs(chart.seedling_row("S{at}")[layout.left - 2..layout.left]).trim() == mark
     if mark.contains("[") { left_edges.push("S{at}") }
     if mark.contains("]") { right_edges.push("S{at}") }

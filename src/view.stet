@@ -181,6 +181,7 @@ fn penalty_keys(edit app: App) {
 fn retest_keys(edit app: App) {
   if is_typed('o') { app.step_slack(-1) }
   if is_typed('O') { app.step_slack(1) }
+  if is_typed('n') { app.next_to_retest() }
 }
 
 fn jump_keys(edit app: App, columns: Size) {

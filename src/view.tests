@@ -220,7 +220,7 @@ test "brackets show the region, and the seedlings that define its edges" {
     " fruit white  1-3 of 3    ]",
     " S2 [ ████████░░░░░────────────────",
   ]
-  expect screen.contains(" S3 ] ─") and screen.contains(" S5   ─")
+  expect screen.contains(" S3 ] ─") and screen.contains(" S5 * ─") and screen.contains(" S1   ─")
   expect screen_after("").contains("white with B, 0 misfits in 6, from m3 (20) to m6 (50)")
 }
 
@@ -321,7 +321,7 @@ test "after any keys and resizes, the cursor is on the selected seedling's row" 
     text.add("S{at},{score?.name else "-"},{letters.join(",")}\n")
   }
 
-  keys = "hlHL^$+-zjkJKgcCtvbr[]xsSeEoO"
+  keys = "hlHL^$+-zjkJKgcCtvbr[]xsSeEoOn"
   var app = App.new(cross.parse(text), usual), session = ui.Session.new((30, 14))
   for step in steps {
     match step {
@@ -494,7 +494,7 @@ test "the gap where markers are swapped isn't taken for the gene" {
   frame = frame_after(swapped_cross(), "")
   expect frame.text().contains("Chromosome 1  1/2  zoom 1×  best match")
   expect frame.text().contains("\n white with B, 1 misfit in 6, from m1 (0) to m4 (30)")
-  expect marks(frame, 6) == ".]..]!"
+  expect marks(frame, 6) == "*]**]!"
   expect frame_after(swapped_cross(), "c").text().contains("1 is better")
 }
 
@@ -647,4 +647,60 @@ test "o and O move the outer brackets, which show even where the region's stand"
 test "both outer brackets show on a chromosome of one marker" {
   shown = cross_of([("white", "B"), ("red", "A")])
   expect from_fit_track(frame_after(shown, "").text())[1..3] == ["      []", "      \{}"]
+}
+
+test "the other seedlings to retest are marked *, and the slack leaves the edges alone" {
+  frames = ["", "o", "oo"].map(keys => frame_after(small_cross(), keys))
+  expect frames.map(frame => marks(frame, 7)) == [".[].***", ".[].***", ".[]...*"]
+  for frame in frames {
+    expect frame.text().contains("\n white with B, 0 misfits in 6, from m3 (20) to m6 (50)\n")
+  }
+
+  expect screen_after("ooo") == screen_after("oo")
+}
+
+fn selected(shown: Cross, keys: Str) -> Text {
+  ui.highlighted_text(frame_after(shown, keys)).lines().first_where(line => line.starts_with("S"))
+    else panic("a seedling is selected")
+}
+
+test "n goes down the seedlings to retest, and round again" {
+  expect List.filled_by(6, count => selected(small_cross(), "o" + "n".repeat(count)))
+    == ["S2", "S3", "S5", "S6", "S7", "S2"]
+
+  // It goes on from the selected seedling, even if that isn't one of them.
+  expect selected(small_cross(), "ojj") == "S1" and selected(small_cross(), "ojjn") == "S5"
+}
+
+test "n does no harm if there's nothing to retest" {
+  shown =
+    each(cross_of([("white", "BBB"), ("red", "AAA")]), cross_of([("white", "AB"), ("red", "BA")]))
+  expect frame_after(shown, "jn").text() == frame_after(shown, "j").text()
+}
+
+test "a toss-up is to retest, and comes before the rest of its group" {
+  frame = frame_after(doubtful_cross(), "oo", (80, 30))
+  expect marks(frame, 9) == ".[!....*."
+  expect outline(frame.text()).join(", ").contains("fruit red, S8, S4, S5, S6")
+}
+
+fn doubtful_cross() -> Cross {
+  cross_of([
+    ("white", "BBBBBB"),
+    ("white", "AAABBB"),
+    ("white", "AAAABA"),
+    ("red", "AAAAAA"),
+    ("red", "AAAAAA"),
+    ("red", "------"),
+    ("-", "BBBBBB"),
+    ("red", "----AB"),
+    ("white", "BBBBBB"),
+  ])
+}
+
+test "the slack leaves the chosen region, the view and the selection where they are" {
+  keys = "sssr+lj"
+  (before, after) = (frame_after(small_cross(), keys), frame_after(small_cross(), keys + "ooO"))
+  expect after.text().lines()[..6] == before.text().lines()[..6]
+  expect selected(small_cross(), keys + "ooO") == selected(small_cross(), keys)
 }
