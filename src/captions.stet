@@ -1,7 +1,9 @@
 // Says in words what the chart shows.
+import extra/tui
 import ./app { App }
 import ./cross { Marker }
 import ./region { Region }
+import ./retest { Plan }
 
 fn marker_name(marker: Marker) -> Text { "{marker.name} ({marker.recorded_position})" }
 
@@ -65,4 +67,18 @@ pub fn best_region(app: App) -> Text {
   misfits = fewest.with_noun("misfit", "misfits")
   tested = found.matches.tested
   "{tie}{value} with {best.ancestor.letter}, {misfits} in {tested}, {extent(best, markers)}"
+}
+
+// Describes the outer brackets. It has just one row, so it says less of their markers if it must.
+pub fn outer_brackets(app: App, plan: Plan, columns: Size) -> Text {
+  left = app.chromosome().markers[plan.outer.left]
+  right = app.chromosome().markers[plan.outer.right]
+  count = "{plan.count()} to retest"
+  wordings = [
+    "slack {app.slack}: from {marker_name(left)} to {marker_name(right)}, {count}",
+    "slack {app.slack}: from {left.name} to {right.name}, {count}",
+    "slack {app.slack}: from {left.recorded_position} to {right.recorded_position}, {count}",
+  ]
+  wordings.first_where(wording => tui.display_width(wording) <= columns)
+    else tui.truncate("slack {app.slack}: {count}", columns)
 }

@@ -2,6 +2,7 @@
 import extra/tui { Frame, Style }
 import ./app { App }
 import ./brackets
+import ./captions
 import ./cell
 import ./looks { Look, Palette }
 import ./panes { Pane }
@@ -19,10 +20,14 @@ pub fn draw(edit frame: Frame, app: App, layout: Layout, palette: Palette) {
     brackets.draw_regions(edit frame, top + 1, app, found, scene)
     top += 2
 
-    // This gives way in a short window, so that the selected bar has a row.
+    // These two rows give way in a short window, so that the selected bar has one.
     if app.retest_plan() is some(plan) and top + 1 < frame.rows {
       brackets.draw_outer(edit frame, top, plan.outer, found, scene)
       top += 1
+      if top + 1 < frame.rows {
+        frame.put(1, top, captions.outer_brackets(app, plan, frame.columns - 1), looks.plain)
+        top += 1
+      }
     }
   }
 

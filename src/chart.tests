@@ -11,7 +11,7 @@ const spot_count = 2 * marker_count - 1
 const fit_row = 2
 const bracket_row = 3
 const outer_row = 4
-const first_pane_row = 5
+const first_pane_row = 6
 
 type Score = white | red
 type Place = Int where 0 <= it <= 3
@@ -366,15 +366,23 @@ fn expect_chart(app: App, layout: Layout, seedlings: [Seedling]) {
     and caption.contains(" to m{chosen.right} (")
   expect caption.starts_with("Tie {app.region_index + 1}/{stretches.size}:") == (stretches.size > 1)
 
-  var left_edges = List<Text>(), right_edges = List<Text>()
+  var left_edges = List<Text>(), right_edges = List<Text>(), to_retest = 0
   for at, each in modeled {
     reason = reason_for(each, seedlings[at].recorded, stretches, wider)
     expect app.retest_plan() is some(plan) and plan.reasons[at] == reason
+    if reason is not none { to_retest += 1 }
     var mark = mark_for(each, chosen)
     if mark.is_empty() and reason is not none { mark = "*" }
     expect glyphs(chart.seedling_row("S{at}")[layout.left - 2..layout.left]).trim() == mark
     if mark.contains("[") { left_edges.push("S{at}") }
     if mark.contains("]") { right_edges.push("S{at}") }
+  }
+
+  (from, to) = (app.chromosome().markers[wider.0], app.chromosome().markers[wider.1])
+  whole = "slack {app.slack}: from m{wider.0} ({from.recorded_position}) "
+    + "to m{wider.1} ({to.recorded_position}), {to_retest} to retest"
+  if whole.size < chart.frame.columns {
+    expect chart.frame.text().lines()[outer_row + 1] == " {whole}"
   }
 
   if stretches.size > 1 { return }

@@ -81,6 +81,14 @@ test "a penalty that's out of range is refused" {
   expect main() == 2
 }
 
+test "the slack comes from the command line, and stops at 1,000" {
+  run_as_written()
+  (slack, keys) = each(("1000", "q"), ("999", "OOq"))
+  Env.arguments = ["small.csv", "--slack", slack]
+  for at, key in keys.char_list() { Stdin.after(1s * (at + 1), "{key}") }
+  expect main() == 0 and last_screen().contains("slack 1000: from m1 (0) to m8 (70), 5 to retest")
+}
+
 test "a slack that's out of range is refused" {
   Env.arguments = ["small.csv", "--slack", each("-1", "1001", "x")]
   Stdin.after(1s, "q")

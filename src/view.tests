@@ -38,7 +38,7 @@ fn bar_on(screen: Str, name: Str) -> Text {
 }
 
 test "each seedling is a bar, with a switch across its whole gap" {
-  screen = screen_after("", (36, 24))
+  screen = screen_after("", (36, 26))
   expect bar_on(screen, "S1") == "─────────────────────────────"
   expect bar_on(screen, "S2") == "████████░░░░░────────────────"
   expect bar_on(screen, "S3") == "────────────░░░░░░░░░████████"
@@ -213,10 +213,11 @@ fn from_fit_track(screen: Str) -> List<Text> {
 
 test "brackets show the region, and the seedlings that define its edges" {
   screen = screen_after("", (36, 24))
-  expect from_fit_track(screen)[..5] == [
+  expect from_fit_track(screen)[..6] == [
     " fit  ▃▃▃▃▅▅▅▅█████████████▅▅▅▅▃▃▃▃",
     "           S2 [━━━━━━━━━━━] S3",
     "      \{╌╌╌╌╌╌╌╌╌╌╌╌╌╌╌╌╌╌╌╌╌╌╌╌╌╌╌}",
+    " slack 2: from m1 to m8, 5 to retest",
     " fruit white  1-3 of 3    ]",
     " S2 [ ████████░░░░░────────────────",
   ]
@@ -392,6 +393,7 @@ test "in a usual window no caption is cut off, whatever the names and the keys" 
       "Chromosome {app.chromosome().name}",
       captions.standing(app),
       captions.best_region(app),
+      if app.retest_plan() is some(plan) { "{plan.count()} to retest" } else { "" },
       "{app.cross.seedlings[app.seedling]} {captions.reading(app)}",
       captions.seedling(app),
       "penalties: switch {switch}, error {error}",
@@ -509,9 +511,7 @@ test "the fit track has ? where markers are swapped, at close zoom and further o
 }
 
 test "a region runs over a blind gap, where the gene could still lie" {
-  white = ("white", "BBBAAA")
-  red = ("red", "AAABBB")
-  shown = cross_of([white, white, white, red, red, ("red", "BBBAAA")])
+  shown = tied_cross()
   (first, second) = (frame_after(shown, ""), frame_after(shown, "r"))
   expect first.text().contains("Tie 1/2: white with A, 1 misfit in 6, from m3 (20) to m6 (50)")
   expect second.text().contains("Tie 2/2: white with B, 1 misfit in 6, from m1 (0) to m4 (30)")
@@ -570,7 +570,11 @@ test "a reading of #N/A is missing" { expect screen_with("B,-,A", "B,#N/A,A") ==
 fn verdict(shown: Cross, keys: Str, count: Size) -> (List<Text>, Text) {
   frame = frame_after(shown, keys, (80, 30))
   above_bars = frame.text().lines().split_where(line => line.starts_with(" fruit "))[0]
-  (above_bars.map(line => copy line), marks(frame, count))
+
+  // An unscored seedling can be one to retest, so their count is left out.
+  lines =
+    above_bars.map(line => copy if line.starts_with(" slack ") { line.cut(',').0 } else { line })
+  (lines, marks(frame, count))
 }
 
 type Scored = List<(Score, [cross.Reading; 7])> where 1 <= it.size <= 4
@@ -703,4 +707,100 @@ test "the slack leaves the chosen region, the view and the selection where they 
   (before, after) = (frame_after(small_cross(), keys), frame_after(small_cross(), keys + "ooO"))
   expect after.text().lines()[..6] == before.text().lines()[..6]
   expect selected(small_cross(), keys + "ooO") == selected(small_cross(), keys)
+}
+
+// Returns the caption of the outer brackets, if there is one.
+fn slack_caption(shown: Cross, keys: Str, size: (Int, Int) = (120, 30)) -> Text? {
+  lines = frame_after(shown, keys, size).text().lines().map(line => copy line.trim())
+  lines.first_where(line => line.starts_with("slack "))
+}
+
+// The captions for a slack of 0, 1 and 2.
+fn slack_captions(shown: Cross, keys: Str = "") -> List<Text> {
+  ["oo", "o", ""].filter_map(lower => slack_caption(shown, keys + lower))
+}
+
+test "a caption gives the slack, the outer brackets' markers and how many are to retest" {
+  expect slack_captions(small_cross()) == [
+    "slack 0: from m3 (20) to m6 (50), 3 to retest",
+    "slack 1: from m2 (10) to m7 (60), 5 to retest",
+    "slack 2: from m1 (0) to m8 (70), 5 to retest",
+  ]
+  expect slack_caption(doubtful_cross(), "oo") == "slack 0: from m3 (20) to m6 (50), 3 to retest"
+}
+
+test "one pair of outer brackets holds stretches that are apart" {
+  shown = cross_of([
+    ("white", "BBBBBAAABBBB"),
+    ("white", "BBBBBAAABBBB"),
+    ("white", "AABBBBBBBBBB"),
+    ("red", "BBAAABBBAAAA"),
+    ("red", "AAAAAAAABBBB"),
+    ("red", "AAAAAAAAAAAA"),
+  ])
+  expect slack_captions(shown)[..2] == [
+    "slack 0: from m2 (10) to m6 (50), 4 to retest",
+    "slack 1: from m2 (10) to m12 (110), 5 to retest",
+  ]
+  expect marks(frame_after(shown, "o"), 6) == "]][[*."
+}
+
+test "a blind gap isn't a stretch by itself" {
+  expect slack_captions(swapped_cross())[1..] == [
+    "slack 1: from m1 (0) to m4 (30), 3 to retest",
+    "slack 2: from m1 (0) to m9 (80), 6 to retest",
+  ]
+}
+
+fn tied_cross() -> Cross {
+  white = ("white", "BBBAAA")
+  red = ("red", "AAABBB")
+  cross_of([white, white, white, red, red, ("red", "BBBAAA")])
+}
+
+test "the outer brackets hold the regions of both ancestors, whichever is chosen" {
+  expect slack_caption(tied_cross(), each("oo", "oor"))
+    == "slack 0: from m1 (0) to m6 (50), 6 to retest"
+}
+
+test "there may be nothing to retest, and with no region there are no outer brackets" {
+  expect slack_caption(cross_of([("white", "BBB"), ("red", "AAA")]), "")
+    == "slack 2: from m1 (0) to m3 (20), 0 to retest"
+  expect slack_captions(cross_of([("white", "AB"), ("red", "BA")])).is_empty()
+}
+
+test "the outer brackets follow the chromosome, the trait and the penalties" {
+  shown = cross.parse("""
+    id,fruit,size,a,b,c,d,e,f
+    ,,,1,1,1,1,2,2
+    ,,,0,1,2,3,4,5
+    S1,white,big,B,B,B,A,A,A
+    S2,red,big,A,A,A,A,A,A
+    S3,red,small,A,A,A,A,B,B
+    """)
+  expect ["oo", "ooss", "ooc", "oot"].filter_map(keys => slack_caption(shown, keys)) == [
+    "slack 0: from a (0) to d (3), 0 to retest",
+    "slack 0: from a (0) to d (3), 1 to retest",
+    "slack 0: from e (4) to f (5), 1 to retest",
+    "slack 0: from e (4) to f (5), 0 to retest",
+  ]
+}
+
+test "the slack's caption says less of the markers where its row is too short" {
+  expect [45, 44, 35, 34, 20].filter_map(columns => slack_caption(small_cross(), "", (columns, 24)))
+    == [
+      "slack 2: from m1 (0) to m8 (70), 5 to retest",
+      "slack 2: from m1 to m8, 5 to retest",
+      "slack 2: from 0 to 70, 5 to retest",
+      "slack 2: 5 to retest",
+      "slack 2: 5 to rete…",
+    ]
+}
+
+test "the outer brackets and their caption take two rows, unless the selected bar needs them" {
+  shown = demo.simulated_cross()
+  for (rows, taken) in [(min_rows, 0), (min_rows + 1, 1), (min_rows + 2, 2), (24, 2)] {
+    below = from_fit_track(frame_after(shown, "", (each(30, 80), rows)).text())[2..]
+    expect below.find_where(line => line.starts_with(" S") or line.starts_with(" fruit")) == taken
+  }
 }
