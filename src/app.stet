@@ -8,6 +8,7 @@ import ./painting { Penalties, Penalty }
 import ./panes { Pane }
 import ./region { Region, Role }
 import ./retest { Plan }
+import ./sheet
 import ./survey { Finding }
 
 // The state is copied for each key, so the large parts are shared.
@@ -113,6 +114,13 @@ pub fn App.retest_plan(self) -> read Plan? { @plan.value }
 
 pub fn App.is_to_retest(self, seedling: Size) -> Bool {
   @retest_plan() is some(plan) and plan.reasons[seedling] is not none
+}
+
+// Returns none if there's no seedling to retest.
+pub fn App.sheet_rows(self) -> List<List<Text>>? {
+  plan = try @retest_plan()
+  if plan.count() == 0 { return none }
+  sheet.rows(@cross.value, @chromosome(), @cross.traits[@grouping.trait_index], plan)
 }
 
 pub fn App.role_of(self, seedling: Size) -> Role {

@@ -29,7 +29,13 @@ pub data Chromosome { name: Text, markers: List<Marker>, readings: List<List<Rea
 // `scores` has an item for each seedling, which is none if it wasn't scored.
 pub data Trait { name: Text, scores: List<Text?> }
 
-pub data Cross { seedlings: List<Text>, traits: List<Trait>, chromosomes: List<Chromosome> }
+// `seedling_heading` is the name of the first column, which may be empty.
+pub data Cross {
+  seedling_heading: Text,
+  seedlings: List<Text>,
+  traits: List<Trait>,
+  chromosomes: List<Chromosome>,
+}
 
 // A mistake in the table. Lines count from 1.
 pub data Mistake { line: Size, message: Text }
@@ -51,7 +57,7 @@ pub fn parse_file(contents: [u8]) -> Cross {
 }
 
 pub fn parse(text: Str) -> Cross {
-  var rows = csv.reader(text, csv.guess_separator(text))
+  var rows = csv.reader(text, separator_of(text))
   heading = read_heading(edit rows)
   var cross = heading.empty_cross(), seen = Set<Text>()
   while next_filled_row(edit rows) {
@@ -65,6 +71,14 @@ pub fn parse(text: Str) -> Cross {
 
   if cross.seedlings.is_empty() { fail mistake(rows, "the table has no seedlings") }
   cross
+}
+
+// The guess can be misled by names that hold other separators, even in quotes. A sheet to retest
+// has to open whatever its names hold, so commas are taken if the heading can be read with them.
+fn separator_of(text: Str) -> csv.Separator {
+  var rows = csv.reader(text, ',')
+  _ = read_heading(edit rows) catch _ { return csv.guess_separator(text) }
+  ','
 }
 
 fn mistake(rows: csv.Reader, message: Str) -> Mistake { Mistake { line: rows.line, message } }
@@ -150,6 +164,7 @@ fn is_missing(cell: Str) -> Bool {
 
 fn Heading.empty_cross(self) -> Cross {
   Cross {
+    seedling_heading: @names[0],
     seedlings: [],
     traits: @traits.map(index => Trait { name: @names[index], scores: [] }),
     chromosomes: @markers.map((name, columns) => {

@@ -182,6 +182,7 @@ fn expected_cross(columns: [Column], count: Count) -> Cross {
   }
 
   Cross {
+    seedling_heading: "id",
     seedlings: seedling_names[..count].map(name => copy name),
     traits,
     chromosomes: homes.map(home => expected_chromosome(columns, count, home)),
@@ -269,4 +270,11 @@ test "a no-break space around a cell is ignored like any other" {
 test "H isn't a missing reading" {
   expect complaint(small_text().replace("B,-,A", "B,H,A"))
     == `6: the reading at m5 is "H", but has to be A, B or -`
+}
+
+test "a table with commas is read, though its names hold other separators" {
+  homes = ",'1\t\n1'".repeat(4)
+  text = "'','99','00','11','2\t2','33'\n'',''{homes}\n,,0,1.50,2,3\n'00','NA','?','?','?','?'\n"
+  read = parse(text.replace("'", "\""))
+  expect read.chromosomes[0].name == "1\t\n1" and read.chromosomes[0].markers[2].name == "2\t2"
 }

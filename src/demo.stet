@@ -37,6 +37,7 @@ pub fn simulated_cross(seed: Int = 2, error_rate: F64 = 0.01) -> Cross {
   truth =
     List.filled_by(chromosome_count, _ => List.filled_by(seedling_count, _ => inherit(edit rng)))
   Cross {
+    seedling_heading: "seedling",
     seedlings: List.filled_by(seedling_count, index => "S{(index + 1).zero_pad(3)}"),
     traits: genes.map(gene => score(edit rng, gene, truth[gene.chromosome])),
     chromosomes: List.filled_by(

@@ -2,7 +2,8 @@
 import ./cross { Cross }
 import ./demo
 import ./helpers {
-  Drawn, Missing, drawn_row, glyphs, row_of, small_cross, small_text, strawberry, teal,
+  Drawn, Missing, cross_of, doubtful_cross, drawn_row, glyphs, row_of, small_cross, small_text,
+  strawberry, teal, tied_cross,
 }
 import ./painting { Penalties }
 
@@ -458,20 +459,6 @@ test "a chromosome is shown the same, whatever is on the one before it" (
   expect rows_on(both, "2", keys) == rows_on(alone, "2", keys)
 }
 
-// A cross with one chromosome, whose markers are m1, m2 and so on, at 0, 10 and so on. Each
-// seedling is given as its fruit and its readings.
-fn cross_of(seedlings: [(Str, Str)]) -> Cross {
-  markers = seedlings[0].1.size
-  names = List.filled_by(markers, at => "m{at + 1}").join(",")
-  positions = List.filled_by(markers, at => "{10 * at}").join(",")
-  var text = "id,fruit,{names}\n,{",1".repeat(markers)}\n,,{positions}\n"
-  for at, (fruit, letters) in seedlings {
-    text.add("S{at + 1},{fruit},{letters.char_list().map(letter => "{letter}").join(",")}\n")
-  }
-
-  cross.parse(text)
-}
-
 // Returns the mark beside each of the first few seedlings, from S1 on, or a dot if it has none.
 fn marks(frame: tui.Frame, count: Size) -> Text {
   List.filled_by(count, at => glyphs(row_of(frame, "S{at + 1}")[4..5]).replace(" ", ".")).join("")
@@ -688,20 +675,6 @@ test "a toss-up is to retest, and comes before the rest of its group" {
   expect outline(frame.text()).join(", ").contains("fruit red, S8, S4, S5, S6")
 }
 
-fn doubtful_cross() -> Cross {
-  cross_of([
-    ("white", "BBBBBB"),
-    ("white", "AAABBB"),
-    ("white", "AAAABA"),
-    ("red", "AAAAAA"),
-    ("red", "AAAAAA"),
-    ("red", "------"),
-    ("-", "BBBBBB"),
-    ("red", "----AB"),
-    ("white", "BBBBBB"),
-  ])
-}
-
 test "the slack leaves the chosen region, the view and the selection where they are" {
   keys = "sssr+lj"
   (before, after) = (frame_after(small_cross(), keys), frame_after(small_cross(), keys + "ooO"))
@@ -750,12 +723,6 @@ test "a blind gap isn't a stretch by itself" {
     "slack 1: from m1 (0) to m4 (30), 3 to retest",
     "slack 2: from m1 (0) to m9 (80), 6 to retest",
   ]
-}
-
-fn tied_cross() -> Cross {
-  white = ("white", "BBBAAA")
-  red = ("red", "AAABBB")
-  cross_of([white, white, white, red, red, ("red", "BBBAAA")])
 }
 
 test "the outer brackets hold the regions of both ancestors, whichever is chosen" {
