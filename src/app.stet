@@ -26,6 +26,7 @@ pub type App {
   pub readonly seedling: Size = 0,
   pub readonly camera: Camera = Camera {},
   pub shows_help: Bool = false,
+  pub notice: Text? = none,  // what came of the last key, if the screen wouldn't show it otherwise
 }
   // The bars and the regions are never left over from other penalties or another trait.
   claim @bars.value == paint_all(@cross.value, @penalties)

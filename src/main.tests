@@ -1,4 +1,5 @@
 // These tests run the real main on a fake terminal. Time is simulated, so waiting takes no time.
+import file_details
 import sockets { FakeSignals }
 import system { FakeDisk, FakeEnv, FakeLog, FakeStdin, FakeStdout }
 import unix { FakeTerminal }
@@ -12,7 +13,7 @@ fn disk_with_table() -> FakeDisk {
 }
 
 with Env = FakeEnv { vars: Map(), arguments: ["small.csv"] },
-  Fs, Disk = disk_with_table(),
+  Fs, Disk, FileInfo, FileControl = disk_with_table(),
   Log = FakeLog.new(),
   Signals = FakeSignals.new(),
   Stdin = FakeStdin { input: [], stays_open: true },
@@ -154,4 +155,29 @@ test "whatever byte spoils a reading, the table is refused with its line" (
   Fs.files["small.csv"] = contents
   place = if byte == '\n' { line + 1 } else { line }
   expect main() == 1 and Log.lines[0].starts_with("strawberry: small.csv, line {place}: ")
+}
+
+test "w never writes over a file, even the table that's open" {
+  run_as_written()
+  original = small_text().replace("fruit", "why").replace("S2", `"S2, row ""7"""`)
+  Fs.files["retest-1.csv"] = copy original.bytes
+  Env.arguments = ["retest-1.csv"]
+  Stdin.after(1s, "w")
+  Stdin.after(2s, "w")
+  Stdin.after(3s, "\x03")  // A q would clear the notice.
+  expect main() == 130 and last_screen().contains("Wrote retest-3.csv")
+  expect Fs.files["retest-1.csv"] == original.bytes
+  for name in ["retest-2.csv", "retest-3.csv"] {
+    written = cross.parse_file(Fs.files[name])
+    expect written.traits.map(each => copy each.name) == ["why", "why2"]
+    expect written.seedlings[0] == `S2, row "7"`
+  }
+}
+
+test "w says that a folder can't be written to" {
+  run_as_written()
+  file_details.chmod(".", 0o555)
+  Stdin.after(1s, "w")
+  Stdin.after(2s, "\x03")
+  expect main() == 130 and last_screen().contains("Couldn't write ./retest-1.csv: access is denied")
 }

@@ -1,5 +1,6 @@
 // Makes a table of the seedlings to retest, in the layout that src/cross.stet reads.
 import csv
+import io
 import ./cross { Chromosome, Cross, Trait }
 import ./retest { Plan }
 
@@ -39,8 +40,20 @@ fn unused_heading(others: [Text]) -> Text {
   heading
 }
 
-pub fn text(all: [List<Text>]) -> Text {
+fn text(all: [List<Text>]) -> Text {
   var out = csv.Writer.for_programs(',', line_ending: :lf)
   for row in all { out.write_row(row) }
   out.take_text()
+}
+
+// Saves the rows in the current folder, under the first name that nothing has, and returns that
+// name.
+pub fn save(all: [List<Text>]) -> Text {
+  contents = text(all)
+  var number = 0
+  loop {
+    number += 1
+    io.save_new("retest-{number}.csv", contents) catch io.Error { reason: :exists, .. } { continue }
+    return "retest-{number}.csv"
+  }
 }

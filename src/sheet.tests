@@ -1,3 +1,6 @@
+import file_details
+import system { FakeDisk }
+import tasks
 import ./app { App }
 import ./cross { Reading }
 import ./helpers { cross_of, doubtful_cross, small_cross, small_text, tied_cross }
@@ -5,6 +8,8 @@ import ./outer { Slack }
 import ./painting { Penalties }
 
 const usual = Penalties { switch: 4, error: 3 }
+
+with Fs, Disk, FileInfo, FileControl = FakeDisk.new()
 
 fn sheet_of(shown: Cross, slack: Slack) -> Text {
   text(App.new(shown, usual, slack).sheet_rows() else panic("there's nothing to retest"))
@@ -157,4 +162,27 @@ test "other separators in the names don't make the sheet look like another kind 
   written = cross.parse(sheet_of(shown, 1000))
   expect written.seedlings == shown.seedlings[..shown.seedlings.size - 30]
   expect written.chromosomes[0].markers == shown.chromosomes[0].markers
+}
+
+test "a name is taken by a file, a folder or a link to nowhere, and a gap is filled" {
+  run_as_written()
+  Fs.files["retest-1.csv"] = []
+  io.make_folders("retest-2.csv")
+  file_details.make_symlink("nowhere", "retest-3.csv")
+  Fs.files["retest-5.csv"] = []
+  expect [save([["a"]]), save([["b"]])] == ["retest-4.csv", "retest-6.csv"]
+  expect io.read_text("retest-4.csv") == "a\n" and not io.exists("nowhere")
+}
+
+test "sheets that are saved at once each get a file, and no failure changes an older one" {
+  Fs.files["retest-1.csv"] = concat(["mine"])
+  words: List<Text> = ["a", "b", "c"]
+  simulate(() => {
+    names = tasks.map(words, word => some(save([[word]])) catch _ { none })
+    for at, name in names {
+      if name is some(saved) { expect Fs.files[saved] == "{words[at]}\n".bytes }
+    }
+  })
+
+  expect Fs.files["retest-1.csv"] == "mine".bytes
 }

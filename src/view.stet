@@ -8,6 +8,7 @@ import ./chart
 import ./help
 import ./looks { Palette }
 import ./scene { Layout }
+import ./sheet
 
 // The text above and below the bars takes ten rows, unless it wraps.
 const min_rows = 11
@@ -17,6 +18,11 @@ const caption_count = 4
 
 // This runs again after every key, so the state changes only inside a handler.
 pub fn show(edit app: App, palette: Palette) {
+  ui.intercept_keys(_ => {
+    app.notice = none
+    false
+  })
+
   ui.with_size((columns, rows) => {
     layout = Layout.of(app, columns) else return ui.text("Widen the window, or press q to quit.")
     if rows < min_rows {
@@ -29,7 +35,7 @@ pub fn show(edit app: App, palette: Palette) {
     caption([Run { text: captions.best_region(app) }], caption_rows)
     ui.canvas((edit frame) => chart.draw(edit frame, app, layout, palette))
     caption(selection(app), caption_rows)
-    caption(cost(app), caption_rows)
+    caption(notice(app) else cost(app), caption_rows)
     legend(palette, columns)
     key_hints(columns)
     camera_keys(edit app, layout.columns)
@@ -81,6 +87,8 @@ fn cost(app: App) -> List<Run> {
     },
   ]
 }
+
+fn notice(app: App) -> List<Run>? { [Run { text: try app.notice, style: looks.bracket }] }
 
 // One entry of the legend or of the key hints. It's shown whole, or left out.
 type Item = List<Run>
@@ -182,6 +190,14 @@ fn retest_keys(edit app: App) {
   if is_typed('o') { app.step_slack(-1) }
   if is_typed('O') { app.step_slack(1) }
   if is_typed('n') { app.next_to_retest() }
+  if is_typed('w') { app.notice = write_sheet(app) }
+}
+
+// Returns what to tell the breeder.
+fn write_sheet(app: App) -> Text {
+  rows = app.sheet_rows() else return "There's nothing to retest, so no sheet was written."
+  name = sheet.save(rows) catch e { return "Couldn't write {e.unquoted()}" }
+  "Wrote {name}"
 }
 
 fn jump_keys(edit app: App, columns: Size) {

@@ -1,4 +1,5 @@
 // A Session runs the view with no terminal.
+import system { FakeDisk }
 import ./cross { Cross }
 import ./demo
 import ./helpers {
@@ -10,6 +11,8 @@ import ./painting { Penalties }
 const usual = Penalties { switch: 4, error: 3 }
 const right = "\x1b[C"
 const down = "\x1b[B"
+
+with Fs, Disk, FileInfo, FileControl = FakeDisk.new()
 
 fn render(edit session: ui.Session, edit app: App, palette: Palette = :monochrome) -> tui.Frame {
   session.render((edit provider) => with ui.View = edit provider { show(edit app, palette) })
@@ -323,7 +326,7 @@ test "after any keys and resizes, the cursor is on the selected seedling's row" 
     text.add("S{at},{score?.name else "-"},{letters.join(",")}\n")
   }
 
-  keys = "hlHL^$+-zjkJKgcCtvbr[]xsSeEoOn"
+  keys = "hlHL^$+-zjkJKgcCtvbr[]xsSeEoOnw"
   var app = App.new(cross.parse(text), usual), session = ui.Session.new((30, 14))
   for step in steps {
     match step {
@@ -770,4 +773,23 @@ test "the outer brackets and their caption take two rows, unless the selected ba
     below = from_fit_track(frame_after(shown, "", (each(30, 80), rows)).text())[2..]
     expect below.find_where(line => line.starts_with(" S") or line.starts_with(" fruit")) == taken
   }
+}
+
+test "w says which sheet it wrote, until the next key" {
+  run_as_written()
+  expect screen_after("w").contains("\n Wrote retest-1.csv\n")
+  expect screen_after("wwj") == screen_after("j")
+  expect Fs.files.keys().sorted() == ["retest-1.csv", "retest-2.csv", "retest-3.csv"]
+}
+
+test "with nothing to retest, w says so and writes no file" {
+  shown = cross_of(each([("white", "BBB"), ("red", "AAA")], [("white", "AB"), ("red", "BA")]))
+  expect frame_after(shown, "w").text().contains("nothing to retest") and Fs.files.is_empty()
+}
+
+test "w says why a sheet couldn't be written, and the keys still work" {
+  run_as_written()
+  Fs.free_bytes = 0
+  expect screen_after("w").contains("Couldn't write ./retest-1.csv: the disk is full")
+  expect screen_after("wj") == screen_after("j") and Fs.files.is_empty()
 }
