@@ -1,5 +1,5 @@
 // Draws the seedlings' bars.
-import extra/tui { Frame, Style }
+import extra/tui { Frame, Run, Style }
 import ./app { App }
 import ./brackets
 import ./captions
@@ -7,11 +7,13 @@ import ./cell
 import ./looks { Look, Palette }
 import ./panes { Pane }
 import ./region { Role }
+import ./retest { Plan }
 import ./scene { Layout, Scene }
 
 const ruler_rows = 2
 
-pub fn draw(edit frame: Frame, app: App, layout: Layout, palette: Palette) {
+// `legend` is shown beside the slack's caption, if there's room.
+pub fn draw(edit frame: Frame, app: App, layout: Layout, palette: Palette, legend: [Run] = []) {
   scene = Scene { layout, viewport: app.viewport(layout.columns), palette }
   draw_ruler(edit frame, app, scene)
   var top = ruler_rows
@@ -25,7 +27,7 @@ pub fn draw(edit frame: Frame, app: App, layout: Layout, palette: Palette) {
       brackets.draw_outer(edit frame, top, plan.outer, found, scene)
       top += 1
       if top + 1 < frame.rows {
-        frame.put(1, top, captions.outer_brackets(app, plan, frame.columns - 1), looks.plain)
+        draw_slack_caption(edit frame, top, app, plan, legend)
         top += 1
       }
     }
@@ -43,6 +45,13 @@ pub fn draw(edit frame: Frame, app: App, layout: Layout, palette: Palette) {
       :seedling(seedling) => draw_seedling(edit frame, top + at, app, scene, seedling)
     }
   }
+}
+
+fn draw_slack_caption(edit frame: Frame, row: Int, app: App, plan: Plan, legend: [Run]) {
+  caption = captions.outer_brackets(app, plan, frame.columns - 1)
+  frame.put(1, row, caption, looks.plain)
+  start = frame.columns - 1 - tui.row_width(legend)
+  if start > tui.display_width(caption) + 2 { frame.put_row(start, row, legend) }
 }
 
 fn draw_heading(edit frame: Frame, row: Int, app: App, pane: Pane, first: Size, last: Size) {

@@ -5,18 +5,17 @@ import ./looks
 const keys: [(Str, Str)] = [
   ("← → h l", "pan by a marker; with Shift, by half a screen"),
   ("Home End ^ $", "go to either end of the chromosome"),
-  ("+ -", "zoom in or out"),
-  ("z", "zoom to the readings, or back to the whole chromosome"),
-  ("↑ ↓ k j", "select a seedling"),
-  ("PgUp PgDn K J", "the same, by a page"),
-  ("g", "go to the next group"),
-  ("c C", "go to the next or the previous chromosome"),
+  ("+ - z", "zoom in or out; z goes to the readings, and back"),
+  ("↑ ↓ k j g", "select a seedling; PgUp PgDn K J by a page, g by group"),
+  ("c C b", "go to the next, the previous or the best chromosome"),
   ("t v", "group by the next trait, or by its next value"),
-  ("b", "go to the chromosome that matches best"),
   ("r", "go to the region, or to the next one if several tie"),
   ("[ ]", "go through the seedlings that define an edge"),
   ("x", "go to the next reading that's judged an error"),
   ("s S e E", "lower or raise the penalty for a switch or an error"),
+  ("o O", "lower or raise the slack: how many more misfits to allow"),
+  ("n", "select the next seedling to retest"),
+  ("w", "write a sheet of those to retest, as a new retest-N.csv"),
   ("q", "quit"),
 ]
 
@@ -24,6 +23,8 @@ const terms: [(Str, Str)] = [
   ("toss-up", "pale or underlined: the other ancestor costs the same"),
   ("misfit", "a seedling that has the wrong ancestor for its trait"),
   ("edge", "a seedling that fits the region, but not that bracket"),
+  ("\{ }", "the outer brackets: around all that the slack allows"),
+  ("*", "to retest, like edges and misfits: it could narrow \{ }"),
   ("╋", "one tied region ends here, and another begins"),
   (
     "? on fit track",
@@ -33,7 +34,7 @@ const terms: [(Str, Str)] = [
 
 // `children` handles the keys, since only those inside a dialog are heard.
 pub fn show(children: fn()) {
-  ui.dialog("help", "Keys (Esc closes this)", width: :fixed(74), gap: 1, () => {
+  ui.dialog("help", "Keys (Esc closes this)", width: :fixed(76), () => {
     definitions(keys)
     definitions(terms)
     children()

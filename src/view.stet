@@ -33,10 +33,11 @@ pub fn show(edit app: App, palette: Palette) {
     caption_rows = 1 + (rows - min_rows) / caption_count
     caption(title(app, layout.columns), caption_rows)
     caption([Run { text: captions.best_region(app) }], caption_rows)
-    ui.canvas((edit frame) => chart.draw(edit frame, app, layout, palette))
+    (legend_items, overflow) = legend(palette, columns)
+    ui.canvas((edit frame) => chart.draw(edit frame, app, layout, palette, spaced(overflow)))
     caption(selection(app), caption_rows)
     caption(notice(app) else cost(app), caption_rows)
-    legend(palette, columns)
+    item_row(legend_items)
     key_hints(columns)
     camera_keys(edit app, layout.columns)
     seedling_keys(edit app, rows)
@@ -96,7 +97,9 @@ type Item = List<Run>
 const item_margin = " "
 const item_gap = "  "
 
-fn legend(palette: Palette, columns: Size) {
+// Returns the items that the legend's row has room for, and those about the slack that it hasn't.
+// The usual window has room for neither of those, so they go beside the slack's caption.
+fn legend(palette: Palette, columns: Size) -> (List<Item>, List<Item>) {
   entries: [(Cell, Str)] = [
     (:paint(:sure(:a)), "A"),
     (:paint(:sure(:b)), "B"),
@@ -109,7 +112,12 @@ fn legend(palette: Palette, columns: Size) {
     legend_item(looks.Look { glyph: "[]", style: looks.bracket }, "edge"),
     legend_item(looks.Look { glyph: "!", style: looks.bracket }, "misfit"),
   ]
-  item_row(items[..count_fitting(items, columns)])
+  of_slack = [
+    legend_item(looks.Look { glyph: "*", style: looks.bracket }, "retest"),
+    legend_item(looks.Look { glyph: "\{}", style: looks.bracket }, "outer"),
+  ]
+  count = count_fitting(items + of_slack, columns)
+  ((items + of_slack)[..count], of_slack[max(count - items.size, 0)..])
 }
 
 fn legend_item(look: looks.Look, meaning: Str) -> Item {
@@ -117,7 +125,10 @@ fn legend_item(look: looks.Look, meaning: Str) -> Item {
 }
 
 fn key_hints(columns: Size) {
-  usual = ["←→ pan", "+- zoom", "↑↓ select", "c chromosome", "t trait", "[] edges"].map(hint)
+  usual = [
+    "←→ pan", "+- zoom", "↑↓ select", "c chromosome", "t trait", "[] edges", "oO slack", "n retest",
+    "w sheet",
+  ].map(hint)
   last_to_go = ["? help", "q quit"].map(hint)
   count = count_fitting(last_to_go + usual, columns)
   item_row(usual[..max(count - last_to_go.size, 0)] + last_to_go.first_items(count))
@@ -137,8 +148,10 @@ fn count_fitting(items: [Item], columns: Size) -> Size {
 }
 
 fn item_row(items: [Item]) {
-  ui.styled_text([Run { text: item_margin }] + items.join([Run { text: item_gap }]), wraps: false)
+  ui.styled_text([Run { text: item_margin }] + spaced(items), wraps: false)
 }
+
+fn spaced(items: [Item]) -> List<Run> { items.join([Run { text: item_gap }]) }
 
 fn is_typed(char: Char) -> Bool { ui.is_pressed(:char(char)) }
 

@@ -613,7 +613,7 @@ test "a narrow window still says how to get help and quit, and cuts no item shor
 fn items_in(row: Str) -> List<Text> { row.trim().split_text("  ").map(item => copy item) }
 
 test "at any width, the legend and the hints lose only whole items, and only for lack of room" {
-  (columns, rows) = (each(8..=80), each(min_rows, 24))
+  (columns, rows) = (each(8..=110), each(min_rows, 24))
   wide = last_two_rows(frame_after(small_cross(), "", (120, rows)))
   for at, row in last_two_rows(frame_after(small_cross(), "", (columns, rows))) {
     (all_items, shown) = (items_in(wide[at]), items_in(row))
@@ -792,4 +792,23 @@ test "w says why a sheet couldn't be written, and the keys still work" {
   Fs.free_bytes = 0
   expect screen_after("w").contains("Couldn't write ./retest-1.csv: the disk is full")
   expect screen_after("wj") == screen_after("j") and Fs.files.is_empty()
+}
+
+test "the help explains the slack, the seedlings to retest and the sheet, in the usual window" {
+  screen = screen_after("?")
+  for words in [
+    "lower or raise the slack: how many more misfits to allow",
+    "select the next seedling to retest",
+    "write a sheet of those to retest, as a new retest-N.csv",
+    "the outer brackets: around all that the slack allows",
+    "to retest, like edges and misfits: it could narrow \{ }",
+  ] {
+    expect screen.contains(words)
+  }
+}
+
+test "from the usual width up, * and the outer brackets are each explained once" {
+  screen = frame_after(demo.simulated_cross(), "", (each(80..=100), 24)).text()
+  expect screen.count("* retest") == 1 and screen.count("\{} outer") == 1
+  expect screen.contains(" slack 2: from m1.35 (44.9) to m1.38 (49.6), 12 to retest")
 }
