@@ -137,6 +137,20 @@ pub fn draw_outer(edit frame: Frame, row: Int, wider: Outer, found: Finding, sce
 // Where a region's brackets are drawn a column wider, these move out with them. So both show, even
 // if their markers share a column.
 fn outer_columns(wider: Outer, regions: [Region], scene: Scene) -> (Int, Int) {
+  // They're at their markers' columns, or at a region's bracket that's further out.
+  spec left_column = scene.viewport.column_of(wider.left)
+  spec right_column = scene.viewport.column_of(wider.right)
+  claim result.0 <= left_column and right_column <= result.1
+  claim result.0 == left_column
+    or any best in regions { result.0 == bracket_columns(best, scene).0 }
+  claim result.1 == right_column
+    or any best in regions { result.1 == bracket_columns(best, scene).1 }
+
+  // No region's brackets are drawn outside them.
+  claim every best in regions {
+    result.0 <= bracket_columns(best, scene).0 and bracket_columns(best, scene).1 <= result.1
+  }
+
   var left = scene.viewport.column_of(wider.left), right = scene.viewport.column_of(wider.right)
   for best in regions {
     (inner_left, inner_right) = bracket_columns(best, scene)
