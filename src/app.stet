@@ -32,6 +32,11 @@ pub type App {
   claim @bars.value == paint_all(@cross.value, @penalties)
   claim @findings.value == survey.survey(@bars.value, @grouping.groups)
 
+  // Nor are the outer brackets and the seedlings to retest, from those or another slack or
+  // chromosome.
+  claim @plan.value
+    == plan_on(@chromosome_index, @bars.value, @grouping.groups, @findings.value, @slack)
+
 pub fn App.new(take cross: Cross, penalties: Penalties, slack: Slack = outer.usual_slack) -> App {
   claim result.penalties == penalties and result.slack == slack
 
@@ -119,6 +124,12 @@ pub fn App.is_to_retest(self, seedling: Size) -> Bool {
 
 // Returns none if there's no seedling to retest.
 pub fn App.sheet_rows(self) -> List<List<Text>>? {
+  // It's made from what's on the screen: this chromosome, this trait and the plan that's counted.
+  claim (result is not none) == (@retest_plan() is some(shown) and shown.count() > 0)
+  claim if result is some(all) and @retest_plan() is some(shown) {
+    all == sheet.rows(@cross.value, @chromosome(), @cross.traits[@grouping.trait_index], shown)
+  }
+
   plan = try @retest_plan()
   if plan.count() == 0 { return none }
   sheet.rows(@cross.value, @chromosome(), @cross.traits[@grouping.trait_index], plan)
@@ -194,6 +205,9 @@ pub fn App.step_penalties(edit self, switch: Int, error: Int) {
 
 // It does nothing if the slack would go out of range.
 pub fn App.step_slack(edit self, step: Int) {
+  // It changes no bar or region, and moves neither the view nor the selection.
+  claim identical(self, App { ..old self, slack: @slack, plan: @plan, panes: @panes })
+
   @slack = Slack.of(@slack + step) else return
   @plan =
     Frozen.of(plan_on(@chromosome_index, @bars.value, @grouping.groups, @findings.value, @slack))
@@ -206,6 +220,8 @@ pub fn App.next_value(edit self) { @regroup(@grouping.next_value(@cross.value)) 
 fn App.regroup(edit self, take grouping: Grouping) {
   @findings = Frozen.of(survey.survey(@bars.value, grouping.groups))
   @grouping = Frozen.of(grouping)
+  @plan =
+    Frozen.of(plan_on(@chromosome_index, @bars.value, @grouping.groups, @findings.value, @slack))
   @open_leader()
 }
 

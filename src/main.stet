@@ -15,6 +15,9 @@ import ./outer { Slack }
 import ./painting { Penalties, Penalty }
 import ./view
 
+// No file that exists is ever changed, since `save_new` fails if anything has the name.
+claim never uses files except [io.read, io.save_new]
+
 // Paints each seedling in TABLE by the ancestor that it inherited from. With no TABLE, it shows
 // a simulated cross.
 data Options {
