@@ -84,11 +84,17 @@ fn main() {
   browse(small_table, [
     ("", "white with B, 0 misfits in 6, from m3 (20) to m6 (50)"),
     ("x", "S4  m4 (30): read B, judged an error"),
+    ("o", "slack 1: from m2 (10) to m7 (60), 5 to retest"),
+    ("w", "Wrote retest-1.csv"),
   ])
+  browse(io.read("retest-1.csv"), [("", "white with B, 0 misfits in 4, from m3 (20) to m6 (50)")])
   browse(large_table(), [
     ("", "0 misfits in 500, from c20m999 (999) to c20m1001 (1001)"),
     ("S", "switch 5, error 3"),
     ("]", "c20m1001 (1001): read"),
+    ("O".repeat(248), "slack 250: from c20m0 (0) to c20m1749 (1749)"),
+    ("w", "Wrote retest-2.csv"),
     ("c", "20 is better"),
   ])
+  browse(io.read("retest-2.csv"), [("", "from c20m999 (999) to c20m1001 (1001)")])
 }
