@@ -116,7 +116,17 @@ pub fn App.region(self) -> Region? {
   if regions.is_empty() { none } else { regions[@region_index] }
 }
 
-pub fn App.retest_plan(self) -> read Plan? { @plan.value }
+pub fn App.retest_plan(self) -> read Plan? {
+  // It's for this chromosome's bars and regions, and the current groups and slack.
+  spec bars = paint_all(@cross.value, @penalties)[@chromosome_index]
+  claim if @finding() is some(found) {
+    result == retest.plan(bars, @grouping.groups, found.matches, @slack)
+  } else {
+    result is none
+  }
+
+  @plan.value
+}
 
 pub fn App.is_to_retest(self, seedling: Size) -> Bool {
   @retest_plan() is some(plan) and plan.reasons[seedling] is not none
