@@ -1,7 +1,7 @@
 # Notes
 
 ## Open questions about the spec
-- **May the slack's caption wrap, as the other captions do?** It doesn't, since the outer brackets and their caption may take only two rows. If it's too long for its row, it leaves out the positions, or else the markers' names, or else both. The alternative is to keep it whole, and take more rows from the bars in a narrow window or with long names.
+None.
 
 ## Rules that must always hold
 1. No other way to paint a seedling costs less than its bar, under the penalties that I gave.
@@ -15,6 +15,8 @@
 9. The outer brackets hold every region, and every place that isn't blind and is within the slack of the fewest misfits. More slack never narrows them.
 10. The sheet has exactly the seedlings that the screen counts to retest, with my readings and never the painted ones.
 11. No file that already exists is ever changed.
+12. The paint, the costs, the brackets and the seedlings to retest are those of a table in which the markers that are aside have empty cells.
+13. Once a marker is taken back, they're exactly as if it had never been aside.
 
 ## Other rules
 - The table has the layout of R/qtl, and a reading is A, B or missing. A heterozygous reading (H) is refused, since it names no single ancestor.
@@ -41,6 +43,11 @@
 - In a tie, an edge or a misfit of another region than the chosen one is marked `*`.
 - The sheet is the first of retest-1.csv, retest-2.csv and so on that nothing in the current folder is named. Its cells are as the table has them, less the spaces around them, so nothing is added to one that a spreadsheet would take for a formula.
 - What `w` did is shown in place of the selected bar's cost and the penalties, until the next key.
+- The slack's caption keeps to one row. If it's too long, it leaves out the positions, or else the markers' names, or else both.
+- `m` sets aside the marker at the cursor or takes it back, and `M` takes back all of them, on every chromosome. Neither moves the open chromosome, the cursor, the zoom or the selection, and no other key takes a marker back.
+- A marker that's aside isn't informative, and has no errors. But by rules 3 and 10 its readings are still shown, dimmed, at close zoom, and are on the sheet, which doesn't say that it was aside.
+- The ruler has `×` in any column that holds a marker that's aside, unless the cursor is in that column. The top line counts those on every chromosome.
+- If I chose one of several tied regions with `r`, then after `m` or `M` the chosen one is the first that overlaps it and has its ancestor. Otherwise it's the first of all. So taking a marker back brings my choice back too.
 - A group's heading is drawn over the copy of the brackets on its own row, so that its words and numbers stay whole. The row of brackets above is never covered.
 - The zoom is close once there are four columns for each marker. Each marker then gets two columns of extra room, so the ruler isn't exactly to scale.
 - Further out, a column that holds any part of a switch's gap is drawn as uncertain, and errors aren't marked.
