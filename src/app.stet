@@ -1,7 +1,8 @@
 // What the breeder is looking at, and the ways to change that. It knows nothing about keys.
+import ./aside
 import ./bar { Bar }
 import ./camera { Camera, Viewport }
-import ./cross { Chromosome, Cross }
+import ./cross { Chromosome, Cross, Reading }
 import ./grouping { Group, Grouping }
 import ./outer { Slack }
 import ./painting { Penalties, Penalty }
@@ -16,7 +17,8 @@ pub type App {
   pub readonly cross: Frozen<Cross>,
   pub readonly penalties: Penalties,
   pub readonly slack: Slack,
-  bars: Frozen<List<List<Bar>>>,  // by chromosome, and then by seedling
+  is_aside: Frozen<List<List<Bool>>>,  // by chromosome, and then by marker
+  bars: Frozen<List<List<Bar>>>,       // by chromosome, and then by seedling
   pub readonly grouping: Frozen<Grouping>,
   findings: Frozen<List<Finding?>>,  // by chromosome
   plan: Frozen<Plan?>,               // for the open chromosome
@@ -28,8 +30,9 @@ pub type App {
   pub shows_help: Bool = false,
   pub notice: Text? = none,  // what came of the last key, if the screen wouldn't show it otherwise
 }
-  // The bars and the regions are never left over from other penalties or another trait.
-  claim @bars.value == paint_all(@cross.value, @penalties)
+  // The bars and the regions are never left over from other penalties, other markers or
+  // another trait.
+  claim @bars.value == paint_all(@cross.value, @is_aside.value, @penalties)
   claim @findings.value == survey.survey(@bars.value, @grouping.groups)
 
   // Nor are the outer brackets and the seedlings to retest, from those or another slack or
@@ -40,7 +43,8 @@ pub type App {
 pub fn App.new(take cross: Cross, penalties: Penalties, slack: Slack = outer.usual_slack) -> App {
   claim result.penalties == penalties and result.slack == slack
 
-  bars = paint_all(cross, penalties)
+  is_aside = cross.chromosomes.map(chromosome => List.filled(chromosome.markers.size, false))
+  bars = paint_all(cross, is_aside, penalties)
   grouping = Frozen.of(Grouping.new(cross))
   findings = Frozen.of(survey.survey(bars, grouping.groups))
   plan = Frozen.of(plan_on(0, bars, grouping.groups, findings.value, slack))
@@ -48,6 +52,7 @@ pub fn App.new(take cross: Cross, penalties: Penalties, slack: Slack = outer.usu
     cross: Frozen.of(cross),
     penalties,
     slack,
+    is_aside: Frozen.of(is_aside),
     bars: Frozen.of(bars),
     grouping,
     findings,
@@ -58,14 +63,21 @@ pub fn App.new(take cross: Cross, penalties: Penalties, slack: Slack = outer.usu
   app
 }
 
-fn paint_all(cross: Cross, penalties: Penalties) -> List<List<Bar>> {
+fn paint_all(cross: Cross, is_aside: [List<Bool>], penalties: Penalties) -> List<List<Bar>> {
   claim result.size == cross.chromosomes.size and every at, chromosome in cross.chromosomes {
     result[at].size == chromosome.readings.size and every seedling, row in chromosome.readings {
-      result[at][seedling] == bar.paint(row, penalties)
+      result[at][seedling] == bar.paint(aside.readings_in_use(row, is_aside[at]), penalties)
     }
   }
 
-  cross.chromosomes.map(chromosome => chromosome.readings.map(row => bar.paint(row, penalties)))
+  List.filled_by(
+    cross.chromosomes.size,
+    at => paint_one(cross.chromosomes[at], is_aside[at], penalties),
+  )
+}
+
+fn paint_one(chromosome: Chromosome, is_aside: [Bool], penalties: Penalties) -> List<Bar> {
+  chromosome.readings.map(row => bar.paint(aside.readings_in_use(row, is_aside), penalties))
 }
 
 fn plan_on(
@@ -81,15 +93,23 @@ fn plan_on(
 
 pub fn App.chromosome(self) -> read Chromosome { @cross.chromosomes[@chromosome_index] }
 
+// Whether each of the open chromosome's markers is set aside.
+pub fn App.aside_here(self) -> [Bool] { @is_aside.value[@chromosome_index] }
+
+// The readings that a seedling's bar is painted from, and judged by.
+pub fn App.readings_in_use(self, seedling: Size) -> List<Reading> {
+  aside.readings_in_use(@chromosome().readings[seedling], @aside_here())
+}
+
 pub fn App.bar_of(self, seedling: Size) -> read Bar {
-  claim result == bar.paint(@chromosome().readings[seedling], @penalties)
+  claim result == bar.paint(@readings_in_use(seedling), @penalties)
 
   @bars.value[@chromosome_index][seedling]
 }
 
 pub fn App.finding(self) -> read Finding? {
   // The regions that are shown are this chromosome's.
-  spec bars = paint_all(@cross.value, @penalties)[@chromosome_index]
+  spec bars = paint_all(@cross.value, @is_aside.value, @penalties)[@chromosome_index]
   claim if result is some(found) {
     found.matches == region.best_matches(bars, @grouping.groups, bars[0].shades.size)
   }
@@ -118,7 +138,7 @@ pub fn App.region(self) -> Region? {
 
 pub fn App.retest_plan(self) -> read Plan? {
   // It's for this chromosome's bars and regions, and the current groups and slack.
-  spec bars = paint_all(@cross.value, @penalties)[@chromosome_index]
+  spec bars = paint_all(@cross.value, @is_aside.value, @penalties)[@chromosome_index]
   claim if @finding() is some(found) {
     result == retest.plan(bars, @grouping.groups, found.matches, @slack)
   } else {
@@ -147,7 +167,7 @@ pub fn App.sheet_rows(self) -> List<List<Text>>? {
 
 pub fn App.role_of(self, seedling: Size) -> Role {
   // A seedling is marked for its own readings on this chromosome, and its own group.
-  spec own_bar = bar.paint(@chromosome().readings[seedling], @penalties)
+  spec own_bar = bar.paint(@readings_in_use(seedling), @penalties)
   claim if @region() is some(shown) { result == shown.role_of(own_bar, @grouping.groups[seedling]) }
 
   best = @region() else return Role {}
@@ -205,7 +225,7 @@ pub fn App.step_penalties(edit self, switch: Int, error: Int) {
     error: Penalty.of(@penalties.error + error) else return,
   }
 
-  @bars = Frozen.of(paint_all(@cross.value, @penalties))
+  @bars = Frozen.of(paint_all(@cross.value, @is_aside.value, @penalties))
   @findings = Frozen.of(survey.survey(@bars.value, @grouping.groups))
   @plan =
     Frozen.of(plan_on(@chromosome_index, @bars.value, @grouping.groups, @findings.value, @slack))
@@ -221,6 +241,26 @@ pub fn App.step_slack(edit self, step: Int) {
   @slack = Slack.of(@slack + step) else return
   @plan =
     Frozen.of(plan_on(@chromosome_index, @bars.value, @grouping.groups, @findings.value, @slack))
+  @arrange()
+}
+
+// Sets aside the marker at the cursor, or takes it back.
+pub fn App.toggle_aside(edit self) {
+  var is_aside = copy @aside_here()
+  is_aside[@camera.marker] = not is_aside[@camera.marker]
+  @set_aside(@chromosome_index, is_aside)
+}
+
+// Paints one chromosome again, and leaves the view where it is so that the change can be seen.
+fn App.set_aside(edit self, chromosome: Size, is_aside: [Bool]) {
+  bars = paint_one(@cross.chromosomes[chromosome], is_aside, @penalties)
+  found = survey.finding(bars, @grouping.groups)
+  @is_aside.edit_value(all => { all[chromosome] = is_aside })
+  @bars.edit_value(all => { all[chromosome] = bars })
+  @findings.edit_value(all => { all[chromosome] = found })
+  @plan =
+    Frozen.of(plan_on(@chromosome_index, @bars.value, @grouping.groups, @findings.value, @slack))
+  @region_index = 0
   @arrange()
 }
 
@@ -323,7 +363,7 @@ pub fn App.go_to_error(edit self, columns: Size) {
   for step in 0..=order.size {
     seedling = order[(start + step) % order.size]
     from = if step == 0 { @camera.marker + 1 } else { 0 }
-    marker = @bar_of(seedling).find_error(@chromosome().readings[seedling], from) else continue
+    marker = @bar_of(seedling).find_error(@readings_in_use(seedling), from) else continue
     @seedling = seedling
     return @inspect(columns, marker)
   }

@@ -11,7 +11,7 @@ fn marker_name(marker: Marker) -> Text { "{marker.name} ({marker.recorded_positi
 pub fn seedling(app: App) -> Text {
   bar = app.bar_of(app.seedling)
   switches = bar.count_switches()
-  errors = bar.count_errors(app.chromosome().readings[app.seedling])
+  errors = bar.count_errors(app.readings_in_use(app.seedling))
   cost = switches * app.penalties.switch + errors * app.penalties.error
   "{switches.with_noun("switch", "switches")}, {errors.with_noun("error", "errors")}, cost {cost}"
 }
@@ -22,7 +22,14 @@ pub fn reading(app: App) -> Text {
   bar = app.bar_of(app.seedling)
   recorded = app.chromosome().readings[app.seedling][marker]
   what = if recorded is some(ancestor) { "read {ancestor.letter}" } else { "no reading" }
-  verdict = if bar.is_error(marker, recorded) { ", judged an error" } else { "" }
+  verdict = if app.aside_here()[marker] {
+    ", set aside"
+  } else if bar.is_error(marker, recorded) {
+    ", judged an error"
+  } else {
+    ""
+  }
+
   doubt = match bar.shades[2 * marker] {
     :toss_up(_) => ", a toss-up"
     :switch => ", near a switch"

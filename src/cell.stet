@@ -3,24 +3,33 @@ import ./axis { Axis }
 import ./bar { Bar, Shade }
 import ./cross { Ancestor, Reading }
 
-// `reading` and `error` hold the ancestor that was recorded, whatever was painted.
-pub type Cell = paint(Shade) | reading(Ancestor, Shade) | error(Ancestor, Shade) | no_reading(Shade)
+// `reading`, `error` and `aside` hold the ancestor that was recorded, whatever was painted.
+pub type Cell =
+  | paint(Shade)
+  | reading(Ancestor, Shade)
+  | error(Ancestor, Shade)
+  | aside(Ancestor, Shade)
+  | no_reading(Shade)
 
 pub spec fn Cell.shade(self) -> Shade {
   match self {
-    :paint(shade) | :reading(_, shade) | :error(_, shade) | :no_reading(shade) => shade
+    :paint(shade) | :reading(_, shade) | :error(_, shade) | :aside(_, shade) | :no_reading(shade) =>
+      shade
   }
 }
 
 // Returns none if the column is beyond the ends of the chromosome.
-pub fn cell_at(bar: Bar, readings: [Reading], axis: Axis, column: Int) -> Cell? {
+pub fn cell_at(bar: Bar, readings: [Reading], is_aside: [Bool], axis: Axis, column: Int) -> Cell? {
   require readings.size == axis.columns.size, bar.shades.size == 2 * readings.size - 1
+  require is_aside.size == readings.size
 
-  // At close zoom each reading is shown as it was recorded, and as an error if the paint differs.
+  // At close zoom each reading is shown as it was recorded, and as an error if the paint differs,
+  // unless its marker is aside.
   claim every marker in 0..axis.columns.size {
     if axis.is_close and axis.columns[marker] == column {
       match readings[marker] {
         none => result == Cell.no_reading(bar.shades[2 * marker])
+        some(recorded) if is_aside[marker] => result == Cell.aside(recorded, bar.shades[2 * marker])
         some(recorded) => if bar.shades[2 * marker].ancestor() == recorded {
           result == Cell.reading(recorded, bar.shades[2 * marker])
         } else {
@@ -67,5 +76,6 @@ pub fn cell_at(bar: Bar, readings: [Reading], axis: Axis, column: Int) -> Cell? 
   if not axis.is_close or spots.first % 2 == 1 { return :paint(shade) }
   marker = spots.first / 2
   recorded = readings[marker] else return :no_reading(shade)
+  if is_aside[marker] { return :aside(recorded, shade) }
   if bar.is_error(marker, recorded) { :error(recorded, shade) } else { :reading(recorded, shade) }
 }

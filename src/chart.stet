@@ -98,8 +98,9 @@ fn draw_seedling(edit frame: Frame, row: Int, app: App, scene: Scene, seedling: 
   bar = app.bar_of(seedling)
   readings = app.chromosome().readings[seedling]
   for column in 0..scene.layout.columns {
+    on_axis = scene.viewport.start + column
     shown =
-      cell.cell_at(bar, readings, scene.viewport.axis, scene.viewport.start + column) else continue
+      cell.cell_at(bar, readings, app.aside_here(), scene.viewport.axis, on_axis) else continue
     scene.put(edit frame, column, row, looks.cell_look(shown, scene.palette))
   }
 }

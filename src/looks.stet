@@ -49,8 +49,8 @@ fn lettered(glyph: Str, shade: Shade, style: Style) -> Look {
 
 pub fn cell_look(cell: Cell, palette: Palette) -> Look {
   // A reading is drawn as the letter that was recorded, and nothing else is drawn as a letter.
-  claim (result.glyph == "A") == (cell is :reading(:a, _) | :error(:a, _))
-  claim (result.glyph == "B") == (cell is :reading(:b, _) | :error(:b, _))
+  claim (result.glyph == "A") == (cell is :reading(:a, _) | :error(:a, _) | :aside(:a, _))
+  claim (result.glyph == "B") == (cell is :reading(:b, _) | :error(:b, _) | :aside(:b, _))
 
   // Errors stand out, even without color, and nothing else does.
   claim result.style.reverse == (cell is :error(_, _))
@@ -59,6 +59,8 @@ pub fn cell_look(cell: Cell, palette: Palette) -> Look {
     :paint(shade) => Look { glyph: glyph_of(shade, palette), style: style_of(shade) }
     :reading(recorded, shade) => lettered(recorded.letter, shade, style_of(shade))
     :error(recorded, shade) => lettered(recorded.letter, shade, error_style)
+    :aside(recorded, shade) =>
+      lettered(recorded.letter, shade, Style { ..style_of(shade), dim: true })
     :no_reading(:switch) => Look { glyph: glyph_of(:switch, palette), style: plain }
     :no_reading(shade) => lettered("·", shade, style_of(shade))
   }

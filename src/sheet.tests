@@ -34,6 +34,22 @@ test "a reading that's judged an error is there as it was recorded" {
     == ["S2,white,edge,A,B,B,B", "S3,white,misfit,A,A,B,A", "S8,red,uncertain,-,-,A,B"]
 }
 
+test "the readings at a marker that's aside are there as they were recorded" {
+  var app = App.new(small_cross(), usual, 0)
+  app.pan(80, -1)
+  app.toggle_aside()
+  expect text(app.sheet_rows() else panic("there are four to retest")) == """
+    seedling,fruit,why,m2,m3,m4,m5,m6
+    ,,,1,1,1,1,1
+    ,,,10,20,30,40,50
+    S2,white,edge,A,A,B,B,B
+    S3,white,edge,B,B,B,-,A
+    S5,red,edge,B,A,A,A,A
+    S7,-,unscored,A,-,-,B,B
+
+    """
+}
+
 test "the reasons come from all of the regions that tie, whichever is chosen" {
   var app = App.new(tied_cross(), usual, 0)
   if each(false, true) { app.go_to_region() }

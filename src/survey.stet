@@ -26,7 +26,8 @@ pub fn survey(bars: [List<Bar>], groups: [Group]) -> List<Finding?> {
   bars.map(its_bars => finding(its_bars, groups))
 }
 
-fn finding(bars: [Bar], groups: [Group]) -> Finding? {
+// `bars` are one chromosome's.
+pub fn finding(bars: [Bar], groups: [Group]) -> Finding? {
   matches = region.best_matches(bars, groups, bars[0].shades.size)
   if matches.tested == 0 { return none }
   lead = matches.regions.map(best => lead_in(matches, best)).max()

@@ -44,6 +44,7 @@ pub fn show(edit app: App, palette: Palette) {
     chromosome_keys(edit app)
     trait_keys(edit app)
     penalty_keys(edit app)
+    aside_keys(edit app)
     retest_keys(edit app)
     jump_keys(edit app, layout.columns)
   })
@@ -197,6 +198,10 @@ fn penalty_keys(edit app: App) {
   if is_typed('S') { app.step_penalties(1, 0) }
   if is_typed('e') { app.step_penalties(0, -1) }
   if is_typed('E') { app.step_penalties(0, 1) }
+}
+
+fn aside_keys(edit app: App) {
+  if is_typed('m') { app.toggle_aside() }
 }
 
 fn retest_keys(edit app: App) {

@@ -812,3 +812,67 @@ test "from the usual width up, * and the outer brackets are each explained once"
   expect screen.count("* retest") == 1 and screen.count("\{} outer") == 1
   expect screen.contains(" slack 2: from m1.35 (44.9) to m1.38 (49.6), 12 to retest")
 }
+
+test "a marker that's aside has no errors and costs nothing, until m takes it back" {
+  on_s4 = "jjjjj"
+  expect screen_after(on_s4).contains("0 switches, 1 error, cost 3")
+  screen = screen_after(on_s4 + "m")
+  expect screen.contains("\n S4  m4 (30): read B, set aside\n 0 switches, 0 errors, cost 0 ")
+  expect screen.contains("white with B, 0 misfits in 6, from m3 (20) to m6 (50)")
+  expect screen_after(on_s4 + "m^x") == screen_after(on_s4 + "m^")
+  expect screen_after(on_s4 + "mxm") == screen_after(on_s4)
+}
+
+test "x passes over a marker that's aside, to the errors at the others" {
+  shown = cross.parse(small_text() + "S8,-,B,A,B,B,B,B,A,B\n")
+  expect frame_after(shown, "mx").text().contains("S8  m2 (10): read A, judged an error")
+  expect frame_after(shown, "mxxx").text() == frame_after(shown, "mx").text()
+}
+
+test "a reading that's aside is still shown as it was recorded, dimmed and never as an error" {
+  frame = frame_after(small_cross(), "m", (43, 26), :color)
+  expect glyphs(row_of(frame, "S4")[6..42]) == "A▇▇▇▇A▇▇▇▇A▇▇▇▇B▇▇▇▇A▇▇▇▇A▇▇▇▇A▇▇▇▇A"
+  expect colors(row_of(frame, "S4")[6..42]) == "s".repeat(36)
+  expect glyphs(row_of(frame, "S4").filter(drawn => drawn.style.dim)) == "B"
+
+  // The switch's gap now reaches over it.
+  expect glyphs(row_of(frame, "S2")[6..42]) == "A▇▇▇▇A▇▇▇▇A░░░░B░░░░B▇▇▇▇B▇▇▇▇B▇▇▇▇B"
+  expect says(frame, "S2 m4 (30): read B, set aside, near a switch")
+  expect screen_after("jlm").contains("S3  m5 (40): no reading, set aside, near a switch")
+}
+
+test "the brackets and their seedlings follow the markers that are aside" {
+  frames = ["hm", "hmlllm", "hmlllmhhhm"].map(keys => frame_after(small_cross(), keys))
+  expect frames.map(frame => copy frame.text().lines()[1]) == [
+    " white with B, 0 misfits in 6, from m2 (10) to m6 (50)",
+    " white with B, 0 misfits in 6, from m2 (10) to m7 (60)",
+    " white with B, 0 misfits in 6, from m3 (20) to m7 (60)",
+  ]
+  expect frames.map(frame => marks(frame, 7)) == [".[].[**", ".[].[]*", ".[].*]*"]
+}
+
+test "setting a marker aside can make an error of the reading beside it" {
+  frame = frame_after(small_cross(), "jjjj$m")
+  expect frame.text().contains("\n S6  m8 (70): read B, set aside\n 0 switches, 1 error, cost 3 ")
+  expect screen_after("$mxx").contains("S6  m7 (60): read B, judged an error")
+  expect marks(frame, 7) == ".[].*.*"
+  expect slack_caption(small_cross(), "$m") == "slack 2: from m1 (0) to m8 (70), 4 to retest"
+}
+
+test "a seedling whose only reading is aside isn't painted, counted or to retest" {
+  shown = cross_of([("white", "BBBB"), ("white", "BBBB"), ("red", "AAAA"), ("red", "-B--")])
+  (before, after) = (frame_after(shown, ""), frame_after(shown, "^lm"))
+  expect says(before, "white with B, 1 misfit in 4, from m1 (0) to m4 (30)")
+  expect says(after, "white with B, 0 misfits in 3, from m1 (0) to m4 (30)")
+  expect says(before, ", 1 to retest") and says(after, ", 0 to retest")
+  expect marks(after, 4) == "...."
+  expect bar_on(after.text(), "S4").replace("·", "") == "B"
+}
+
+test "a marker stays aside when the penalties, the slack or the trait's value change" {
+  screen = screen_after("hmSo")
+  expect screen.contains("white with B, 0 misfits in 6, from m2 (10) to m6 (50)")
+  expect screen.contains("slack 1: from m2 (10) to m7 (60), 5 to retest")
+  expect screen.contains("\n S2  m3 ") and screen.contains("1 switch, 0 errors, cost 5")
+  expect screen_after("hmSov").contains("red with A, 0 misfits in 6, from m2 (10) to m6 (50)")
+}
