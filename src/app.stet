@@ -96,6 +96,11 @@ pub fn App.chromosome(self) -> read Chromosome { @cross.chromosomes[@chromosome_
 // Whether each of the open chromosome's markers is set aside.
 pub fn App.aside_here(self) -> [Bool] { @is_aside.value[@chromosome_index] }
 
+// How many markers are set aside, on all of the chromosomes.
+pub fn App.count_aside(self) -> Int {
+  @is_aside.value.sum(markers => markers.count(is_aside => is_aside))
+}
+
 // The readings that a seedling's bar is painted from, and judged by.
 pub fn App.readings_in_use(self, seedling: Size) -> List<Reading> {
   aside.readings_in_use(@chromosome().readings[seedling], @aside_here())

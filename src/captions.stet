@@ -50,6 +50,12 @@ pub fn standing(app: App) -> Text {
   if leaders.size == 1 { "best match" } else { "tied for best" }
 }
 
+// Counts the markers that are set aside. It's empty if there are none.
+pub fn markers_aside(app: App) -> Text {
+  count = app.count_aside()
+  if count == 0 { "" } else { "{count.with_noun("marker", "markers")} set aside" }
+}
+
 fn extent(best: Region, markers: [Marker]) -> Text {
   // It names the brackets' markers, in order, with their positions as the table wrote them.
   spec left = markers[best.left_marker()]

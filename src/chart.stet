@@ -81,6 +81,15 @@ fn draw_ruler(edit frame: Frame, app: App, scene: Scene) {
     free_from = end + 3
   }
 
+  for at, is_aside in app.aside_here() {
+    if is_aside {
+      scene.put(edit frame, scene.viewport.column_of(at), 1, Look {
+        glyph: "×",
+        style: looks.bracket,
+      })
+    }
+  }
+
   cursor = scene.viewport.column_of(app.camera.marker)
   scene.put(edit frame, cursor, 1, Look { glyph: "▼", style: looks.strong })
 }

@@ -65,11 +65,13 @@ fn caption(take runs: List<Run>, max_rows: Size) {
 
 fn title(app: App, columns: Size) -> List<Run> {
   zoom = app.camera.shown_zoom(app.chromosome().markers, columns)
+  remarks =
+    [captions.standing(app), captions.markers_aside(app)].filter(text => not text.is_empty())
   [
     Run { text: "Chromosome {app.chromosome().name}", style: looks.strong },
     Run { text: "  {app.chromosome_index + 1}/{app.cross.chromosomes.size}", style: looks.muted },
     Run { text: "  zoom {1 << zoom}×" },
-    Run { text: "  {captions.standing(app)}", style: looks.bracket },
+    Run { text: "  {remarks.join("  ")}", style: looks.bracket },
   ]
 }
 

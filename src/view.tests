@@ -876,3 +876,65 @@ test "a marker stays aside when the penalties, the slack or the trait's value ch
   expect screen.contains("\n S2  m3 ") and screen.contains("1 switch, 0 errors, cost 5")
   expect screen_after("hmSov").contains("red with A, 0 misfits in 6, from m2 (10) to m6 (50)")
 }
+
+fn top_line(shown: Cross, keys: Str) -> Text { frame_after(shown, keys).text().lines()[0] }
+
+test "the top line counts the markers that are aside" {
+  expect ["m", "hmlllm", "mm"].map(keys => top_line(small_cross(), keys)) == [
+    " Chromosome 1  1/1  zoom 1×  best match  1 marker set aside",
+    " Chromosome 1  1/1  zoom 1×  best match  2 markers set aside",
+    " Chromosome 1  1/1  zoom 1×  best match",
+  ]
+  expect top_line(cross_of([("white", "B"), ("red", "A")]), "m")
+    == " Chromosome 1  1/1  zoom 1×  1 marker set aside"
+}
+
+// Chromosome 1 is the better, but only by its first marker.
+fn rival_cross() -> Cross {
+  cross.parse("""
+    id,fruit,a,b,c,d
+    ,,1,1,2,2
+    ,,0,10,0,10
+    S1,white,B,-,B,B
+    S2,white,B,-,B,B
+    S3,white,B,B,B,B
+    S4,red,A,-,A,A
+    S5,red,A,-,A,A
+    S6,red,A,A,B,B
+    """)
+}
+
+test "another chromosome can become the best, while the open one stays open" {
+  expect ["", "^m", "^mb", "^mbm"].map(keys => top_line(rival_cross(), keys)) == [
+    " Chromosome 1  1/2  zoom 1×  best match",
+    " Chromosome 1  1/2  zoom 1×  2 is better  1 marker set aside",
+    " Chromosome 2  2/2  zoom 1×  best match  1 marker set aside",
+    " Chromosome 2  2/2  zoom 1×  best match  2 markers set aside",
+  ]
+  expect frame_after(rival_cross(), "^m").text().contains("0 misfits in 2")
+}
+
+// Returns the row of ticks, which has the cursor.
+fn ruler(shown: Cross, keys: Str, size: (Int, Int) = (80, 24)) -> Text {
+  frame_after(shown, keys, size).text().lines().first_where(line => line.contains("▼"))
+    else panic("the cursor is always in view")
+}
+
+test "the ruler has × at each marker that's aside, unless the cursor is there" {
+  expect ["hmlllm^", "hmlllm", "hmlllmzhh"].map(keys => ruler(small_cross(), keys, (36, 24))) == [
+    "      ▼───┼───×───┼───┬───×───┬───┬",
+    "      ┼───┼───×───┼───┬───▼───┬───┬",
+    "      ──────×───────▼────────┼─────",
+  ]
+}
+
+test "a × shows where markers share a column, and only on its own chromosome" {
+  shown = demo.simulated_cross()
+  expect top_line(shown, "").contains("zoom 1×")
+  cursor = ruler(shown, "").char_list().find('▼')
+  for keys in ["m^", "m^cC^"] {
+    expect ruler(shown, keys).count("×") == 1 and ruler(shown, keys).char_list().find('×') == cursor
+  }
+
+  expect ruler(shown, "m^c").count("×") == 0
+}
