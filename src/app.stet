@@ -256,6 +256,15 @@ pub fn App.toggle_aside(edit self) {
   @set_aside(@chromosome_index, is_aside)
 }
 
+// Takes back the markers that are aside, on every chromosome.
+pub fn App.take_all_back(edit self) {
+  for at in 0..@is_aside.value.size {
+    if @is_aside.value[at].has(true) {
+      @set_aside(at, List.filled(@is_aside.value[at].size, false))
+    }
+  }
+}
+
 // Paints one chromosome again, and leaves the view where it is so that the change can be seen.
 fn App.set_aside(edit self, chromosome: Size, is_aside: [Bool]) {
   bars = paint_one(@cross.chromosomes[chromosome], is_aside, @penalties)

@@ -204,6 +204,7 @@ fn penalty_keys(edit app: App) {
 
 fn aside_keys(edit app: App) {
   if is_typed('m') { app.toggle_aside() }
+  if is_typed('M') { app.take_all_back() }
 }
 
 fn retest_keys(edit app: App) {

@@ -938,3 +938,22 @@ test "a × shows where markers share a column, and only on its own chromosome" {
 
   expect ruler(shown, "m^c").count("×") == 0
 }
+
+test "with every marker aside there's no region and nothing to retest, until M takes them back" {
+  all_aside = "^" + "ml".repeat(8)
+  screen = screen_after(all_aside + "w")
+  expect screen.contains("8 markers set aside") and screen.contains("\n No region: ")
+  expect slack_caption(small_cross(), all_aside) is none and not screen.contains("╌")
+  expect screen.contains("nothing to retest") and Fs.files.is_empty()
+
+  restored = screen_after(all_aside + "M")
+  expect restored.contains("white with B, 0 misfits in 6, from m3 (20) to m6 (50)")
+  expect restored.contains("slack 2: from m1 (0) to m8 (70), 5 to retest")
+  expect restored == screen_after("$") and screen_after(all_aside + "MM") == restored
+}
+
+test "M takes back the markers on every chromosome, and the open one stays open" {
+  keys = each("^mb", "^mbm", "^mbmlm")
+  expect top_line(rival_cross(), keys + "M") == " Chromosome 2  2/2  zoom 1×  1 is better"
+  expect frame_after(rival_cross(), keys + "Mb").text() == frame_after(rival_cross(), "cb").text()
+}
