@@ -47,7 +47,7 @@ None.
 - `m` sets aside the marker at the cursor or takes it back, and `M` takes back all of them, on every chromosome. Neither moves the open chromosome, the cursor, the zoom or the selection, and no other key takes a marker back.
 - A marker that's aside isn't informative, and has no errors. But by rules 3 and 10 its readings are still shown, dimmed, at close zoom, and are on the sheet, which doesn't say that it was aside.
 - The ruler has `×` in any column that holds a marker that's aside, unless the cursor is in that column. The top line counts those on every chromosome.
-- If I chose one of several tied regions with `r`, then after `m` or `M` the chosen one is the first that overlaps it and has its ancestor. Otherwise it's the first of all. So taking a marker back brings my choice back too.
+- If I went to a region with `r`, then in a tie after `m` or `M` the chosen one is the first that overlaps it and has its ancestor. Otherwise it's the first of all. So taking a marker back brings my choice back too.
 - A group's heading is drawn over the copy of the brackets on its own row, so that its words and numbers stay whole. The row of brackets above is never covered.
 - The zoom is close once there are four columns for each marker. Each marker then gets two columns of extra room, so the ruler isn't exactly to scale.
 - Further out, a column that holds any part of a switch's gap is drawn as uncertain, and errors aren't marked.

@@ -25,6 +25,7 @@ pub type App {
   pub readonly panes: List<Pane> = [],
   pub readonly chromosome_index: Size = 0,
   pub readonly region_index: Size = 0,  // among those that tie on this chromosome
+  picked: Region? = none,               // the one of those that the breeder last went to
   pub readonly seedling: Size = 0,
   pub readonly camera: Camera = Camera {},
   pub shows_help: Bool = false,
@@ -211,6 +212,7 @@ fn App.open_chromosome(edit self, index: Size) {
   @chromosome_index = index
   @plan = Frozen.of(plan_on(index, @bars.value, @grouping.groups, @findings.value, @slack))
   @camera = Camera {}
+  @picked = none
   @choose_region(0)
 }
 
@@ -234,6 +236,7 @@ pub fn App.step_penalties(edit self, switch: Int, error: Int) {
   @findings = Frozen.of(survey.survey(@bars.value, @grouping.groups))
   @plan =
     Frozen.of(plan_on(@chromosome_index, @bars.value, @grouping.groups, @findings.value, @slack))
+  @picked = none
   @region_index = 0
   @arrange()
 }
@@ -274,8 +277,19 @@ fn App.set_aside(edit self, chromosome: Size, is_aside: [Bool]) {
   @findings.edit_value(all => { all[chromosome] = found })
   @plan =
     Frozen.of(plan_on(@chromosome_index, @bars.value, @grouping.groups, @findings.value, @slack))
-  @region_index = 0
+  @region_index = @find_picked() else 0
   @arrange()
+}
+
+// Finds what has become of the region that the breeder picked. One that's gone for now isn't
+// forgotten, since it comes back with the marker that was set aside.
+fn App.find_picked(self) -> Size? {
+  picked = try @picked
+  (try @finding()).matches.regions.find_where(
+    tied => tied.ancestor == picked.ancestor
+      and tied.first <= picked.last
+      and picked.first <= tied.last
+  )
 }
 
 pub fn App.next_trait(edit self) { @regroup(@grouping.next_trait(@cross.value)) }
@@ -351,7 +365,9 @@ pub fn App.go_to_best_chromosome(edit self) {
 // Goes to the middle of the region, or of the next one if several tie.
 pub fn App.go_to_region(edit self) {
   count = @finding()?.matches.regions.size else return
-  if count > 0 { @choose_region((@region_index + 1) % count) }
+  if count == 0 { return }
+  @choose_region((@region_index + 1) % count)
+  @picked = @region()
 }
 
 pub type Side = left | right

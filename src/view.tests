@@ -957,3 +957,18 @@ test "M takes back the markers on every chromosome, and the open one stays open"
   expect top_line(rival_cross(), keys + "M") == " Chromosome 2  2/2  zoom 1×  1 is better"
   expect frame_after(rival_cross(), keys + "Mb").text() == frame_after(rival_cross(), "cb").text()
 }
+
+test "the region that was chosen in a tie stays chosen, or comes back with the marker" {
+  // With a switch this cheap, S4's B at m4 splits the region in two.
+  second = "sssr"
+  expect screen_after(second).contains("Tie 2/2: white with B, 0 misfits in 6, from m4 (30) to m6")
+  expect screen_after(second + "$m").contains("Tie 2/2: white with B, 0 misfits in 6, from m4 (30)")
+  expect screen_after(second + "hm").contains("\n white with B, 0 misfits in 6, from m3 (20) to m6")
+  expect screen_after(second + "hm" + each("m", "M")) == screen_after(second + "h")
+  expect screen_after(second + "M") == screen_after(second)
+}
+
+test "m doesn't bring back a choice in a tie that another key has undone" {
+  keys = "sssr" + each("c", "vv", "Ss")
+  expect screen_after(keys).contains("Tie 1/2") and screen_after(keys + "mm") == screen_after(keys)
+}
