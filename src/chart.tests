@@ -32,6 +32,8 @@ type Move =
   | dearer_error
   | less_slack
   | more_slack
+  | toggle_aside
+  | take_all_back
 
 type Moves = List<Move> where it.size <= 8
 
@@ -65,7 +67,16 @@ fn make_move(edit app: App, move: Move, columns: Size) {
     :dearer_error => app.step_penalties(0, 1)
     :less_slack => app.step_slack(-1)
     :more_slack => app.step_slack(1)
+    :toggle_aside => app.toggle_aside()
+    :take_all_back => app.take_all_back()
   }
+}
+
+// A seedling's row of a table in which the markers that are aside have empty cells.
+fn emptied(recorded: [Reading], aside: Set<Int>) -> List<Reading> {
+  var cells = copy recorded
+  for marker in aside { cells[marker] = none }
+  cells
 }
 
 // For each spot, the ancestor that all the cheapest paintings have there, if they agree.
@@ -208,13 +219,18 @@ fn Chart.bracket_columns(self, best: Stretch) -> (Int, Int) {
   if right == @frame.columns - 2 { (left - 1, right) } else { (left, right + 1) }
 }
 
-fn Chart.expect_ruler(self) {
+fn Chart.expect_ruler(self, cursor: Int, aside: Set<Int>) {
   for column, drawn in drawn_row(@frame, 1) {
-    expect (drawn.glyph is '┬' | '┼' | '▼') == (@shows(column) and @columns.has(column))
+    expect (drawn.glyph is '┬' | '┼' | '▼' | '×') == (@shows(column) and @columns.has(column))
+    expect (drawn.glyph == '▼') == (column == @columns[cursor])
+    expect (drawn.glyph == '×')
+      == (@shows(column)
+        and column != @columns[cursor]
+        and aside.any(marker => @columns[marker] == column))
   }
 }
 
-fn Chart.expect_bar(self, name: Str, recorded: [Reading], sure: [Ancestor?]) {
+fn Chart.expect_bar(self, name: Str, recorded: [Reading], aside: Set<Int>, sure: [Ancestor?]) {
   for column, drawn in @seedling_row(name) {
     if not @shows(column) { continue }
     held = @spots_in(column)
@@ -222,11 +238,16 @@ fn Chart.expect_bar(self, name: Str, recorded: [Reading], sure: [Ancestor?]) {
     is_at_marker = @is_close and @columns.has(column)
     if is_at_marker and recorded[held[0] / 2] is some(reading) {
       expect "{drawn.glyph}" == reading.letter
-      if agreed is not none { expect drawn.style.reverse == (agreed != reading) }
-      expect drawn.style.underline == (agreed is none)
+      expect drawn.style.dim == aside.has(held[0] / 2)
+      if aside.has(held[0] / 2) {
+        expect not drawn.style.reverse and not (drawn.style.underline and agreed is not none)
+      } else {
+        if agreed is not none { expect drawn.style.reverse == (agreed != reading) }
+        expect drawn.style.underline == (agreed is none)
+      }
     } else if is_at_marker {
       expect drawn.glyph == '·' or (drawn.glyph == '░' and agreed is none)
-    } else if recorded.all(reading => reading is none) {
+    } else if emptied(recorded, aside).all(reading => reading is none) {
       expect drawn.glyph == '·'
     } else {
       expect if agreed is none { drawn.glyph is '▒' | '░' } else { drawn.glyph == '▇' }
@@ -321,22 +342,23 @@ fn expect_names(beside: Str, edges: [Text], room: Int) {
   if room >= edges.join(" ").size { expect named.size == edges.size }
 }
 
-fn expect_chart(app: App, layout: Layout, seedlings: [Seedling]) {
+fn expect_chart(app: App, layout: Layout, seedlings: [Seedling], aside: Set<Int>) {
   chart = Chart.of(app, layout)
-  chart.expect_ruler()
+  chart.expect_ruler(app.camera.marker, aside)
   value = app.grouping.values.get(app.grouping.value_index)
   modeled = seedlings.map(seedling => Modeled {
-    sure: sure_spots(seedling.recorded, app.penalties),
+    sure: sure_spots(emptied(seedling.recorded, aside), app.penalties),
     has_value: seedling.score.map(score => score.name == value),
   })
 
   for at, seedling in seedlings {
-    chart.expect_bar("S{at}", seedling.recorded, modeled[at].sure)
+    chart.expect_bar("S{at}", seedling.recorded, aside, modeled[at].sure)
   }
 
   caption = captions.best_region(app)
   tested = seedlings.count(
-    each => each.score is not none and each.recorded.any(reading => reading is not none)
+    each => each.score is not none
+      and emptied(each.recorded, aside).any(reading => reading is not none)
   )
   if tested == 0 {
     expect caption.starts_with("No region")
@@ -368,7 +390,7 @@ fn expect_chart(app: App, layout: Layout, seedlings: [Seedling]) {
 
   var left_edges = List<Text>(), right_edges = List<Text>(), to_retest = 0
   for at, each in modeled {
-    reason = reason_for(each, seedlings[at].recorded, stretches, wider)
+    reason = reason_for(each, emptied(seedlings[at].recorded, aside), stretches, wider)
     expect app.retest_plan() is some(plan) and plan.reasons[at] == reason
     if reason is not none { to_retest += 1 }
     var mark = mark_for(each, chosen)
@@ -404,10 +426,16 @@ fn expect_after_each(
 ) {
   var app = App.new(cross.parse(table_of(seedlings, gaps)), penalties, slack)
   layout = Layout.of(app, width) else panic("a Width has room for bars")
-  expect_chart(app, layout, seedlings)
+  var aside = Set<Int>()
+  expect_chart(app, layout, seedlings, aside)
   for move in moves {
+    if move is :toggle_aside and not aside.swap_remove(app.camera.marker) {
+      aside.add(app.camera.marker)
+    }
+
+    if move is :take_all_back { aside.clear() }
     make_move(edit app, move, layout.columns)
-    expect_chart(app, layout, seedlings)
+    expect_chart(app, layout, seedlings, aside)
   }
 }
 

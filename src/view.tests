@@ -326,7 +326,7 @@ test "after any keys and resizes, the cursor is on the selected seedling's row" 
     text.add("S{at},{score?.name else "-"},{letters.join(",")}\n")
   }
 
-  keys = "hlHL^$+-zjkJKgcCtvbr[]xsSeEoOnw"
+  keys = "hlHL^$+-zjkJKgcCtvbr[]xsSeEoOnwmM"
   var app = App.new(cross.parse(text), usual), session = ui.Session.new((30, 14))
   for step in steps {
     match step {
@@ -388,7 +388,7 @@ test "in a usual window no caption is cut off, whatever the names and the keys" 
       + "{seedling}1,{value},A,B,A,A\n{seedling}2,red,B,B,A,A\n"
   )
 
-  keys = "hljc[]xrv"
+  keys = "hljc[]xrvm"
   var app = App.new(shown, Penalties { switch, error }), session = ui.Session.new((columns, rows))
   for choice in choices {
     session.send_keys("{Char(keys[choice % keys.size])}")
@@ -396,6 +396,7 @@ test "in a usual window no caption is cut off, whatever the names and the keys" 
     for text in [
       "Chromosome {app.chromosome().name}",
       captions.standing(app),
+      captions.markers_aside(app),
       captions.best_region(app),
       if app.retest_plan() is some(plan) { "{plan.count()} to retest" } else { "" },
       "{app.cross.seedlings[app.seedling]} {captions.reading(app)}",
@@ -971,4 +972,75 @@ test "the region that was chosen in a tie stays chosen, or comes back with the m
 test "m doesn't bring back a choice in a tie that another key has undone" {
   keys = "sssr" + each("c", "vv", "Ss")
   expect screen_after(keys).contains("Tie 1/2") and screen_after(keys + "mm") == screen_after(keys)
+}
+
+// Two chromosomes, and two traits. The markers in `emptied` have empty cells.
+fn two_chromosomes(seedlings: Seedlings, emptied: Set<Text> = Set()) -> Cross {
+  markers = ["a", "b", "c", "d", "e", "f", "g"]
+  var text = "id,fruit,size,{markers.join(",")}\n,,,1,1,1,1,2,2,2\n,,,0,1,2,3,4,5,6\n"
+  for at, (score, recorded) in seedlings {
+    cells = List.filled_by(7, marker => {
+      copy if emptied.has(markers[marker]) { "" } else { recorded[marker]?.letter else "-" }
+    })
+
+    text.add("S{at},{score?.name else "-"},{at % 2},{cells.join(",")}\n")
+  }
+
+  cross.parse(text)
+}
+
+type ManyKeys = List<u8> where it.size <= 16
+
+// Several of these end with an m, so that markers are often aside.
+fn keys_for(choice: u8) -> Str {
+  keys = [
+    "m", "hm", "lm", "cm", "^m", "$m", "M", "c", "b", "t", "v", "s", "E", "o", "r", "x", "j", "+",
+  ]
+  keys[choice % keys.size]
+}
+
+test "after any keys, all is as it would be if the markers that are aside had empty cells" (
+  seedlings: Seedlings,
+  choices: ManyKeys,
+) {
+  var app = App.new(two_chromosomes(seedlings), usual), session = ui.Session.new((80, 24))
+  var aside = Set<Text>()
+  _ = render(edit session, edit app)
+  for key in choices.map(choice => copy keys_for(choice)).join("").chars {
+    at_cursor = copy app.chromosome().markers[app.camera.marker].name
+    if key == 'm' and not aside.swap_remove(at_cursor) { aside.add(at_cursor) }
+    if key == 'M' { aside.clear() }
+    session.send_keys("{key}")
+    _ = render(edit session, edit app)
+
+    var model = App.new(two_chromosomes(seedlings, aside), app.penalties, app.slack)
+    if app.grouping.trait_index == 1 { model.next_trait() }
+    for _ in 0..app.grouping.value_index { model.next_value() }
+    model.step_chromosome(app.chromosome_index - model.chromosome_index)
+    expect app.count_aside() == aside.size and app.leaders() == model.leaders()
+    expect app.finding() == model.finding() and app.retest_plan() == model.retest_plan()
+    if app.region_index == 0 { expect app.panes == model.panes }
+    for at in 0..seedlings.size { expect app.bar_of(at) == model.bar_of(at) }
+
+    model.step_seedling(-seedlings.size)
+    while model.seedling != app.seedling { model.step_seedling(1) }
+    expect captions.seedling(app) == captions.seedling(model)
+  }
+}
+
+test "after any keys, m and M leave the view where it is, and a second m undoes the first" (
+  seedlings: Seedlings,
+  choices: ManyKeys,
+) {
+  var app = App.new(two_chromosomes(seedlings), usual), session = ui.Session.new((80, 24))
+  _ = render(edit session, edit app)
+  session.send_keys(choices.map(choice => copy keys_for(choice)).join(""))
+  before = render(edit session, edit app, :color).runs()
+  place = (app.chromosome_index, app.camera, app.seedling)
+  for at, key in ["m", "m", "M"] {
+    session.send_keys(key)
+    frame = render(edit session, edit app, :color)
+    expect (app.chromosome_index, app.camera, app.seedling) == place
+    if at == 1 { expect frame.runs() == before }
+  }
 }
