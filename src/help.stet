@@ -12,11 +12,11 @@ const keys: [(Str, Str)] = [
   ("r", "go to the region, or to the next one if several tie"),
   ("[ ]", "go through the seedlings that define an edge"),
   ("x", "go to the next reading that's judged an error"),
+  ("m M", "set a marker aside (×) or take it back; M takes back all"),
   ("s S e E", "lower or raise the penalty for a switch or an error"),
   ("o O", "lower or raise the slack: how many more misfits to allow"),
   ("n", "select the next seedling to retest"),
   ("w", "write a sheet of those to retest, as a new retest-N.csv"),
-  ("q", "quit"),
 ]
 
 const terms: [(Str, Str)] = [
@@ -34,7 +34,7 @@ const terms: [(Str, Str)] = [
 
 // `children` handles the keys, since only those inside a dialog are heard.
 pub fn show(children: fn()) {
-  ui.dialog("help", "Keys (Esc closes this)", width: :fixed(76), () => {
+  ui.dialog("help", "Keys (Esc closes this, q quits)", width: :fixed(76), () => {
     definitions(keys)
     definitions(terms)
     children()

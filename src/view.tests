@@ -1044,3 +1044,10 @@ test "after any keys, m and M leave the view where it is, and a second m undoes 
     if at == 1 { expect frame.runs() == before }
   }
 }
+
+test "the help explains m and M, and all of it still fits the usual window" {
+  screen = screen_after("?")
+  expect screen.contains("m M            set a marker aside (×) or take it back; M takes back all")
+  expect screen.contains("q quits") and screen.contains("check for swapped markers")
+  expect screen_after("?m?") == screen_after("")
+}
