@@ -91,6 +91,9 @@ fn main() {
   browse(large_table(), [
     ("", "0 misfits in 500, from c20m999 (999) to c20m1001 (1001)"),
     ("S", "switch 5, error 3"),
+    ("]m", "0 misfits in 500, from c20m999 (999) to c20m1002 (1002)"),
+    ("cm", "2 markers set aside"),
+    ("Mb", "0 misfits in 500, from c20m999 (999) to c20m1001 (1001)"),
     ("]", "c20m1001 (1001): read"),
     ("O".repeat(248), "slack 250: from c20m0 (0) to c20m1749 (1749)"),
     ("w", "Wrote retest-2.csv"),
