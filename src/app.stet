@@ -33,8 +33,14 @@ pub type App {
 }
   // The bars and the regions are never left over from other penalties, other markers or
   // another trait.
-  claim @bars.value == paint_all(@cross.value, @is_aside.value, @penalties)
-  claim @findings.value == survey.survey(@bars.value, @grouping.groups)
+  claim @is_aside.value.size == @cross.chromosomes.size
+  claim @bars.value.size == @cross.chromosomes.size and every at, bars in @bars.value {
+    bars == paint_one(@cross.chromosomes[at], @is_aside.value[at], @penalties)
+  }
+
+  claim @findings.value.size == @bars.value.size and every at, found in @findings.value {
+    found == survey.finding(@bars.value[at], @grouping.groups)
+  }
 
   // Nor are the outer brackets and the seedlings to retest, from those or another slack or
   // chromosome.
@@ -43,6 +49,7 @@ pub type App {
 
 pub fn App.new(take cross: Cross, penalties: Penalties, slack: Slack = outer.usual_slack) -> App {
   claim result.penalties == penalties and result.slack == slack
+  claim every markers in result.is_aside.value { not markers.has(true) }
 
   is_aside = cross.chromosomes.map(chromosome => List.filled(chromosome.markers.size, false))
   bars = paint_all(cross, is_aside, penalties)
@@ -66,9 +73,7 @@ pub fn App.new(take cross: Cross, penalties: Penalties, slack: Slack = outer.usu
 
 fn paint_all(cross: Cross, is_aside: [List<Bool>], penalties: Penalties) -> List<List<Bar>> {
   claim result.size == cross.chromosomes.size and every at, chromosome in cross.chromosomes {
-    result[at].size == chromosome.readings.size and every seedling, row in chromosome.readings {
-      result[at][seedling] == bar.paint(aside.readings_in_use(row, is_aside[at]), penalties)
-    }
+    result[at] == paint_one(chromosome, is_aside[at], penalties)
   }
 
   List.filled_by(
@@ -78,6 +83,10 @@ fn paint_all(cross: Cross, is_aside: [List<Bool>], penalties: Penalties) -> List
 }
 
 fn paint_one(chromosome: Chromosome, is_aside: [Bool], penalties: Penalties) -> List<Bar> {
+  claim result.size == chromosome.readings.size and every seedling, row in chromosome.readings {
+    result[seedling] == bar.paint(aside.readings_in_use(row, is_aside), penalties)
+  }
+
   chromosome.readings.map(row => bar.paint(aside.readings_in_use(row, is_aside), penalties))
 }
 
@@ -104,6 +113,16 @@ pub fn App.count_aside(self) -> Int {
 
 // The readings that a seedling's bar is painted from, and judged by.
 pub fn App.readings_in_use(self, seedling: Size) -> List<Reading> {
+  // They're its own, less those at this chromosome's markers that are aside.
+  spec recorded = @cross.chromosomes[@chromosome_index].readings[seedling]
+  claim result.size == recorded.size and every marker, reading in result {
+    if @is_aside.value[@chromosome_index][marker] {
+      reading is none
+    } else {
+      reading == recorded[marker]
+    }
+  }
+
   aside.readings_in_use(@chromosome().readings[seedling], @aside_here())
 }
 
@@ -115,7 +134,7 @@ pub fn App.bar_of(self, seedling: Size) -> read Bar {
 
 pub fn App.finding(self) -> read Finding? {
   // The regions that are shown are this chromosome's.
-  spec bars = paint_all(@cross.value, @is_aside.value, @penalties)[@chromosome_index]
+  spec bars = paint_one(@chromosome(), @aside_here(), @penalties)
   claim if result is some(found) {
     found.matches == region.best_matches(bars, @grouping.groups, bars[0].shades.size)
   }
@@ -144,7 +163,7 @@ pub fn App.region(self) -> Region? {
 
 pub fn App.retest_plan(self) -> read Plan? {
   // It's for this chromosome's bars and regions, and the current groups and slack.
-  spec bars = paint_all(@cross.value, @is_aside.value, @penalties)[@chromosome_index]
+  spec bars = paint_one(@chromosome(), @aside_here(), @penalties)
   claim if @finding() is some(found) {
     result == retest.plan(bars, @grouping.groups, found.matches, @slack)
   } else {
@@ -252,8 +271,30 @@ pub fn App.step_slack(edit self, step: Int) {
   @arrange()
 }
 
+// Whether the table, the settings, the open chromosome, the view and the selection are as they
+// were.
+spec fn App.differs_only_by_aside(self, before: App) -> Bool {
+  identical(@cross, before.cross)
+    and identical(@grouping, before.grouping)
+    and @penalties == before.penalties
+    and @slack == before.slack
+    and @chromosome_index == before.chromosome_index
+    and @camera == before.camera
+    and @seedling == before.seedling
+}
+
 // Sets aside the marker at the cursor, or takes it back.
 pub fn App.toggle_aside(edit self) {
+  claim @differs_only_by_aside(old self)
+
+  // That marker changes, and no other on any chromosome.
+  claim every at, markers in old @is_aside.value {
+    every marker, was_aside in markers {
+      (@is_aside.value[at][marker] != was_aside)
+        == (at == @chromosome_index and marker == @camera.marker)
+    }
+  }
+
   var is_aside = copy @aside_here()
   is_aside[@camera.marker] = not is_aside[@camera.marker]
   @set_aside(@chromosome_index, is_aside)
@@ -261,7 +302,13 @@ pub fn App.toggle_aside(edit self) {
 
 // Takes back the markers that are aside, on every chromosome.
 pub fn App.take_all_back(edit self) {
+  claim @differs_only_by_aside(old self)
+  claim every markers in @is_aside.value { not markers.has(true) }
+
   for at in 0..@is_aside.value.size {
+    invariant @differs_only_by_aside(old self)
+    invariant every done in 0..at { not @is_aside.value[done].has(true) }
+
     if @is_aside.value[at].has(true) {
       @set_aside(at, List.filled(@is_aside.value[at].size, false))
     }
@@ -279,6 +326,18 @@ fn App.set_aside(edit self, chromosome: Size, is_aside: [Bool]) {
     Frozen.of(plan_on(@chromosome_index, @bars.value, @grouping.groups, @findings.value, @slack))
   @region_index = @find_picked() else 0
   @arrange()
+}
+
+// Nothing is left over from a marker that was once aside. However two states were reached, they
+// have the same bars, regions and seedlings to retest if the same markers are aside now.
+pub proof fn taking_back_leaves_no_trace(one: App, another: App) {
+  require identical(one.cross, another.cross), one.grouping.groups == another.grouping.groups
+  require one.penalties == another.penalties, one.slack == another.slack
+  require one.chromosome_index == another.chromosome_index
+  require one.is_aside.value == another.is_aside.value
+
+  claim one.bars.value == another.bars.value
+  claim one.findings.value == another.findings.value and one.plan.value == another.plan.value
 }
 
 // Finds what has become of the region that the breeder picked. One that's gone for now isn't

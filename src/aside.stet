@@ -8,5 +8,12 @@ import ./cross { Reading }
 pub fn readings_in_use(recorded: [Reading], is_aside: [Bool]) -> List<Reading> {
   require is_aside.size == recorded.size
 
+  // Nothing is left of a reading that's aside, and every other is as it was recorded.
+  claim result.size == recorded.size and every marker, reading in result {
+    if is_aside[marker] { reading is none } else { reading == recorded[marker] }
+  }
+
+  claim if not is_aside.has(true) { result == recorded }
+
   List.filled_by(recorded.size, marker => if is_aside[marker] { none } else { recorded[marker] })
 }

@@ -12,7 +12,10 @@ pub data Finding { matches: Matches, lead: Int? }
 // has a reading on it.
 pub fn survey(bars: [List<Bar>], groups: [Group]) -> List<Finding?> {
   // Each chromosome's regions come from its own bars.
-  claim result.size == bars.size and every at, its_bars in bars {
+  claim result.size == bars.size
+    and every at, its_bars in bars { result[at] == finding(its_bars, groups) }
+
+  claim every at, its_bars in bars {
     if result[at] is some(found) {
       found.matches == region.best_matches(its_bars, groups, its_bars[0].shades.size)
     }
