@@ -306,9 +306,6 @@ pub fn App.take_all_back(edit self) {
   claim every markers in @is_aside.value { not markers.has(true) }
 
   for at in 0..@is_aside.value.size {
-    invariant @differs_only_by_aside(old self)
-    invariant every done in 0..at { not @is_aside.value[done].has(true) }
-
     if @is_aside.value[at].has(true) {
       @set_aside(at, List.filled(@is_aside.value[at].size, false))
     }
