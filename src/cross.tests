@@ -278,3 +278,33 @@ test "a table with commas is read, though its names hold other separators" {
   read = parse(text.replace("'", "\""))
   expect read.chromosomes[0].name == "1\t\n1" and read.chromosomes[0].markers[2].name == "2\t2"
 }
+
+const line_break = "a cell has a line break, so check for a stray quote or a ditto mark (\")"
+
+test "two ditto marks aren't read as one cell" {
+  dittoed = small_text().replace("S2,white", "S2,\"").replace("S3,white", "S3,\"")
+  expect complaint(dittoed) == "5: {line_break}"
+}
+
+test "a line break in a seedling's row is refused at the line where that row begins" {
+  (before, after) = each(("S5", "\"S\n5\""), ("S5", "\"S5\r\n\""), ("S5,red", "S5,\"r\red\""))
+  expect complaint(small_text().replace(before, after)) == "8: {line_break}"
+}
+
+test "a ditto mark is blamed, and not the quoted cell further down that seems to close it" {
+  dittoed = small_text().replace("S2,white", "S2,\"").replace("S6", "\"S6\"")
+  expect complaint(dittoed) == "5: {line_break}"
+}
+
+test "a seedling's cells may be quoted, and a heading may have a line break" {
+  read = parse(
+    small_text()
+      .replace("S1", `"S1, ""big"""`)
+      .replace("S2,white", `S2,"white"`)
+      .replace("fruit", "\"fr\nuit\"")
+  )
+  small = parse(small_text())
+  expect read.seedlings[0] == `S1, "big"` and read.seedlings[1..] == small.seedlings[1..]
+  expect read.traits == [Trait { ..small.traits[0], name: "fr\nuit" }]
+  expect read.chromosomes == small.chromosomes
+}
