@@ -308,3 +308,51 @@ test "a seedling's cells may be quoted, and a heading may have a line break" {
   expect read.traits == [Trait { ..small.traits[0], name: "fr\nuit" }]
   expect read.chromosomes == small.chromosomes
 }
+
+table Stray   | before: Str | after: Str | keeps_cell: Bool {
+  ditto       | "\""        | ""         | false
+  opening     | "\""        | ""         | true
+  closing     | ""          | "\""       | true
+  both_quotes | "\""        | "\""       | true
+}
+
+type SeedlingIndex = Int where 0 <= it < 4
+type CellIndex = Int where 0 <= it < 4
+type Strays = List<(SeedlingIndex, CellIndex, Stray)> where it.size <= 4
+
+// The model reads each line in a table of its own, where no other line can run into it.
+test "wherever quotes are typed, each line is one seedling, or the first bad line is refused" (
+  strays: Strays,
+  recorded: [[Reading; 2]; 4],
+  separator: Separator,
+  uses_crlf: Bool,
+) {
+  var rows = List.filled_by(4, at => {
+    ["S{at}", "red"] + recorded[at].map(reading => copy (reading?.letter else "-"))
+  })
+
+  for (seedling, column, stray) in strays {
+    edit cell = rows[seedling][column]
+    cell = "{stray.before}{if stray.keeps_cell { cell[..] } else { "" }}{stray.after}"
+  }
+
+  top = heading.replace(",", separator.text)
+  lines = rows.map(row => row.join(separator.text) + if uses_crlf { "\r\n" } else { "\n" })
+  whole = top + lines.join("")
+  var alone = List<Cross>()
+  for at, line in lines {
+    read = parse(top + line) catch _ { return expect_refused_at(whole, 4 + at) }
+    if alone.any(earlier => earlier.seedlings == read.seedlings) {
+      return expect_refused_at(whole, 4 + at)
+    }
+
+    alone.push(read)
+  }
+
+  together = parse(whole)
+  expect together.seedlings == alone.flat_map(one => one.seedlings)
+  expect together.traits[0].scores == alone.flat_map(one => one.traits[0].scores)
+  expect together.chromosomes[0].readings == alone.flat_map(one => one.chromosomes[0].readings)
+}
+
+fn expect_refused_at(text: Str, line: Int) { expect complaint(text).cut(':').0 == "{line}" }
