@@ -17,6 +17,7 @@ None.
 11. No file that already exists is ever changed.
 12. The paint, the costs, the brackets and the seedlings to retest are those of a table in which the markers that are aside have empty cells.
 13. Once a marker is taken back, they're exactly as if it had never been aside.
+14. Every seedling's line in my table becomes one seedling, with that line's readings, or the table is refused.
 
 ## Other rules
 - The table has the layout of R/qtl, and a reading is A, B or missing. A heterozygous reading (H) is refused, since it names no single ancestor.
@@ -25,6 +26,7 @@ None.
 - Beyond a seedling's first and last readings, the nearest reading's paint runs on to the end, since a switch there would only add cost.
 - Markers are sorted by position, and keep the table's order at the same position. A position is a number from 0 up, with a decimal point and not a comma.
 - Spaces around a cell are ignored, including no-break ones. So are rows of empty cells, except where the row of chromosomes or of positions should be, which is a mistake. Names of seedlings and of columns can't repeat. Scores are compared exactly, so "White" isn't "white", and "none" is a value.
+- A line break in a seedling's cell is an LF or a CR, even at either end of the cell. A row that holds nothing but spaces and line breaks isn't a seedling's, and is ignored.
 - The spellings of a missing cell may mix their cases, so `Na` is missing too.
 - However a missing reading is written, it's drawn as `·`, or as `░` inside a switch's gap.
 - A seedling with no reading on a chromosome isn't painted there, and isn't counted. Nor is an unscored one counted.

@@ -60,7 +60,7 @@ pub fn parse(text: Str) -> Cross {
   var rows = csv.reader(text, separator_of(text))
   heading = read_heading(edit rows)
   var cross = heading.empty_cross(), seen = Set<Text>()
-  while next_filled_row(edit rows) {
+  while next_seedling_row(edit rows) {
     check_width(rows, heading.names.size)
     name = unicode.trim(rows.row[0])
     if name.is_empty() { fail mistake(rows, "the seedling has no name") }
@@ -94,6 +94,22 @@ fn next_filled_row(edit rows: csv.Reader) -> Bool {
   }
 
   false
+}
+
+// Two ditto marks on different lines look just like the quotes around one cell, which would swallow
+// a seedling. So a seedling's row has to keep to one line.
+fn next_seedling_row(edit rows: csv.Reader) -> Bool {
+  message = "a cell has a line break, so check for a stray quote or a ditto mark (\")"
+  is_found = next_filled_row(edit rows) catch e {
+    // The reader only gets past the row's first line inside a quoted cell.
+    fail if e.line > rows.line { mistake(rows, message) } else { e }
+  }
+
+  if is_found and rows.row.any(cell => cell.has('\n') or cell.has('\r')) {
+    fail mistake(rows, message)
+  }
+
+  is_found
 }
 
 fn check_width(rows: csv.Reader, width: Size) {

@@ -111,6 +111,11 @@ fn spelled(word: Word) -> Text { word.map(piece => copy piece.text).join("") }
 // No two have the same number, and none is blank or has spaces around it.
 fn numbered(word: Word, number: Int) -> Text { "{number}{spelled(word)}{number}" }
 
+// A table can't have a line break in a seedling's row.
+fn on_one_line(word: Word) -> Word {
+  word.filter(piece => piece is not :newline | :carriage_return)
+}
+
 data Seedling { name: Word, score: Word?, recorded: [Reading; 4] }
 type Seedlings = List<Seedling> where 1 <= it.size <= 6
 
@@ -131,9 +136,9 @@ test "whatever the names and scores hold, the sheet opens again with what was re
   source.add(quoted_line(["", ""] + List.filled(4, numbered(home, 1))))
   source.add(",,0,1.50,2,3\n")
   for at, seedling in seedlings {
-    score = seedling.score.map(word => numbered(word, 1)) else "NA"
+    score = seedling.score.map(word => numbered(on_one_line(word), 1)) else "NA"
     letters = seedling.recorded.map(reading => copy (reading?.letter else "?"))
-    source.add(quoted_line([numbered(seedling.name, at), score] + letters))
+    source.add(quoted_line([numbered(on_one_line(seedling.name), at), score] + letters))
   }
 
   shown = cross.parse(source)
