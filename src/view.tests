@@ -1051,3 +1051,43 @@ test "the help explains m and M, and all of it still fits the usual window" {
   expect screen.contains("q quits") and screen.contains("check for swapped markers")
   expect screen_after("?m?") == screen_after("")
 }
+
+// S1 and S2 are white, and the other six are red. Each chromosome is given as a letter for each
+// seedling, which it reads at both markers.
+fn two_white_of_eight(first: Str, second: Str) -> Cross {
+  var text = "id,fruit,m1,m2,n1,n2\n,,1,1,2,2\n,,0,10,0,10\n"
+  for at in 0..8 {
+    cells = ",{Char(first[at])}".repeat(2) + ",{Char(second[at])}".repeat(2)
+    text.add("S{at + 1},{if at < 2 { "white" } else { "red" }}{cells}\n")
+  }
+
+  cross.parse(text)
+}
+
+fn top_two_lines(shown: Cross, keys: Str) -> List<Text> {
+  frame_after(shown, keys).text().lines()[..2].map(line => copy line)
+}
+
+test "a chromosome where nobody has B isn't better than a convincing one" {
+  shown = two_white_of_eight("BBBBBAAA", "AAAAAAAA")
+  expect top_two_lines(shown, each("", "cb")) == [
+    " Chromosome 1  1/2  zoom 1×  best match",
+    " white with B, 3 misfits in 8, from m1 (0) to m2 (10)",
+  ]
+  expect top_two_lines(shown, "c") == [
+    " Chromosome 2  2/2  zoom 1×  1 is better",
+    " white with B, 2 misfits in 8, from n1 (0) to n2 (10)",
+  ]
+  expect top_line(shown, each("cv", "ct")) == " Chromosome 1  1/2  zoom 1×  best match"
+}
+
+test "if both chromosomes are convincing, or neither is, the greater lead is better" {
+  expect top_two_lines(two_white_of_eight("BBBBBAAA", "BAAAAAAA"), "") == [
+    " Chromosome 2  2/2  zoom 1×  best match",
+    " white with B, 1 misfit in 8, from n1 (0) to n2 (10)",
+  ]
+  expect top_two_lines(two_white_of_eight("AAAAAAAB", "AAAAAAAA"), "") == [
+    " Chromosome 2  2/2  zoom 1×  best match",
+    " white with B, 2 misfits in 8, from n1 (0) to n2 (10)",
+  ]
+}
