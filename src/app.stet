@@ -142,7 +142,21 @@ pub fn App.finding(self) -> read Finding? {
   @findings.value[@chromosome_index]
 }
 
+spec fn App.is_convincing(self, chromosome: Int) -> Bool {
+  @findings.value.get(chromosome) is some(some(found))
+    and survey.convinces(@bars.value[chromosome], @grouping.groups, found.matches.regions)
+}
+
+spec fn App.has_convincing(self) -> Bool {
+  any at in 0..@findings.value.size { @is_convincing(at) }
+}
+
 pub fn App.leaders(self) -> List<Size> {
+  // A convincing chromosome is never passed over for one that isn't.
+  claim if @has_convincing() {
+    not result.is_empty() and every at in result { @is_convincing(at) }
+  }
+
   // A chromosome with no region is never the best.
   claim every at in result {
     @findings.value[at] is some(found) and not found.matches.regions.is_empty()
@@ -361,6 +375,8 @@ fn App.regroup(edit self, take grouping: Grouping) {
 
 // Opens the chromosome that matches the grouping best.
 fn App.open_leader(edit self) {
+  claim if @has_convincing() { @is_convincing(@chromosome_index) }
+
   @open_chromosome(@leaders().first() else @chromosome_index)
   @seedling = @panes[0].seedlings[0]
 }
@@ -415,6 +431,8 @@ fn next_among(items: [Size], current: Size) -> Size? {
 }
 
 pub fn App.go_to_best_chromosome(edit self) {
+  claim if @has_convincing() { @is_convincing(@chromosome_index) }
+
   if next_among(@leaders(), @chromosome_index) is some(index) { @open_chromosome(index) }
 }
 

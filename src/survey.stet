@@ -1,5 +1,6 @@
 // Matches a trait against every chromosome, and compares them.
 import ./bar { Bar }
+import ./cross { Ancestor }
 import ./grouping { Group }
 import ./region { Matches, Region }
 
@@ -7,6 +8,37 @@ import ./region { Matches, Region }
 // Chromosomes are compared by that and not by misfits, or one that's hardly been tested would win.
 // It's none if there's no region.
 pub data Finding { matches: Matches, lead: Int? }
+
+// The definitions that the claims use. No code shares them.
+spec fn counted_in(bars: [Bar], groups: [Group], group: Group) -> Int {
+  if bars.size == 0 or bars.size > groups.size { return 0 }
+  last = bars.size - 1
+  counts = groups[last] == group and bars[last].shades[0] is not :untested
+  counted_in(bars[..last], groups, group) + if counts { 1 } else { 0 }
+}
+
+// How many of a group's counted seedlings surely fit at a spot, if the value comes with `ancestor`.
+spec fn fits_in(bars: [Bar], groups: [Group], group: Group, ancestor: Ancestor, spot: Int) -> Int {
+  if bars.size == 0 or bars.size > groups.size { return 0 }
+  last = bars.size - 1
+  fits = groups[last] == group
+    and bars[last].shades[0] is not :untested
+    and bars[last].shades.get(spot) is some(:sure(painted))
+    and (painted == ancestor) == (group is :with_value)
+  fits_in(bars[..last], groups, group, ancestor, spot) + if fits { 1 } else { 0 }
+}
+
+spec fn convinces_at(bars: [Bar], groups: [Group], ancestor: Ancestor, spot: Int) -> Bool {
+  2 * fits_in(bars, groups, :with_value, ancestor, spot) >= counted_in(bars, groups, :with_value)
+    and 2 * fits_in(bars, groups, :without_value, ancestor, spot)
+      >= counted_in(bars, groups, :without_value)
+}
+
+pub spec fn convinces(bars: [Bar], groups: [Group], regions: [Region]) -> Bool {
+  any best in regions {
+    any spot in best.first..best.last + 1 { convinces_at(bars, groups, best.ancestor, spot) }
+  }
+}
 
 // `bars` are by chromosome, and then by seedling. A chromosome has no finding if no scored seedling
 // has a reading on it.
