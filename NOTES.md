@@ -18,6 +18,7 @@ None.
 12. The paint, the costs, the brackets and the seedlings to retest are those of a table in which the markers that are aside have empty cells.
 13. Once a marker is taken back, they're exactly as if it had never been aside.
 14. Every seedling's line in my table becomes one seedling, with that line's readings, or the table is refused.
+15. A convincing chromosome is never passed over for one that isn't.
 
 ## Other rules
 - The table has the layout of R/qtl, and a reading is A, B or missing. A heterozygous reading (H) is refused, since it names no single ancestor.
@@ -36,7 +37,7 @@ None.
 - The best match on a chromosome is the fewest misfits at any place that isn't blind, and that's the number in the caption. It's a count, and not a test of significance.
 - A region is a stretch, as long as it can be, with at most that many misfits for one ancestor at every place, and at least one place that isn't blind. The misfits on the two sides of a blind gap may be different seedlings, so more can be marked `!` than the caption counts.
 - If every place is blind, there's no region, the caption says that too few seedlings are sure, and that chromosome is never the best. Its fit track is still drawn.
-- The best chromosome is the one whose region has the most seedlings that surely fit, less its misfits, at any one place, which may be blind. The program goes there at the start, and when the trait or its value changes.
+- Of two chromosomes that are both convincing, or both not, the better is the one whose region has the most seedlings that surely fit, less its misfits, at any one place, which may be blind. That needn't be the place that makes it convincing. The program goes to the best at the start, and when the trait or its value changes.
 - Regions that tie are all bracketed. Where one ends in the column where another begins, `╋` stands for both brackets. An arrow points to the chosen region if it's out of view. In a tie, the edge seedlings are marked only beside the bars, for one region at a time.
 - The slack is a whole number from 0 to 1,000. Changing it changes no bar, region, edge or best chromosome, and leaves the view and the selection where they are.
 - The outer brackets stand at the leftmost and rightmost markers that would bracket a region, for either ancestor, if the fewest misfits plus the slack were allowed. A chromosome has one pair, or none if it has no region.

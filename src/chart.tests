@@ -157,6 +157,17 @@ fn lead_in(modeled: [Modeled], best: Stretch) -> Int? {
     .max()
 }
 
+// Whether at least half of each group surely fit, at some one spot of a stretch. `counted` are the
+// seedlings that have a reading.
+fn convinces_in(counted: [Modeled], best: Stretch) -> Bool {
+  List.filled_by(best.last + 1 - best.first, at => best.first + at).any(spot => {
+    [true, false].all(has_value => {
+      group = counted.filter(each => each.has_value == has_value)
+      2 * misfits_at(group, spot, best.ancestor.other()) >= group.size
+    })
+  })
+}
+
 fn mark_for(modeled: Modeled, best: Stretch) -> Text {
   is_left = modeled.rules_out(2 * best.left, best.ancestor)
     and not modeled.rules_out(best.first, best.ancestor)
@@ -381,6 +392,11 @@ fn expect_chart(app: App, layout: Layout, seedlings: [Seedling], aside: Set<Int>
   chart.expect_outer(wider, stretches)
   chart.expect_marks_in_order()
   expect app.finding()?.lead == stretches.filter_map(best => lead_in(modeled, best)).max()
+  counted = List
+    .filled_by(seedlings.size, at => at)
+    .filter(at => emptied(seedlings[at].recorded, aside).any(reading => reading is not none))
+    .map(at => modeled[at])
+  expect app.finding()?.is_convincing == stretches.any(best => convinces_in(counted, best))
   expect caption.contains(
     "{value else panic("a seedling is scored")} with {chosen.ancestor.letter}, {misfits} misfit"
   )

@@ -1,5 +1,5 @@
 // Matches a trait against every chromosome, and compares them.
-import ./bar { Bar }
+import ./bar { Bar, Shade }
 import ./cross { Ancestor }
 import ./grouping { Group }
 import ./region { Matches, Region }
@@ -7,7 +7,11 @@ import ./region { Matches, Region }
 // `lead` is how many more seedlings surely fit than surely don't, at the clearest spot in a region.
 // Chromosomes are compared by that and not by misfits, or one that's hardly been tested would win.
 // It's none if there's no region.
-pub data Finding { matches: Matches, lead: Int? }
+//
+// One large group can give a lead by itself, even where every seedling has the same ancestor. So a
+// chromosome that's convincing comes first. That's one where at least half of each group surely
+// fit, at some one spot in a region.
+pub data Finding { matches: Matches, is_convincing: Bool, lead: Int? }
 
 // The definitions that the claims use. No code shares them.
 spec fn counted_in(bars: [Bar], groups: [Group], group: Group) -> Int {
@@ -63,10 +67,46 @@ pub fn survey(bars: [List<Bar>], groups: [Group]) -> List<Finding?> {
 
 // `bars` are one chromosome's.
 pub fn finding(bars: [Bar], groups: [Group]) -> Finding? {
+  claim if result is some(found) {
+    found.is_convincing == convinces(bars, groups, found.matches.regions)
+  }
+
   matches = region.best_matches(bars, groups, bars[0].shades.size)
   if matches.tested == 0 { return none }
   lead = matches.regions.map(best => lead_in(matches, best)).max()
-  Finding { matches, lead }
+  is_convincing = matches.regions.any(best => is_convincing_in(bars, groups, best))
+  Finding { matches, is_convincing, lead }
+}
+
+fn is_convincing_in(bars: [Bar], groups: [Group], best: Region) -> Bool {
+  require bars.size == groups.size
+  claim result
+    == any spot in best.first..best.last + 1 { convinces_at(bars, groups, best.ancestor, spot) }
+
+  for spot in best.first..best.last + 1 {
+    if half_fit(bars, groups, :with_value, best.ancestor, spot)
+        and half_fit(bars, groups, :without_value, best.ancestor, spot) {
+      return true
+    }
+  }
+
+  false
+}
+
+fn half_fit(bars: [Bar], groups: [Group], group: Group, ancestor: Ancestor, spot: Size) -> Bool {
+  require bars.size == groups.size
+  claim result
+    == (2 * fits_in(bars, groups, group, ancestor, spot) >= counted_in(bars, groups, group))
+
+  fitting: Shade = :sure(if group is :with_value { ancestor } else { ancestor.other() })
+  var counted = 0, fits = 0
+  for seedling, bar in bars {
+    if groups[seedling] != group or not bar.is_tested() { continue }
+    counted += 1
+    if bar.shades[spot] == fitting { fits += 1 }
+  }
+
+  2 * fits >= counted
 }
 
 fn lead_in(matches: Matches, best: Region) -> Int {
@@ -80,14 +120,38 @@ fn lead_in(matches: Matches, best: Region) -> Int {
   lead
 }
 
-// Returns the chromosomes that have the greatest lead. There are several if they tie.
+spec fn is_better(one: Finding?, other: Finding?) -> Bool {
+  one is some(first)
+    and other is some(second)
+    and first.lead is some(first_lead)
+    and second.lead is some(second_lead)
+    and if first.is_convincing == second.is_convincing {
+      first_lead > second_lead
+    } else {
+      first.is_convincing
+    }
+}
+
+// A chromosome with no region has no rank.
+fn rank_of(found: Finding?) -> (Bool, Int)? { ((try found).is_convincing, try found?.lead) }
+
+// Returns the best chromosomes. There are several if they tie.
 pub fn leaders(findings: [Finding?]) -> List<Size> {
   claim every at in result { at < findings.size and findings[at]?.lead is not none }
+  claim result.is_empty() == every found in findings { found?.lead is none }
+  claim every at, found in findings {
+    result.has(at)
+      == (found?.lead is not none and every rival in findings { not is_better(rival, found) })
+  }
 
-  greatest = findings.filter_map(found => found?.lead).max() else return []
+  greatest = findings.filter_map(rank_of).max() else return []
   var indexes = List<Size>()
   for at, found in findings {
-    if found?.lead == greatest { indexes.push(at) }
+    invariant every index: Size {
+      indexes.has(index) == (index < at and rank_of(findings[index]) == greatest)
+    }
+
+    if rank_of(found) == greatest { indexes.push(at) }
   }
 
   indexes

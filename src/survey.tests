@@ -40,6 +40,21 @@ test "chromosomes can tie" {
   expect leaders(findings) == [0, 1] and leaders([none]).is_empty()
 }
 
+fn is_convincing(rows: [Str], groups: [Group]) -> Bool {
+  finding(bars_of(rows), groups)?.is_convincing == true
+}
+
+test "half of each group's counted seedlings are enough to convince, and none of none" {
+  expect is_convincing(["B", "A", "A", "A"], two_and_two)
+  expect not is_convincing(["A", "A", "A", "A"], two_and_two)
+  expect is_convincing(["-", "-", "A", "A"], two_and_two)
+  expect is_convincing(["A", "A", "A"], [:with_value, :with_value, :unscored])
+}
+
+test "the two groups have to fit at the same place" {
+  expect not is_convincing(["BBBAAA", "BBBAAA", "BBBAAA", "BBBAAA"], two_and_two)
+}
+
 test "the seedlings that say most about a region come first" {
   bars = bars_of(["AAAAAAAA", "AAAAAABB", "BBBBBBBB", "AAAAABBB", "BBAAAAAA"])
   best = Region { ancestor: :a, first: 3, last: 9 }
