@@ -1091,3 +1091,35 @@ test "if both chromosomes are convincing, or neither is, the greater lead is bet
     " white with B, 2 misfits in 8, from n1 (0) to n2 (10)",
   ]
 }
+
+const page_down = "\x1b[6~"
+const page_up = "\x1b[5~"
+
+test "PgDn and PgUp take up where the last page left off, and so do J and K" {
+  (next, back) = each((page_down, page_up), ("J", "K"))
+  for (keys, count) in [
+    ("", "1-4"),
+    (next, "5-8"),
+    (next + next, "9-12"),
+    (next + next + back, "5-8"),
+  ] {
+    expect frame_after(demo.simulated_cross(), keys).text().contains(" fruit white  {count} of 115")
+  }
+}
+
+test "paging from either end shows all 240 seedlings of the simulated cross" {
+  (start, key) = each(("", page_down), ("gg" + "j".repeat(20), page_up))
+  var app = App.new(demo.simulated_cross(), usual)
+  var session = ui.Session.new(each((80, 24), (120, 40)))
+  var seen = Set<Text>()
+  _ = render(edit session, edit app)
+  session.send_keys(start)
+  for _ in 0..70 {
+    seen.extend(
+      outline(render(edit session, edit app).text()).filter(word => word.starts_with("S"))
+    )
+    session.send_keys(key)
+  }
+
+  expect seen.size == 240
+}
