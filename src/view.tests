@@ -1123,3 +1123,69 @@ test "paging from either end shows all 240 seedlings of the simulated cross" {
 
   expect seen.size == 240
 }
+
+// A long name wraps the line about the selected seedling, which leaves fewer rows for the bars.
+table Suffix | length: Size {
+  short      | 0
+  medium     | 30
+  long       | 200
+}
+
+type Suffixes = List<Suffix> where it.size <= 12
+type AnyColumns = Int where 24 <= it <= 80
+type AnyRows = Int where 11 <= it <= 30
+
+// Every bar is the same, so the seedlings are listed in the table's order.
+fn three_groups(groups: [Suffixes; 3]) -> Cross {
+  var text = "id,fruit,m1,m2\n,,1,1\n,,0,10\n", number = 0
+  for at, score in ["white", "red", "-"] {
+    for suffix in groups[at] {
+      text.add("S{number.zero_pad(2)}{"w".repeat(suffix.length)},{score},A,A\n")
+      number += 1
+    }
+  }
+
+  cross.parse(text)
+}
+
+// The seedlings of `group` that have a bar on the screen, from the top down.
+fn in_view(frame: tui.Frame, group: [Size]) -> List<Size> {
+  bars = frame.text().lines().filter(line => line.starts_with(" S") and line.contains("█"))
+  bars.filter_map(line => group.first_where(at => line.starts_with(" S{at.zero_pad(2)}")))
+}
+
+test "in any window, each page takes up where the last left off, until the list ends" (
+  groups: [Suffixes; 3],
+  columns: AnyColumns,
+  rows: AnyRows,
+  is_down: Bool,
+  choices: Keys,
+) {
+  count = groups.sum(group => group.size)
+  if count == 0 { return }
+  var app = App.new(three_groups(groups), usual), session = ui.Session.new((columns, rows))
+  _ = render(edit session, edit app)
+
+  // With no choices it starts from an end.
+  if not is_down { session.send_keys("j".repeat(count)) }
+  session.send_keys(choices.map(choice => "{Char("jkJKgn"[choice % 6])}").join(""))
+
+  (key, step, end) = if is_down { ("J", 1, count - 1) } else { ("K", -1, 0) }
+  var next: Int? = none
+  while next != end + step {
+    frame = render(edit session, edit app)
+    members = app.grouping.members(app.grouping.groups[app.seedling])
+    group = if is_down { members } else { members.reversed() }
+    page = if is_down { in_view(frame, group) } else { in_view(frame, group).reversed() }
+    expect page.has(app.seedling)
+    if next is some(due) {
+      expect page[0] == due or (page.has(due) and page.last() == group.last())
+    }
+
+    next = page[page.size - 1] + step
+    session.send_keys(key)
+  }
+
+  _ = render(edit session, edit app)
+  expect app.seedling == end
+}
