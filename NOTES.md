@@ -19,6 +19,7 @@ None.
 13. Once a marker is taken back, they're exactly as if it had never been aside.
 14. Every seedling's line in my table becomes one seedling, with that line's readings, or the table is refused.
 15. A convincing chromosome is never passed over for one that isn't.
+16. Paging from either end shows every seedling, in any window that has room for a bar.
 
 ## Other rules
 - The table has the layout of R/qtl, and a reading is A, B or missing. A heterozygous reading (H) is refused, since it names no single ancestor.
@@ -33,6 +34,7 @@ None.
 - A seedling with no reading on a chromosome isn't painted there, and isn't counted. Nor is an unscored one counted.
 - Seedlings are split into those with one value of the trait, those with any other, and the unscored. The first value is the first in the table.
 - In each group, the seedlings at the edges come first, then the misfits, then those marked `*`, and then the rest. Within each of those, they go by how near the region they switch.
+- A page is what the selected seedling's group has in view. PgDn selects the seedling just below it and shows that at the top, and PgUp the one just above, at the bottom. So pages overlap only at either end of a group, and run on from one group into the next. ↑ and ↓ then keep the selection on that row, until a key that jumps to a seedling puts it back in the middle.
 - A place is a marker, or the gap between two. It's blind if fewer than half of the seedlings counted on that chromosome are surely A or B there. Exactly half isn't blind. Swapped markers are never guessed at or repaired.
 - The best match on a chromosome is the fewest misfits at any place that isn't blind, and that's the number in the caption. It's a count, and not a test of significance.
 - A region is a stretch, as long as it can be, with at most that many misfits for one ancestor at every place, and at least one place that isn't blind. The misfits on the two sides of a blind gap may be different seedlings, so more can be marked `!` than the caption counts.

@@ -6,7 +6,7 @@ import ./cross { Chromosome, Cross, Reading }
 import ./grouping { Group, Grouping }
 import ./outer { Slack }
 import ./painting { Penalties, Penalty }
-import ./panes { Pane }
+import ./panes { Anchor, Pane }
 import ./region { Region, Role }
 import ./retest { Plan }
 import ./sheet
@@ -27,6 +27,7 @@ pub type App {
   pub readonly region_index: Size = 0,  // among those that tie on this chromosome
   picked: Region? = none,               // the one of those that the breeder last went to
   pub readonly seedling: Size = 0,
+  pub readonly anchor: Anchor = :middle,
   pub readonly camera: Camera = Camera {},
   pub shows_help: Bool = false,
   pub notice: Text? = none,  // what came of the last key, if the screen wouldn't show it otherwise
@@ -295,6 +296,7 @@ spec fn App.differs_only_by_aside(self, before: App) -> Bool {
     and @chromosome_index == before.chromosome_index
     and @camera == before.camera
     and @seedling == before.seedling
+    and @anchor == before.anchor
 }
 
 // Sets aside the marker at the cursor, or takes it back.
@@ -378,7 +380,7 @@ fn App.open_leader(edit self) {
   claim if @has_convincing() { @is_convincing(@chromosome_index) }
 
   @open_chromosome(@leaders().first() else @chromosome_index)
-  @seedling = @panes[0].seedlings[0]
+  @select(@panes[0].seedlings[0])
 }
 
 fn App.arrange(edit self) {
@@ -403,10 +405,33 @@ fn App.pane_of(self, group: Group) -> Pane {
 // Every seedling, from the top of the first pane to the bottom of the last.
 fn App.order(self) -> List<Size> { @panes.flat_map(pane => pane.seedlings) }
 
+fn App.select(edit self, seedling: Size, anchor: Anchor = :middle) {
+  @seedling = seedling
+  @anchor = anchor
+}
+
+// It keeps the anchor, so that a pane scrolls by no more than the selection moves.
 pub fn App.step_seedling(edit self, rows: Int) {
   order = @order()
   at = order.find(@seedling) else panic("every seedling is in a pane")
   @seedling = order[(at + rows).clamp(0, order.size - 1)]
+}
+
+pub type Direction = up | down
+
+// Selects the seedling just beyond those in view, or else the one at that end. `room` is how many
+// rows the panes have. The new page may have more or fewer, if the captions wrap differently, so
+// it's anchored at the edge where it meets this one.
+pub fn App.turn_page(edit self, room: Size, direction: Direction) {
+  order = @order()
+  page = panes.page(@panes, @seedling, @anchor, room)
+  (edge, step, anchor) = match direction {
+    :up => (page[0], -1, Anchor.bottom)
+    :down => (page[page.size - 1], 1, Anchor.top)
+  }
+
+  at = order.find(edge) else panic("every seedling is in a pane")
+  if order.get(at + step) is some(next) { @select(next, anchor) } else { @select(edge) }
 }
 
 // Selects the next seedling to retest, down the screen and round again to the top.
@@ -414,14 +439,14 @@ pub fn App.next_to_retest(edit self) {
   order = @order()
   at = order.find(@seedling) else panic("every seedling is in a pane")
   around = order[at + 1..] + order[..at]
-  @seedling = around.first_where(seedling => @is_to_retest(seedling)) else return
+  @select(around.first_where(seedling => @is_to_retest(seedling)) else return)
 }
 
 // Selects the top of the next pane.
 pub fn App.next_group(edit self) {
   at = @panes.find_where(pane => pane.seedlings.has(@seedling))
     else panic("every seedling is in a pane")
-  @seedling = @panes[(at + 1) % @panes.size].seedlings[0]
+  @select(@panes[(at + 1) % @panes.size].seedlings[0])
 }
 
 // Returns the item that follows `current`, going around, or the first if `current` isn't there.
@@ -454,7 +479,7 @@ pub fn App.go_to_edge(edit self, columns: Size, side: Side) {
     @seedlings_with(role => if side is :left { role.is_left_edge } else { role.is_right_edge })
   is_there = @camera.marker == marker and @viewport(columns).axis.is_close
   next = if is_there { next_among(defining, @seedling) } else { defining.first() }
-  @seedling = next else @seedling
+  if next is some(seedling) { @select(seedling) }
   @inspect(columns, marker)
 }
 
@@ -468,7 +493,7 @@ pub fn App.go_to_error(edit self, columns: Size) {
     seedling = order[(start + step) % order.size]
     from = if step == 0 { @camera.marker + 1 } else { 0 }
     marker = @bar_of(seedling).find_error(@readings_in_use(seedling), from) else continue
-    @seedling = seedling
+    @select(seedling)
     return @inspect(columns, marker)
   }
 }

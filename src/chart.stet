@@ -12,8 +12,15 @@ import ./scene { Layout, Scene }
 
 const ruler_rows = 2
 
-// `legend` is shown beside the slack's caption, if there's room.
-pub fn draw(edit frame: Frame, app: App, layout: Layout, palette: Palette, legend: [Run] = []) {
+// `legend` is shown beside the slack's caption, if there's room. Returns how many rows were left
+// for the panes.
+pub fn draw(
+  edit frame: Frame,
+  app: App,
+  layout: Layout,
+  palette: Palette,
+  legend: [Run] = [],
+) -> Size {
   scene = Scene { layout, viewport: app.viewport(layout.columns), palette }
   draw_ruler(edit frame, app, scene)
   var top = ruler_rows
@@ -33,7 +40,8 @@ pub fn draw(edit frame: Frame, app: App, layout: Layout, palette: Palette, legen
     }
   }
 
-  for at, shown in panes.visible_rows(app.panes, app.seedling, max(frame.rows - top, 0)) {
+  room = max(frame.rows - top, 0)
+  for at, shown in panes.visible_rows(app.panes, app.seedling, app.anchor, room) {
     match shown {
       :heading(pane, first, last) => {
         if app.region() is some(best) {
@@ -45,6 +53,8 @@ pub fn draw(edit frame: Frame, app: App, layout: Layout, palette: Palette, legen
       :seedling(seedling) => draw_seedling(edit frame, top + at, app, scene, seedling)
     }
   }
+
+  room
 }
 
 fn draw_slack_caption(edit frame: Frame, row: Int, app: App, plan: Plan, legend: [Run]) {

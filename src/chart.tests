@@ -202,7 +202,7 @@ data Chart { frame: Frame, layout: Layout, columns: List<Int>, is_close: Bool }
 
 fn Chart.of(app: App, layout: Layout) -> Chart {
   var frame = Frame.new((layout.left + layout.columns + 1, 16))
-  draw(edit frame, app, layout, :color)
+  _ = draw(edit frame, app, layout, :color)
   viewport = app.viewport(layout.columns)
   columns = List.filled_by(marker_count, marker => layout.left + viewport.column_of(marker))
   Chart { frame, layout, columns, is_close: viewport.axis.width >= 4 * marker_count }

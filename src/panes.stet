@@ -9,23 +9,39 @@ pub data Pane { group: Group, seedlings: List<Size> }
 // A heading has the first and last of its pane's seedlings that are in view, counted from 1.
 pub type Row = heading(pane: Size, first: Size, last: Size) | seedling(Size)
 
+// Where the selected seedling stands among those that its pane shows, as far as the ends allow.
+pub type Anchor = top | middle | bottom
+
 // The unscored seedlings say nothing about the trait, so they get a smaller share of the rows.
 const unscored_weight = 6
 
 // Chooses at most `room` rows to show.
-pub fn visible_rows(panes: [Pane], selected: Size, room: Size) -> List<Row> {
+pub fn visible_rows(panes: [Pane], selected: Size, anchor: Anchor, room: Size) -> List<Row> {
   if room < 2 { return List.filled(room, Row.seedling(selected)) }
   var rows = List<Row>()
   for at, height in heights(panes, selected, room) {
     if height == 0 { continue }
     seedlings = panes[at].seedlings
     focus = seedlings.find(selected) else 0  // The other panes show their tops.
-    first = camera.window_start(focus, height, seedlings.size)
+    first = match anchor {
+      :top => min(focus, seedlings.size - height)
+      :middle => camera.window_start(focus, height, seedlings.size)
+      :bottom => max(focus + 1 - height, 0)
+    }
+
     rows.push(:heading(at, first + 1, first + height))
     for seedling in seedlings[first..first + height] { rows.push(:seedling(seedling)) }
   }
 
   rows
+}
+
+// Returns the seedlings that are in view in the selected one's pane, from the top down.
+pub fn page(panes: [Pane], selected: Size, anchor: Anchor, room: Size) -> List<Size> {
+  pane = panes.first_where(each => each.seedlings.has(selected))
+    else panic("every seedling is in a pane")
+  rows = visible_rows(panes, selected, anchor, room)
+  pane.seedlings.filter(seedling => rows.has(:seedling(seedling)))
 }
 
 // Returns how many seedlings each pane shows. If they can't all show one, the selected pane is

@@ -24,10 +24,11 @@ test "the selected seedling is always in view, and no row is wasted" (
   second: Few,
   third: Few,
   room: Few,
+  anchor: Anchor,
 ) {
   panes = panes_of([first, second, third])
   for selected in 0..first + second + third {
-    rows = visible_rows(panes, selected, room)
+    rows = visible_rows(panes, selected, anchor, room)
     expect rows.size <= room and rows.count(row => row == :seedling(selected)) == min(room, 1)
     if room >= 6 {
       expect rows.size == min(room, first + second + third + panes.size)

@@ -34,13 +34,17 @@ pub fn show(edit app: App, palette: Palette) {
     caption(title(app, layout.columns), caption_rows)
     caption([Run { text: captions.best_region(app) }], caption_rows)
     (legend_items, overflow) = legend(palette, columns)
-    ui.canvas((edit frame) => chart.draw(edit frame, app, layout, palette, spaced(overflow)))
+    var room: Size = 0
+    ui.canvas((edit frame) => {
+      room = chart.draw(edit frame, app, layout, palette, spaced(overflow))
+    })
+
     caption(selection(app), caption_rows)
     caption(notice(app) else cost(app), caption_rows)
     item_row(legend_items)
     key_hints(columns)
     camera_keys(edit app, layout.columns)
-    seedling_keys(edit app, rows)
+    seedling_keys(edit app, room)
     chromosome_keys(edit app)
     trait_keys(edit app)
     penalty_keys(edit app)
@@ -176,12 +180,11 @@ fn camera_keys(edit app: App, columns: Size) {
   if is_typed('z') { app.toggle_zoom(columns) }
 }
 
-fn seedling_keys(edit app: App, screen_rows: Size) {
+fn seedling_keys(edit app: App, room: Size) {
   if is_either(:up, 'k') { app.step_seedling(-1) }
   if is_either(:down, 'j') { app.step_seedling(1) }
-  page = max(screen_rows / 3, 1)
-  if is_either(:page_up, 'K') { app.step_seedling(-page) }
-  if is_either(:page_down, 'J') { app.step_seedling(page) }
+  if is_either(:page_up, 'K') { app.turn_page(room, :up) }
+  if is_either(:page_down, 'J') { app.turn_page(room, :down) }
   if is_typed('g') { app.next_group() }
 }
 

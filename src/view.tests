@@ -51,8 +51,10 @@ test "each seedling is a bar, with a switch across its whole gap" {
 
 test "the selection moves, stops at the ends and stays in view" {
   expect ui.highlighted_text(frame_after(small_cross(), "k" + down)).contains("S3")
-  expect ui.highlighted_text(frame_after(small_cross(), "J", (80, 12))).contains("S6")
-  expect ui.highlighted_text(frame_after(small_cross(), "JJJJ", (80, 12))).contains("S7")
+
+  // This window has room for one bar, so that's a page.
+  expect ui.highlighted_text(frame_after(small_cross(), "JJJJ", (80, 12))).contains("S6")
+  expect ui.highlighted_text(frame_after(small_cross(), "J".repeat(9), (80, 12))).contains("S7")
 }
 
 test "c and C go around the chromosomes" {
@@ -1188,4 +1190,42 @@ test "in any window, each page takes up where the last left off, until the list 
 
   _ = render(edit session, edit app)
   expect app.seedling == end
+}
+
+test "pages are the same if their keys come all at once, even before the first frame" (
+  groups: [Suffixes; 3],
+  columns: AnyColumns,
+  rows: AnyRows,
+  choices: Keys,
+) {
+  if groups.all(group => group.is_empty()) { return }
+  keys = choices.map(choice => "{Char("JJKj"[choice % 4])}").join("")
+  var typed = App.new(three_groups(groups), usual), slow = ui.Session.new((columns, rows))
+  var pasted = copy typed, quick = ui.Session.new((columns, rows))
+  for key in keys.chars {
+    _ = render(edit slow, edit typed)
+    slow.send_keys("{key}")
+  }
+
+  quick.send_keys(keys)
+  expect render(edit quick, edit pasted).runs() == render(edit slow, edit typed).runs()
+}
+
+test "after paging, the arrows scroll by one, and a jump puts the selection in the middle again" {
+  shown = demo.simulated_cross()
+  for (keys, count) in [("Jj", "6-9"), ("Jk", "4-7"), ("JJKk", "4-7"), ("JjJ", "10-13")] {
+    expect frame_after(shown, keys).text().contains(" fruit white  {count} of 115")
+  }
+
+  expect frame_after(shown, "Jn").text() == frame_after(shown, "jjjjn").text()
+}
+
+test "a page follows what was in view, though its key swaps a notice for a caption that wraps" {
+  run_as_written()
+  Fs.free_bytes = 0
+  shown = demo.simulated_cross()
+  size = (54, each(24..=27))
+  before = frame_after(shown, "w", size).text().cut_text("fruit white  1-").1
+  last = before?.cut(' ').0.to_int() else panic("the first heading has a count")
+  expect frame_after(shown, "wJ", size).text().contains("fruit white  {last + 1}-")
 }
