@@ -1229,3 +1229,30 @@ test "a page follows what was in view, though its key swaps a notice for a capti
   last = before?.cut(' ').0.to_int() else panic("the first heading has a count")
   expect frame_after(shown, "wJ", size).text().contains("fruit white  {last + 1}-")
 }
+
+const long_trait = "Anthracnose crown rot response 2026 field trial"
+
+// The screen's rows that begin with a word.
+fn rows_starting(frame: tui.Frame, word: Str) -> List<Text> {
+  frame.text().lines().filter(line => line.starts_with(" {word}")).map(line => copy line)
+}
+
+test "a heading that's too long shortens the trait's name, and keeps its value and its count" {
+  name = long_trait + each("", " at the east farm second scoring in June")
+  var text = "id,{name},m1,m2,m3,m4\n,,1,1,1,1\n,,0,10,20,30\n"
+  for at in 0..120 { text.add("R{at},moderately resistant,B,B,B,B\n") }
+  for at in 0..120 { text.add("S{at},susceptible,A,A,A,A\n") }
+  headings = rows_starting(frame_after(cross.parse(text), ""), "Anthracnose")
+  expect headings[0]
+    == " Anthracnose crown rot response 2026 field tri… moderately resistant  1-5 of 120"
+  expect headings[1].contains(" susceptible  1-5 of 120")
+}
+
+test "long names that begin alike keep their ends beside the bars, and are whole elsewhere" {
+  run_as_written()
+  frame = frame_after(cross.parse(small_text().replace("\nS", "\nFL2026-cross12-00")), "w")
+  labels = rows_starting(frame, "FL2026…").map(line => copy line.trim().cut(' ').0)
+  expect labels.first_items(3) == ["FL2026…s12-002", "FL2026…s12-003", "FL2026…s12-001"]
+  expect frame.text().contains("\n FL2026-cross12-002  m4 (30): read B")
+  expect cross.parse_file(Fs.files["retest-1.csv"]).seedlings[0] == "FL2026-cross12-002"
+}
