@@ -1256,3 +1256,78 @@ test "long names that begin alike keep their ends beside the bars, and are whole
   expect frame.text().contains("\n FL2026-cross12-002  m4 (30): read B")
   expect cross.parse_file(Fs.files["retest-1.csv"]).seedlings[0] == "FL2026-cross12-002"
 }
+
+table Letter | text: Str  | columns: Int {
+  x          | "x"        | 1
+  y          | "y"        | 1
+  wide       | "白"       | 2
+  accented   | "e\u{301}" | 1
+}
+
+type Letters = List<Letter> where 1 <= it.size <= 20
+type Copies = Int where 1 <= it <= 6
+type NarrowOrNot = Int where 8 <= it <= 100
+
+fn spelled(letters: [Letter]) -> Text { letters.map(letter => copy letter.text).join("") }
+
+// Whether `shown` is all of a text, or its start and then an ellipsis.
+fn stands_for(shown: Str, whole: Str) -> Bool {
+  shown == whole or (shown.strip_suffix("…") is some(start) and whole.starts_with(start))
+}
+
+test "at any width, a heading marks what it cuts, cuts the trait first, and never cuts its count" (
+  trait_letters: Letters,
+  value_letters: Letters,
+  copies: [Copies; 2],
+  columns: NarrowOrNot,
+) {
+  (name, value) =
+    (spelled(trait_letters).repeat(copies[0]), spelled(value_letters).repeat(copies[1]))
+
+  // With no readings there's no region, whose brackets would share the headings' rows.
+  rows = "1,{value},-\n2,red,-\n3,pink,-\n4,-,-\n"
+  lines = frame_after(cross.parse("id,{name},m\n,,1\n,,0\n{rows}"), "", (columns, 40))
+    .text()
+    .lines()
+    .map(line => copy line)
+  groups: [(Str, Text, Str)] = [
+    ("1", value, "1-1 of 1"),
+    ("2", "not {value}", "1-2 of 2"),
+    ("4", "not scored", "1-1 of 1"),
+  ]
+  for (first, group, count) in groups {
+    bar_row = lines.find_where(line => line.starts_with(" {first}   ·")) else panic("it has a bar")
+    heading = lines[bar_row - 1]
+    whole = " {name} {group}  {count}"
+    if tui.display_width(whole) <= columns { expect heading == whole }
+
+    (title, shown_count) = heading[1..].cut_text("  ")
+    (shown_name, some(shown_group)) = title.cut(' ') else panic("no group in {heading}")
+    expect shown_count == count or (shown_count is none and columns < 60)
+    expect stands_for(shown_name, name) and stands_for(shown_group, group)
+    if shown_group != group { expect tui.display_width(shown_name) == 1 }
+    if shown_name != name { expect tui.display_width(heading) >= columns - 1 }
+    if columns >= 60 {
+      expect shown_group.starts_with("not ") == (first != "1")
+      expect (shown_group == "not scored") == (first == "4")
+    }
+  }
+}
+
+// As many of the letters, from the first on, as fit.
+fn fitting(letters: [Letter], columns: Int) -> List<Letter> {
+  var kept = copy letters
+  while kept.sum(letter => letter.columns) > columns { _ = kept.pop() }
+  kept
+}
+
+test "a name of over 14 columns keeps what fits in its first 6 and its last 7" (letters: Letters) {
+  label = if fitting(letters, 14) == letters {
+    spelled(letters)
+  } else {
+    "{spelled(fitting(letters, 6))}…{spelled(fitting(letters.reversed(), 7).reversed())}"
+  }
+
+  screen = frame_after(cross.parse("id,m\n,1\n,0\n{spelled(letters)},A\n"), "").text()
+  expect screen.contains("\n all seedlings  1-1 of 1\n {label}  ")
+}
