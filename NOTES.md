@@ -56,6 +56,7 @@ None.
 - A group's heading is drawn over the copy of the brackets on its own row, so that its words and numbers stay whole. The row of brackets above is never covered.
 - The zoom is close once there are four columns for each marker. Each marker then gets two columns of extra room, so the ruler isn't exactly to scale.
 - Further out, a column that holds any part of a switch's gap is drawn as uncertain, and errors aren't marked.
-- A name is cut to 14 columns beside its bar, and given in full below when it's selected. Captions other than the slack's wrap, and are cut short only if the window has too few rows for that.
+- A heading that's too long shortens the trait's name, down to a bare `…`, and only then the value. From 60 columns up it keeps its count, its "not" and its "not scored" whole. It leaves out all of the count if that would leave it fewer than 12 columns and it needs more.
+- Captions other than the slack's wrap, and are cut short only if the window has too few rows for that.
 - In a narrow window, the legend and the key hints leave out whole items from the right, and never cut one. "q quit" and then "? help" are the last to go. If the legend has no room for `*` or `{}`, they're explained beside the slack's caption, where they fit.
 - Nothing is saved but the sheets. It exits with 0 after `q`, 1 for a table or a terminal that it can't use, 2 for a wrong option and 130 after Ctrl-C.

@@ -4,6 +4,7 @@ import ./app { App }
 import ./brackets
 import ./captions
 import ./cell
+import ./labels
 import ./looks { Look, Palette }
 import ./panes { Pane }
 import ./region { Role }
@@ -65,8 +66,14 @@ fn draw_slack_caption(edit frame: Frame, row: Int, app: App, plan: Plan, legend:
 }
 
 fn draw_heading(edit frame: Frame, row: Int, app: App, pane: Pane, first: Size, last: Size) {
-  frame.put(1, row, app.grouping.title(pane.group), looks.strong)
-  frame.append("  {first}-{last} of {pane.seedlings.size}", looks.muted)
+  (title, count) = labels.heading(
+    app.grouping.trait_name,
+    app.grouping.name_of(pane.group),
+    "  {first}-{last} of {pane.seedlings.size}",
+    frame.columns - 1,
+  )
+  frame.put(1, row, title, looks.strong)
+  if count is some(text) { frame.append(text, looks.muted) }
 }
 
 // Draws a tick for each marker, and above those the positions of as many as there's room for.
@@ -106,7 +113,7 @@ fn draw_ruler(edit frame: Frame, app: App, scene: Scene) {
 
 fn draw_seedling(edit frame: Frame, row: Int, app: App, scene: Scene, seedling: Size) {
   is_selected = seedling == app.seedling
-  name = tui.truncate(app.cross.seedlings[seedling], scene.layout.name_columns)
+  name = labels.seedling(app.cross.seedlings[seedling])
   frame.put(1, row, name, Style { reverse: is_selected })
   mark = role_mark(app.role_of(seedling), app.is_to_retest(seedling))
   frame.put(scene.layout.left - 2, row, mark, looks.bracket)

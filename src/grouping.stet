@@ -61,13 +61,14 @@ pub fn Grouping.next_value(self, cross: Cross) -> Grouping {
   )
 }
 
-pub fn Grouping.title(self, group: Group) -> Text {
+// What follows the trait's name in a group's heading.
+pub fn Grouping.name_of(self, group: Group) -> Text {
   match group {
-    :with_value => "{@trait_name} {@values[@value_index]}"
-    :without_value if @values.size == 2 => "{@trait_name} {@values[1 - @value_index]}"
-    :without_value => "{@trait_name} not {@values[@value_index]}"
+    :with_value => @values[@value_index]
+    :without_value if @values.size == 2 => @values[1 - @value_index]
+    :without_value => "not {@values[@value_index]}"
     :unscored if @trait_name.is_empty() => "all seedlings"
-    :unscored => "{@trait_name} not scored"
+    :unscored => "not scored"
   }
 }
 

@@ -2,22 +2,19 @@
 import extra/tui { Frame }
 import ./app { App }
 import ./camera { Viewport }
+import ./labels
 import ./looks { Look, Palette }
 
-// A longer name is cut short here, and shown in full when its seedling is selected.
-const max_name_columns = 14
-
 // Which of the screen's columns hold the bars. The names are to their left.
-pub data Layout { name_columns: Size, left: Size, columns: Size }
+pub data Layout { left: Size, columns: Size }
 
 // Returns none if the screen is too narrow for any bars.
 pub fn Layout.of(app: App, screen_columns: Size) -> Layout? {
   longest = app.cross.seedlings.map(name => tui.display_width(name)).max()
     else panic("a cross has seedlings")
-  name_columns = min(longest, max_name_columns)
-  left = name_columns + 4
+  left = min(longest, labels.max_name_columns) + 4
   columns = screen_columns - left - 1
-  if columns > 0 { Layout { name_columns, left, columns } } else { none }
+  if columns > 0 { Layout { left, columns } } else { none }
 }
 
 // All that one frame is drawn from, apart from the app.
