@@ -356,3 +356,30 @@ test "wherever quotes are typed, each line is one seedling, or the first bad lin
 }
 
 fn expect_refused_at(text: Str, line: Int) { expect complaint(text).cut(':').0 == "{line}" }
+
+fn with_line(text: Str, number: Int, line: Str) -> Text {
+  var lines = text.lines().map(each => copy each)
+  lines.insert(number - 1, line)
+  lines.join("\n")
+}
+
+test "a line of one space doesn't hide that a table is separated by bars" {
+  barred = small_text().replace(",", "|")
+  expect complaint(with_line(barred, 1, " ")) == "accepted"
+  expect parse(with_line(barred, 1, " ")) == parse(small_text())
+
+  smiths = barred.replace("\nS", "\nSmith, ")
+  expect parse(with_line(smiths, 4, " "))
+    == parse(small_text().replace(",", ";").replace("\nS", "\nSmith, "))
+}
+
+test "a stray word in a table separated by bars is blamed, though its names have commas" {
+  smiths = small_text().replace(",", "|").replace("\nS", "\nSmith, ")
+  expect complaint(with_line(smiths, 4, "note"))
+    == "4: expected 10 cells, as in the first row, but found 1"
+}
+
+test "a row of empty cells inside the heading is blamed, and not the row after it" {
+  line = each(2, 3)
+  expect_refused_at(with_line(small_text(), line, ",,,,,,,,,"), line)
+}
