@@ -383,3 +383,50 @@ test "a row of empty cells inside the heading is blamed, and not the row after i
   line = each(2, 3)
   expect_refused_at(with_line(small_text(), line, ",,,,,,,,,"), line)
 }
+
+table Decoy  | text: Str {
+  no_decoy   | ""
+  commas     | ", x, x"
+  semicolons | ";x;x;x;x;x;x"
+  tabs       | "\tx\tx"
+  bars       | "|x|x|x|x|x|x"
+}
+
+// A line that's put into a table. A blank one may be ignored, and no other can be.
+table Extra   | cells: [Str]     | is_blank: Bool {
+  one_space   | [" "]            | true
+  empty_cells | ["", "", "", ""] | true
+  few_empty   | ["", ""]         | true
+  stray_word  | ["note"]         | false
+  stray_words | ["a", "note"]    | false
+}
+
+// The row that an extra line goes before, or 7 for the end.
+type RowIndex = Int where 0 <= it <= 7
+
+test "whatever the separator and the names hold, a good table opens and a bad line is blamed" (
+  separator: Separator,
+  decoys: [Decoy; 4],
+  extra: Extra,
+  at: RowIndex,
+  starts_with_space: Bool,
+) {
+  [column, home, name, score] =
+    decoys.map(decoy => copy decoy.text.replace(separator.text, "_")) else panic("there are four")
+  var rows: List<List<Text>> = [
+    ["id", "fruit", "m1{column}", "m2{column}"],
+    ["", "", "1{home}", "1{home}"],
+    ["", "", "0", "5"],
+  ] + List.filled_by(4, number => ["S{number}{name}", "red{score}", "A", "B"])
+  plain = parse(rows.map(row => row.map(cell => "\"{cell}\"").join(",")).join("\n"))
+
+  rows.insert(at, extra.cells.map(cell => copy cell))
+  if starts_with_space { rows.insert(0, [" "]) }
+  text = rows.map(row => row.join(separator.text)).join("\n")
+  if extra.is_blank and at is not 1 | 2 {
+    expect parse(text) == plain
+  } else {
+    // Words above the table are taken for the columns' names, so the mistake shows a line later.
+    expect_refused_at(text, max(at, 1) + 1 + Int(starts_with_space))
+  }
+}
