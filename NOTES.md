@@ -23,11 +23,12 @@ None.
 
 ## Other rules
 - The table has the layout of R/qtl, and a reading is A, B or missing. A heterozygous reading (H) is refused, since it names no single ancestor.
+- The separator is the one that best fits the three rows of headings, whatever the seedlings' rows hold.
 - A penalty is a whole number from 1 to 1,000. The distance between markers doesn't change what a switch costs.
 - Of equally cheap paintings, the bar shows the one that starts with A if it can, and puts off each switch for longest. It's shaded as a toss-up wherever another differs. A toss-up is never a misfit, so that an arbitrary choice can't narrow the brackets.
 - Beyond a seedling's first and last readings, the nearest reading's paint runs on to the end, since a switch there would only add cost.
 - Markers are sorted by position, and keep the table's order at the same position. A position is a number from 0 up, with a decimal point and not a comma.
-- Spaces around a cell are ignored, including no-break ones. So are rows of empty cells, except where the row of chromosomes or of positions should be, which is a mistake. Names of seedlings and of columns can't repeat. Scores are compared exactly, so "White" isn't "white", and "none" is a value.
+- Spaces around a cell are ignored, including no-break ones. So are rows of empty cells, except where the row of chromosomes or of positions should be, which is a mistake on that line. Names of seedlings and of columns can't repeat. Scores are compared exactly, so "White" isn't "white", and "none" is a value.
 - A line break in a seedling's cell is an LF or a CR, even at either end of the cell. A row that holds nothing but spaces and line breaks isn't a seedling's, and is ignored.
 - The spellings of a missing cell may mix their cases, so `Na` is missing too.
 - However a missing reading is written, it's drawn as `·`, or as `░` inside a switch's gap.

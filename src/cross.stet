@@ -73,12 +73,31 @@ pub fn parse(text: Str) -> Cross {
   cross
 }
 
-// The guess can be misled by names that hold other separators, even in quotes. A sheet to retest
-// has to open whatever its names hold, so commas are taken if the heading can be read with them.
+// A tab comes last, since it can also be a space around another separator.
+const separators: [csv.Separator] = [',', ';', '|', '\t']
+
+// The library's guess can be misled by a short row, or by names that hold other separators. So it's
+// only used if no separator splits the heading.
 fn separator_of(text: Str) -> csv.Separator {
-  var rows = csv.reader(text, ',')
-  _ = read_heading(edit rows) catch _ { return csv.guess_separator(text) }
-  ','
+  separators.filter(each => heading_fit(text, each) > 0).max_by(each => heading_fit(text, each))
+    else csv.guess_separator(text)
+}
+
+// Counts the signs of a heading: each of its three rows is split, and the last two begin with an
+// empty cell. One with a mistake still has most of them, so the mistake can be found.
+fn heading_fit(text: Str, separator: csv.Separator) -> Int {
+  var rows = csv.reader(text, separator), signs = 0
+  for at in 0..3 {
+    is_found = (if at == 0 { next_filled_row(edit rows) } else { next_row(edit rows) }) catch _ {
+      false
+    }
+
+    if not is_found { break }
+    if rows.row.size == 1 { continue }
+    signs += if at > 0 and unicode.trim(rows.row[0]).is_empty() { 2 } else { 1 }
+  }
+
+  signs
 }
 
 fn mistake(rows: csv.Reader, message: Str) -> Mistake { Mistake { line: rows.line, message } }
@@ -141,6 +160,10 @@ fn read_heading(edit rows: csv.Reader) -> Heading {
   }
 
   chromosomes = read_map_row(edit rows, names.size, "chromosomes")
+  if chromosomes.all(name => name.is_empty()) {
+    fail mistake(rows, "the row of chromosomes is empty, so the table has no markers")
+  }
+
   positions = read_map_row(edit rows, names.size, "positions")
   var traits = List<Size>(), markers = Map<Text, List<MarkerColumn>>()
   for index in 1..names.size {
@@ -162,7 +185,6 @@ fn read_heading(edit rows: csv.Reader) -> Heading {
     markers.get_or_insert(chromosome, []).push(MarkerColumn { index, marker })
   }
 
-  if markers.is_empty() { fail mistake(rows, "the table has no markers") }
   for _, edit columns in markers { columns.sort_by(column => column.marker.position) }
   Heading { names, traits, markers }
 }

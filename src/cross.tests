@@ -2,6 +2,8 @@ import ./helpers { Missing, readings, small_text }
 
 const heading = "id,fruit,m1,m2\n,,1,1\n,,0,5\n"
 
+const no_chromosomes = "the row of chromosomes is empty, so the table has no markers"
+
 fn complaint(text: Str) -> Text {
   _ = parse(text) catch e { return "{e.line}: {e.message}" }
   "accepted"
@@ -33,20 +35,22 @@ test "a spreadsheet's export is read" {
 
 test "a row of empty cells is ignored above the heading, and refused inside it" {
   expect complaint(",,,\n{heading}S1,red,A,B\n") == "accepted"
-  expect complaint("id,m1\n,\n,1\n,0\nS1,A\n") == "3: m1 has a position but no chromosome"
+  expect complaint("id,m1\n,\n,1\n,0\nS1,A\n") == "2: {no_chromosomes}"
   expect complaint("id,m1\n,1\n,\n,0\nS1,A\n")
     == `3: the position of m1 is "", but has to be a number from 0 up`
 }
 
 test complaint {
   ""                                   => "1: the table is empty"
+  ";;\n"                               => "1: the table is empty"
   "id,m1\nS1,A\n"                      => "2: expected a row of chromosomes, with its first cell empty"
   "id,m1\n,1\nS1,A\n"                  => "3: expected a row of positions, with its first cell empty"
   "id,m1\n,1,1\n"                      => "2: expected 2 cells, as in the first row, but found 3"
   "id,,m1\n"                           => "1: column 2 has no name"
   "id,m1,m1\n"                         => "1: two columns are named m1"
-  "id,m1\n,\n,4\n"                     => "3: m1 has a position but no chromosome"
-  "id,fruit\n,\n,\nS1,red\n"           => "3: the table has no markers"
+  "id,m1\n,\n,4\n"                     => "2: {no_chromosomes}"
+  "id,m1,m2\n,,1\n,4,5\n"              => "3: m1 has a position but no chromosome"
+  "id,fruit\n,\n,\nS1,red\n"           => "2: {no_chromosomes}"
   heading                              => "3: the table has no seedlings"
   heading + "S1,red,A\n"               => "4: expected 4 cells, as in the first row, but found 3"
   heading + ",red,A,B\n"               => "4: the seedling has no name"
