@@ -124,7 +124,7 @@ fn next_seedling_row(edit rows: csv.Reader) -> Bool {
     fail if e.line > rows.line { mistake(rows, message) } else { e }
   }
 
-  if is_found and rows.row.any(cell => cell.has('\n') or cell.has('\r')) {
+  if is_found and rows.row.any(cell => cell.bytes.any(byte => byte is '\n' | '\r')) {
     fail mistake(rows, message)
   }
 

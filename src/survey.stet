@@ -79,34 +79,44 @@ pub fn finding(bars: [Bar], groups: [Group]) -> Finding? {
 }
 
 fn is_convincing_in(bars: [Bar], groups: [Group], best: Region) -> Bool {
-  require bars.size == groups.size
+  require bars.size == groups.size, best.first <= best.last
   claim result
     == any spot in best.first..best.last + 1 { convinces_at(bars, groups, best.ancestor, spot) }
 
+  with_value = where_half_fit(bars, groups, :with_value, best)
+  without_value = where_half_fit(bars, groups, :without_value, best)
   for spot in best.first..best.last + 1 {
-    if half_fit(bars, groups, :with_value, best.ancestor, spot)
-        and half_fit(bars, groups, :without_value, best.ancestor, spot) {
-      return true
-    }
+    if with_value[spot - best.first] and without_value[spot - best.first] { return true }
   }
 
   false
 }
 
-fn half_fit(bars: [Bar], groups: [Group], group: Group, ancestor: Ancestor, spot: Size) -> Bool {
-  require bars.size == groups.size
-  claim result
-    == (2 * fits_in(bars, groups, group, ancestor, spot) >= counted_in(bars, groups, group))
-
-  fitting: Shade = :sure(if group is :with_value { ancestor } else { ancestor.other() })
-  var counted = 0, fits = 0
-  for seedling, bar in bars {
-    if groups[seedling] != group or not bar.is_tested() { continue }
-    counted += 1
-    if bar.shades[spot] == fitting { fits += 1 }
+// For each of a region's spots, whether at least half of a group's counted seedlings surely fit.
+fn where_half_fit(bars: [Bar], groups: [Group], group: Group, best: Region) -> List<Bool> {
+  require bars.size == groups.size, best.first <= best.last
+  claim result.size == best.last + 1 - best.first and every at, is_half in result {
+    is_half
+      == (2 * fits_in(bars, groups, group, best.ancestor, best.first + at)
+        >= counted_in(bars, groups, group))
   }
 
-  2 * fits >= counted
+  fitting: Shade = :sure(if group is :with_value { best.ancestor } else { best.ancestor.other() })
+  var counted = 0, fits = List.filled(best.last + 1 - best.first, 0)
+  for seedling, bar in bars {
+    invariant counted == counted_in(bars[..seedling], groups, group)
+    invariant fits.size == best.last + 1 - best.first and every at, count in fits {
+      count == fits_in(bars[..seedling], groups, group, best.ancestor, best.first + at)
+    }
+
+    if groups[seedling] != group or not bar.is_tested() { continue }
+    counted += 1
+    for at, shade in bar.shades[best.first..best.last + 1] {
+      if shade == fitting { fits[at] += 1 }
+    }
+  }
+
+  fits.map(count => 2 * count >= counted)
 }
 
 fn lead_in(matches: Matches, best: Region) -> Int {
