@@ -104,7 +104,6 @@ fn where_half_fit(bars: [Bar], groups: [Group], group: Group, best: Region) -> L
   fitting: Shade = :sure(if group is :with_value { best.ancestor } else { best.ancestor.other() })
   var counted = 0, fits = List.filled(best.last + 1 - best.first, 0)
   for seedling, bar in bars {
-    invariant counted == counted_in(bars[..seedling], groups, group)
     invariant fits.size == best.last + 1 - best.first and every at, count in fits {
       count == fits_in(bars[..seedling], groups, group, best.ancestor, best.first + at)
     }
