@@ -90,6 +90,7 @@ fn main() {
   browse(io.read("retest-1.csv"), [("", "white with B, 0 misfits in 4, from m3 (20) to m6 (50)")])
   browse(large_table(), [
     ("", "0 misfits in 500, from c20m999 (999) to c20m1001 (1001)"),
+    ("JJK", "  6-10 of "),
     ("S", "switch 5, error 3"),
     ("]m", "0 misfits in 500, from c20m999 (999) to c20m1002 (1002)"),
     ("cm", "2 markers set aside"),
