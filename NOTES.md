@@ -29,7 +29,7 @@ None.
 - Beyond a seedling's first and last readings, the nearest reading's paint runs on to the end, since a switch there would only add cost.
 - Markers are sorted by position, and keep the table's order at the same position. A position is a number from 0 up, with a decimal point and not a comma.
 - Spaces around a cell are ignored, including no-break ones. So are rows of empty cells, except where the row of chromosomes or of positions should be, which is a mistake on that line. Names of seedlings and of columns can't repeat. Scores are compared exactly, so "White" isn't "white", and "none" is a value.
-- A line break in a seedling's cell is an LF or a CR, even at either end of the cell. A row that holds nothing but spaces and line breaks isn't a seedling's, and is ignored.
+- A line break in a seedling's cell is an LF or a CR, even at either end of the cell. A row that holds nothing but spaces and line breaks isn't a seedling's, and is ignored, unless it has the separator in quotes, as ditto marks between tabs do.
 - The spellings of a missing cell may mix their cases, so `Na` is missing too.
 - However a missing reading is written, it's drawn as `·`, or as `░` inside a switch's gap.
 - A seedling with no reading on a chromosome isn't painted there, and isn't counted. Nor is an unscored one counted.
@@ -57,7 +57,7 @@ None.
 - A group's heading is drawn over the copy of the brackets on its own row, so that its words and numbers stay whole. The row of brackets above is never covered.
 - The zoom is close once there are four columns for each marker. Each marker then gets two columns of extra room, so the ruler isn't exactly to scale.
 - Further out, a column that holds any part of a switch's gap is drawn as uncertain, and errors aren't marked.
-- A heading that's too long shortens the trait's name, down to a bare `…`, and only then the value. From 60 columns up it keeps its count, its "not" and its "not scored" whole. It leaves out all of the count if that would leave it fewer than 12 columns and it needs more.
+- A heading that's too long shortens the trait's name, down to a bare `…`, and only then the value. From 60 columns up it keeps its count, its "not" and its "not scored" whole. The count is left out, whole, only where the words would otherwise be cut to under 12 columns.
 - Captions other than the slack's wrap, and are cut short only if the window has too few rows for that.
 - In a narrow window, the legend and the key hints leave out whole items from the right, and never cut one. "q quit" and then "? help" are the last to go. If the legend has no room for `*` or `{}`, they're explained beside the slack's caption, where they fit.
 - Nothing is saved but the sheets. It exits with 0 after `q`, 1 for a table or a terminal that it can't use, 2 for a wrong option and 130 after Ctrl-C.

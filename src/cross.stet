@@ -57,10 +57,11 @@ pub fn parse_file(contents: [u8]) -> Cross {
 }
 
 pub fn parse(text: Str) -> Cross {
-  var rows = csv.reader(text, separator_of(text))
+  separator = separator_of(text)
+  var rows = csv.reader(text, separator)
   heading = read_heading(edit rows)
   var cross = heading.empty_cross(), seen = Set<Text>()
-  while next_seedling_row(edit rows) {
+  while next_seedling_row(edit rows, separator) {
     check_width(rows, heading.names.size)
     name = unicode.trim(rows.row[0])
     if name.is_empty() { fail mistake(rows, "the seedling has no name") }
@@ -106,10 +107,12 @@ fn next_row(edit rows: csv.Reader) -> Bool {
   rows.next() catch e { fail Mistake { line: e.line, message: "{e.kind.message()}" } }
 }
 
+fn is_filled(row: [Text]) -> Bool { row.any(cell => not unicode.trim(cell).is_empty()) }
+
 // Spreadsheets often begin or end with rows of empty cells.
 fn next_filled_row(edit rows: csv.Reader) -> Bool {
   while next_row(edit rows) {
-    if rows.row.any(cell => not unicode.trim(cell).is_empty()) { return true }
+    if is_filled(rows.row) { return true }
   }
 
   false
@@ -117,18 +120,25 @@ fn next_filled_row(edit rows: csv.Reader) -> Bool {
 
 // Two ditto marks on different lines look just like the quotes around one cell, which would swallow
 // a seedling. So a seedling's row has to keep to one line.
-fn next_seedling_row(edit rows: csv.Reader) -> Bool {
+fn next_seedling_row(edit rows: csv.Reader, separator: csv.Separator) -> Bool {
   message = "a cell has a line break, so check for a stray quote or a ditto mark (\")"
-  is_found = next_filled_row(edit rows) catch e {
-    // The reader only gets past the row's first line inside a quoted cell.
-    fail if e.line > rows.line { mistake(rows, message) } else { e }
+  loop {
+    is_found = next_row(edit rows) catch e {
+      // The reader only gets past the row's first line inside a quoted cell.
+      fail if e.line > rows.line { mistake(rows, message) } else { e }
+    }
+
+    if not is_found { return false }
+
+    // Ditto marks with only tabs between them look like blank cells, but that row isn't empty.
+    if is_filled(rows.row) or rows.row.any(cell => cell.has(separator)) { break }
   }
 
-  if is_found and rows.row.any(cell => cell.bytes.any(byte => byte is '\n' | '\r')) {
+  if rows.row.any(cell => cell.bytes.any(byte => byte is '\n' | '\r')) {
     fail mistake(rows, message)
   }
 
-  is_found
+  true
 }
 
 fn check_width(rows: csv.Reader, width: Size) {

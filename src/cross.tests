@@ -300,6 +300,13 @@ test "a ditto mark is blamed, and not the quoted cell further down that seems to
   expect complaint(dittoed) == "5: {line_break}"
 }
 
+test "a line of ditto marks between tabs isn't taken for an empty row" {
+  top = "{heading}S1,red,A,B\n".replace(",", "\t")
+  expect complaint(top + "\"\t\"\t\"\t\"\n")
+    == "5: expected 4 cells, as in the first row, but found 2"
+  expect complaint(top + "\"\t\t\t\n".repeat(2)) == "5: {line_break}"
+}
+
 test "a seedling's cells may be quoted, and a heading may have a line break" {
   read = parse(
     small_text()
