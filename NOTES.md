@@ -7,19 +7,16 @@ None.
 1. No other way to paint a seedling costs less than its bar, under the penalties that I gave.
 2. A switch is never drawn more exactly than my readings place it: the whole gap between the informative markers on either side is uncertain.
 3. At close zoom I can see every reading exactly as I recorded it, including those judged to be errors.
-4. Every region has a place where at least half of the counted seedlings are sure, and no such place outside the regions matches as well.
+4. Every region has a place where at least half of the counted seedlings are sure, and no such place outside the regions matches as well. Where every place is like that, the regions are exactly the stretches with the fewest misfits, each as long as it can be.
 5. The seedlings named at a bracket are exactly those that rule out the marker at that edge but not the stretch just inside it.
-6. A table that can't be read as it stands is refused with the place of the mistake, and is never guessed at.
-7. On a chromosome with no blind place, the regions are exactly the stretches with the fewest misfits, each as long as it can be.
-8. A seedling whose score is missing never counts for or against a region.
-9. The outer brackets hold every region, and every place that isn't blind and is within the slack of the fewest misfits. More slack never narrows them.
-10. The sheet has exactly the seedlings that the screen counts to retest, with my readings and never the painted ones.
-11. No file that already exists is ever changed.
-12. The paint, the costs, the brackets and the seedlings to retest are those of a table in which the markers that are aside have empty cells.
-13. Once a marker is taken back, they're exactly as if it had never been aside.
-14. Every seedling's line in my table becomes one seedling, with that line's readings, or the table is refused.
-15. A convincing chromosome is never passed over for one that isn't.
-16. Paging from either end shows every seedling, in any window that has room for a bar.
+6. Every seedling's line in my table becomes one seedling, with that line's readings. A table that can't be read as it stands is refused with the place of the mistake, and is never guessed at.
+7. A seedling whose score is missing never counts for or against a region.
+8. The outer brackets hold every region, and every place that isn't blind and is within the slack of the fewest misfits. More slack never narrows them.
+9. The sheet has exactly the seedlings that the screen counts to retest, with my readings and never the painted ones.
+10. No file that already exists is ever changed.
+11. The paint, the costs, the brackets and the seedlings to retest are those of a table in which the markers that are aside now have empty cells, whatever was aside before.
+12. A convincing chromosome is never passed over for one that isn't.
+13. Paging from either end shows every seedling, in any window that has room for a bar.
 
 ## Other rules
 - The table has the layout of R/qtl, and a reading is A, B or missing. A heterozygous reading (H) is refused, since it names no single ancestor.
@@ -28,7 +25,7 @@ None.
 - Of equally cheap paintings, the bar shows the one that starts with A if it can, and puts off each switch for longest. It's shaded as a toss-up wherever another differs. A toss-up is never a misfit, so that an arbitrary choice can't narrow the brackets.
 - Beyond a seedling's first and last readings, the nearest reading's paint runs on to the end, since a switch there would only add cost.
 - Markers are sorted by position, and keep the table's order at the same position. A position is a number from 0 up, with a decimal point and not a comma.
-- Spaces around a cell are ignored, including no-break ones. So are rows of empty cells, except where the row of chromosomes or of positions should be, which is a mistake on that line. Names of seedlings and of columns can't repeat. Scores are compared exactly, so "White" isn't "white", and "none" is a value.
+- Spaces around a cell's text are ignored, including no-break ones, but a space outside a cell's quotes is refused. Rows of empty cells are ignored, except where the row of chromosomes or of positions should be, which is a mistake on that line. Names of seedlings can't repeat. Nor can those of traits and markers, but the first column may share its name with another. Scores are compared exactly, so "White" isn't "white", and "none" is a value.
 - A line break in a seedling's cell is an LF or a CR, even at either end of the cell. A row that holds nothing but spaces and line breaks isn't a seedling's, and is ignored, unless it has the separator in quotes, as ditto marks between tabs do.
 - The spellings of a missing cell may mix their cases, so `Na` is missing too.
 - However a missing reading is written, it's drawn as `·`, or as `░` inside a switch's gap.
@@ -51,7 +48,7 @@ None.
 - What `w` did is shown in place of the selected bar's cost and the penalties, until the next key.
 - The slack's caption keeps to one row. If it's too long, it leaves out the positions, or else the markers' names, or else both.
 - `m` sets aside the marker at the cursor or takes it back, and `M` takes back all of them, on every chromosome. Neither moves the open chromosome, the cursor, the zoom or the selection, and no other key takes a marker back.
-- A marker that's aside isn't informative, and has no errors. But by rules 3 and 10 its readings are still shown, dimmed, at close zoom, and are on the sheet, which doesn't say that it was aside.
+- A marker that's aside isn't informative, and has no errors. But by rules 3 and 9 its readings are still shown, dimmed, at close zoom, and are on the sheet, which doesn't say that it was aside.
 - The ruler has `×` in any column that holds a marker that's aside, unless the cursor is in that column. The top line counts those on every chromosome.
 - If I went to a region with `r`, then in a tie after `m` or `M` the chosen one is the first that overlaps it and has its ancestor. Otherwise it's the first of all. So taking a marker back brings my choice back too.
 - A group's heading is drawn over the copy of the brackets on its own row, so that its words and numbers stay whole. The row of brackets above is never covered.
