@@ -1,10 +1,9 @@
 import ./helpers { FewReadings, SmallPenalty, all_cheapest, plain_cost, readings }
-
-const usual = Penalties { switch: 4, error: 3 }
+import ./painting { usual_penalties }
 
 // Returns a character for each spot.
 fn spots(letters: Str) -> Text {
-  paint(readings(letters), usual).shades
+  paint(readings(letters), usual_penalties).shades
     .map(shade => match shade {
       :sure(ancestor) => copy ancestor.letter
       :toss_up(ancestor) => ancestor.letter.lower_ascii()
@@ -67,7 +66,7 @@ test "an error is never what places a switch" (
 }
 
 test "a stretch is no surer than any spot in it" {
-  bar = paint(readings("AAABABBB"), usual)
+  bar = paint(readings("AAABABBB"), usual_penalties)
   expect bar.shade_across(0, 4) == :sure(:a) and bar.shade_across(0, 5) == :toss_up(:a)
   expect bar.shade_across(0, 14) == :switch
 }

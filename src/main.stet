@@ -12,7 +12,7 @@ import ./cross { Cross }
 import ./demo
 import ./looks { Palette }
 import ./outer { Slack }
-import ./painting { Penalties, Penalty }
+import ./painting { Penalties, Penalty, usual_penalties }
 import ./view
 
 // No file that exists is ever changed, since `save_new` fails if anything has the name.
@@ -22,9 +22,9 @@ claim never uses files except [io.read, io.save_new]
 // a simulated cross.
 data Options {
   file: cli.File?,
-  switch: Penalty = 4,               // the penalty for each switch
-  error: Penalty = 3,                // the penalty for each testing error
-  slack: Slack = outer.usual_slack,  // how many more misfits the outer brackets allow
+  switch: Penalty = usual_penalties.switch,  // the penalty for each switch
+  error: Penalty = usual_penalties.error,    // the penalty for each testing error
+  slack: Slack = outer.usual_slack,          // how many more misfits the outer brackets allow
 }
 
 Options is cli.Cli {

@@ -11,6 +11,8 @@ pub type Penalty = Int where 1 <= it <= 1000
 
 pub data Penalties { switch: Penalty, error: Penalty }
 
+pub const usual_penalties = Penalties { switch: 4, error: 3 }
+
 // The ancestor that a marker is painted with. In a toss-up, an equally cheap painting has the
 // other.
 pub data Call { ancestor: Ancestor, is_toss_up: Bool }

@@ -1,12 +1,10 @@
 import ./cross { Reading }
 import ./helpers { SmallPenalty, all_cheapest, readings }
-import ./painting { Penalties }
-
-const usual = Penalties { switch: 4, error: 3 }
+import ./painting { Penalties, usual_penalties }
 
 fn matches_of(with_value: [Str], without_value: [Str]) -> Matches {
   bars = (with_value.map(row => readings(row)) + without_value.map(row => readings(row))).map(
-    row => bar.paint(row, usual)
+    row => bar.paint(row, usual_penalties)
   )
   groups = with_value.map(_ => Group.with_value) + without_value.map(_ => Group.without_value)
   best_matches(bars, groups, bars[0].shades.size)
@@ -35,7 +33,7 @@ test "stretches that match equally well are all found" {
 test "a seedling that was scored wrongly is a misfit, and doesn't hide the region" {
   found = matches_of(["AABB", "AAAA", "BBBB"], ["BBBB"])
   expect found.fewest == 1 and found.regions == [Region { ancestor: :a, first: 0, last: 3 }]
-  expect found.regions[0].role_of(bar.paint(readings("BBBB"), usual), :with_value)
+  expect found.regions[0].role_of(bar.paint(readings("BBBB"), usual_penalties), :with_value)
     == Role { is_misfit: true }
 }
 

@@ -5,14 +5,12 @@ import ./app { App }
 import ./cross { Reading }
 import ./helpers { cross_of, doubtful_cross, small_cross, small_text, tied_cross }
 import ./outer { Slack }
-import ./painting { Penalties }
-
-const usual = Penalties { switch: 4, error: 3 }
+import ./painting { usual_penalties }
 
 with Fs, Disk, FileInfo, FileControl = FakeDisk.new()
 
 fn sheet_of(shown: Cross, slack: Slack) -> Text {
-  text(App.new(shown, usual, slack).sheet_rows() else panic("there's nothing to retest"))
+  text(App.new(shown, usual_penalties, slack).sheet_rows() else panic("there's nothing to retest"))
 }
 
 test "the sheet has the seedlings to retest, and the markers between the outer brackets" {
@@ -35,7 +33,7 @@ test "a reading that's judged an error is there as it was recorded" {
 }
 
 test "the readings at a marker that's aside are there as they were recorded" {
-  var app = App.new(small_cross(), usual, 0)
+  var app = App.new(small_cross(), usual_penalties, 0)
   app.pan(80, -1)
   app.toggle_aside()
   expect text(app.sheet_rows() else panic("there are four to retest")) == """
@@ -51,7 +49,7 @@ test "the readings at a marker that's aside are there as they were recorded" {
 }
 
 test "the reasons come from all of the regions that tie, whichever is chosen" {
-  var app = App.new(tied_cross(), usual, 0)
+  var app = App.new(tied_cross(), usual_penalties, 0)
   if each(false, true) { app.go_to_region() }
   all = app.sheet_rows() else panic("there are six to retest")
   expect all[3..].map(row => copy row[2]) == ["edge", "edge", "edge", "edge", "edge", "misfit"]
@@ -59,7 +57,7 @@ test "the reasons come from all of the regions that tie, whichever is chosen" {
 
 test "there's no sheet if there's nothing to retest" {
   shown = cross_of(each([("white", "BBB"), ("red", "AAA")], [("white", "AB"), ("red", "BA")]))
-  expect App.new(shown, usual).sheet_rows() is none
+  expect App.new(shown, usual_penalties).sheet_rows() is none
 }
 
 test "the sheet is for the open chromosome and the chosen trait, with its markers in order" {
@@ -67,7 +65,7 @@ test "the sheet is for the open chromosome and the chosen trait, with its marker
     cross.parse(
       "id,p,fruit,r,size,q\n,1,,2,,2\n,0,,9.50,,3\nS1,A,red,A,big,n/a\nS2,B,white,A,NA,B\n"
     ),
-    usual,
+    usual_penalties,
   )
   app.next_trait()
   app.step_chromosome(1)
@@ -142,7 +140,7 @@ test "whatever the names and scores hold, the sheet opens again with what was re
   }
 
   shown = cross.parse(source)
-  app = App.new(shown, usual, each(0, 2))
+  app = App.new(shown, usual_penalties, each(0, 2))
   to_retest = List.filled_by(seedlings.size, at => at).filter(at => app.is_to_retest(at))
   expect (app.sheet_rows() is none) == to_retest.is_empty()
   written = cross.parse(text(app.sheet_rows() else return))

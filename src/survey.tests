@@ -2,12 +2,11 @@ import ./cross { Cross }
 import ./demo
 import ./grouping { Grouping }
 import ./helpers { readings }
-import ./painting { Penalties }
+import ./painting { Penalties, usual_penalties }
 
-const usual = Penalties { switch: 4, error: 3 }
 const two_and_two = [Group.with_value, :with_value, :without_value, :without_value]
 
-fn bars_of(rows: [Str]) -> List<Bar> { rows.map(row => bar.paint(readings(row), usual)) }
+fn bars_of(rows: [Str]) -> List<Bar> { rows.map(row => bar.paint(readings(row), usual_penalties)) }
 
 test "a chromosome that's hardly been tested doesn't win for having no misfits" {
   findings = survey(
@@ -64,8 +63,9 @@ test "the seedlings that say most about a region come first" {
 
 // Expects each of the demo's genes to be in a short region, or at most `slack` markers outside it.
 fn expect_genes_found(simulated: Cross, slack: Size) {
-  bars =
-    simulated.chromosomes.map(chromosome => chromosome.readings.map(row => bar.paint(row, usual)))
+  bars = simulated.chromosomes.map(
+    chromosome => chromosome.readings.map(row => bar.paint(row, usual_penalties))
+  )
   for index, gene in demo.genes {
     findings = survey(bars, Grouping.new(simulated, index).groups)
     expect leaders(findings) == [gene.chromosome]
@@ -103,7 +103,8 @@ test "wherever swapped markers begin, the gene's chromosome is still the best" {
     groups[seedling] = if groups[seedling] is :with_value { :without_value } else { :with_value }
   }
 
-  bars =
-    simulated.chromosomes.map(chromosome => chromosome.readings.map(row => bar.paint(row, usual)))
+  bars = simulated.chromosomes.map(
+    chromosome => chromosome.readings.map(row => bar.paint(row, usual_penalties))
+  )
   expect leaders(survey(bars, groups)) == [home]
 }

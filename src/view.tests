@@ -6,9 +6,8 @@ import ./helpers {
   Drawn, Missing, cross_of, doubtful_cross, drawn_row, glyphs, row_of, small_cross, small_text,
   strawberry, teal, tied_cross,
 }
-import ./painting { Penalties }
+import ./painting { Penalties, usual_penalties }
 
-const usual = Penalties { switch: 4, error: 3 }
 const right = "\x1b[C"
 const down = "\x1b[B"
 
@@ -24,7 +23,7 @@ fn frame_after(
   size: (Int, Int) = (80, 24),
   palette: Palette = :monochrome,
 ) -> tui.Frame {
-  var app = App.new(shown, usual), session = ui.Session.new(size)
+  var app = App.new(shown, usual_penalties), session = ui.Session.new(size)
   _ = render(edit session, edit app, palette)
   session.send_keys(keys)
   render(edit session, edit app, palette)
@@ -162,7 +161,7 @@ test "every reading can be seen at close zoom, however the markers are crowded" 
   ].map(cells => ",{cells.join(",")}\n")
   shown = cross.parse("id{rows.join("")}S1,{letters.join(",")}\n")
 
-  var app = App.new(shown, usual), session = ui.Session.new((20, 24))
+  var app = App.new(shown, usual_penalties), session = ui.Session.new((20, 24))
   _ = render(edit session, edit app)
   session.send_keys("+++")
   for letter in letters {
@@ -302,7 +301,7 @@ test "? opens the help, which fits the usual window, and Esc closes it" {
 }
 
 test "q quits, even from the help" {
-  var app = App.new(small_cross(), usual), session = ui.Session.new((80, 24))
+  var app = App.new(small_cross(), usual_penalties), session = ui.Session.new((80, 24))
   for key in each("q", "?q").chars {
     _ = render(edit session, edit app)
     expect not session.has_quit()
@@ -329,7 +328,7 @@ test "after any keys and resizes, the cursor is on the selected seedling's row" 
   }
 
   keys = "hlHL^$+-zjkJKgcCtvbr[]xsSeEoOnwmM"
-  var app = App.new(cross.parse(text), usual), session = ui.Session.new((30, 14))
+  var app = App.new(cross.parse(text), usual_penalties), session = ui.Session.new((30, 14))
   for step in steps {
     match step {
       :key(choice) => session.send_event(:key(:char(Char(keys[choice % keys.size])), :plain))
@@ -1005,7 +1004,7 @@ test "after any keys, all is as it would be if the markers that are aside had em
   seedlings: Seedlings,
   choices: ManyKeys,
 ) {
-  var app = App.new(two_chromosomes(seedlings), usual), session = ui.Session.new((80, 24))
+  var app = App.new(two_chromosomes(seedlings), usual_penalties), session = ui.Session.new((80, 24))
   var aside = Set<Text>()
   _ = render(edit session, edit app)
   for key in choices.map(choice => copy keys_for(choice)).join("").chars {
@@ -1034,7 +1033,7 @@ test "after any keys, m and M leave the view where it is, and a second m undoes 
   seedlings: Seedlings,
   choices: ManyKeys,
 ) {
-  var app = App.new(two_chromosomes(seedlings), usual), session = ui.Session.new((80, 24))
+  var app = App.new(two_chromosomes(seedlings), usual_penalties), session = ui.Session.new((80, 24))
   _ = render(edit session, edit app)
   session.send_keys(choices.map(choice => copy keys_for(choice)).join(""))
   before = render(edit session, edit app, :color).runs()
@@ -1111,7 +1110,7 @@ test "PgDn and PgUp take up where the last page left off, and so do J and K" {
 
 test "paging from either end shows all 240 seedlings of the simulated cross" {
   (start, key) = each(("", page_down), ("gg" + "j".repeat(20), page_up))
-  var app = App.new(demo.simulated_cross(), usual)
+  var app = App.new(demo.simulated_cross(), usual_penalties)
   var session = ui.Session.new(each((80, 24), (120, 40)))
   var seen = Set<Text>()
   _ = render(edit session, edit app)
@@ -1165,7 +1164,8 @@ test "in any window, each page takes up where the last left off, until the list 
 ) {
   count = groups.sum(group => group.size)
   if count == 0 { return }
-  var app = App.new(three_groups(groups), usual), session = ui.Session.new((columns, rows))
+  var app = App.new(three_groups(groups), usual_penalties)
+  var session = ui.Session.new((columns, rows))
   _ = render(edit session, edit app)
 
   // With no choices it starts from an end.
@@ -1200,7 +1200,7 @@ test "pages are the same if their keys come all at once, even before the first f
 ) {
   if groups.all(group => group.is_empty()) { return }
   keys = choices.map(choice => "{Char("JJKj"[choice % 4])}").join("")
-  var typed = App.new(three_groups(groups), usual), slow = ui.Session.new((columns, rows))
+  var typed = App.new(three_groups(groups), usual_penalties), slow = ui.Session.new((columns, rows))
   var pasted = copy typed, quick = ui.Session.new((columns, rows))
   for key in keys.chars {
     _ = render(edit slow, edit typed)
