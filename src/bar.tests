@@ -1,4 +1,5 @@
-import ./helpers { FewReadings, SmallPenalty, all_cheapest, plain_cost, readings }
+import ./crosses { readings }
+import ./helpers { FewReadings, SmallPenalty, all_cheapest, plain_cost }
 import ./painting { usual_penalties }
 
 // Returns a character for each spot.

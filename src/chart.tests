@@ -1,7 +1,8 @@
 // Draws the chart in color for generated crosses, and compares it with a model that tries every
 // painting. The model takes only the markers' columns from the program, and the ruler has to agree.
 import ./captions
-import ./cross { Ancestor, Reading }
+import ./cross { Ancestor, Cross, Reading }
+import ./crosses { Row, cross_from, markers_at }
 import ./helpers { Drawn, SmallPenalty, all_cheapest, drawn_row, glyphs, strawberry, teal }
 import ./painting { Penalties }
 import ./retest { Reason }
@@ -38,21 +39,14 @@ type Move =
 type Moves = List<Move> where it.size <= 8
 
 // `gaps` are the distances from each marker to the next.
-fn table_of(seedlings: [Seedling], gaps: [Place]) -> Text {
-  var names = "id,fruit", positions = ",", position = 0
-  for at in 0..marker_count {
-    names.add(",m{at}")
-    positions.add(",{position}")
-    position += (gaps.get(at) else 0).pow(3)
-  }
-
-  var text = "{names}\n,{",1".repeat(marker_count)}\n{positions}\n"
-  for at, seedling in seedlings {
-    letters = seedling.recorded.map(reading => copy (reading?.letter else "-"))
-    text.add("S{at},{seedling.score?.name else "-"},{letters.join(",")}\n")
-  }
-
-  text
+fn cross_with(seedlings: [Seedling], gaps: [Place]) -> Cross {
+  cross_from(
+    markers_at(List.filled_by(marker_count, at => gaps[..at].sum(gap => gap.pow(3)))),
+    List.filled_by(
+      seedlings.size,
+      at => Row.at(at, seedlings[at].score?.name, seedlings[at].recorded),
+    ),
+  )
 }
 
 fn make_move(edit app: App, move: Move, columns: Size) {
@@ -363,7 +357,7 @@ fn expect_chart(app: App, layout: Layout, seedlings: [Seedling], aside: Set<Int>
   })
 
   for at, seedling in seedlings {
-    chart.expect_bar("S{at}", seedling.recorded, aside, modeled[at].sure)
+    chart.expect_bar("S{at + 1}", seedling.recorded, aside, modeled[at].sure)
   }
 
   caption = captions.best_region(app)
@@ -400,8 +394,8 @@ fn expect_chart(app: App, layout: Layout, seedlings: [Seedling], aside: Set<Int>
   expect caption.contains(
     "{value else panic("a seedling is scored")} with {chosen.ancestor.letter}, {misfits} misfit"
   )
-  expect caption.contains(" in {tested}, from m{chosen.left} (")
-    and caption.contains(" to m{chosen.right} (")
+  expect caption.contains(" in {tested}, from m{chosen.left + 1} (")
+    and caption.contains(" to m{chosen.right + 1} (")
   expect caption.starts_with("Tie {app.region_index + 1}/{stretches.size}:") == (stretches.size > 1)
 
   var left_edges = List<Text>(), right_edges = List<Text>(), to_retest = 0
@@ -411,14 +405,14 @@ fn expect_chart(app: App, layout: Layout, seedlings: [Seedling], aside: Set<Int>
     if reason is not none { to_retest += 1 }
     var mark = mark_for(each, chosen)
     if mark.is_empty() and reason is not none { mark = "*" }
-    expect glyphs(chart.seedling_row("S{at}")[layout.left - 2..layout.left]).trim() == mark
-    if mark.contains("[") { left_edges.push("S{at}") }
-    if mark.contains("]") { right_edges.push("S{at}") }
+    expect glyphs(chart.seedling_row("S{at + 1}")[layout.left - 2..layout.left]).trim() == mark
+    if mark.contains("[") { left_edges.push("S{at + 1}") }
+    if mark.contains("]") { right_edges.push("S{at + 1}") }
   }
 
   (from, to) = (app.chromosome().markers[wider.0], app.chromosome().markers[wider.1])
-  whole = "slack {app.slack}: from m{wider.0} ({from.recorded_position}) "
-    + "to m{wider.1} ({to.recorded_position}), {to_retest} to retest"
+  whole = "slack {app.slack}: from m{wider.0 + 1} ({from.recorded_position}) "
+    + "to m{wider.1 + 1} ({to.recorded_position}), {to_retest} to retest"
   if whole.size < chart.frame.columns {
     expect chart.frame.text().lines()[outer_row + 1] == " {whole}"
   }
@@ -440,7 +434,7 @@ fn expect_after_each(
   slack: SmallSlack,
   width: Width,
 ) {
-  var app = App.new(cross.parse(table_of(seedlings, gaps)), penalties, slack)
+  var app = App.new(cross_with(seedlings, gaps), penalties, slack)
   layout = Layout.of(app, width) else panic("a Width has room for bars")
   var aside = Set<Int>()
   expect_chart(app, layout, seedlings, aside)

@@ -1,4 +1,5 @@
-import ./helpers { Missing, readings, small_text }
+import ./crosses { readings, small_text }
+import ./helpers { Missing }
 
 const heading = "id,fruit,m1,m2\n,,1,1\n,,0,5\n"
 

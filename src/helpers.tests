@@ -1,56 +1,6 @@
 import extra/tui { Color, Frame, Style }
-import ./cross { Ancestor, Cross, Reading }
+import ./cross { Ancestor, Reading }
 import ./painting { Penalties }
-
-const small_table: [u8] = embed "../examples/small.csv"
-
-pub fn small_text() -> Text { small_table.utf8_lossy() }
-pub fn small_cross() -> Cross { cross.parse(small_text()) }
-
-// A cross with one chromosome, whose markers are m1, m2 and so on, at 0, 10 and so on. Each
-// seedling is given as its fruit and its readings.
-pub fn cross_of(seedlings: [(Str, Str)]) -> Cross {
-  markers = seedlings[0].1.size
-  names = List.filled_by(markers, at => "m{at + 1}").join(",")
-  positions = List.filled_by(markers, at => "{10 * at}").join(",")
-  var text = "id,fruit,{names}\n,{",1".repeat(markers)}\n,,{positions}\n"
-  for at, (fruit, letters) in seedlings {
-    text.add("S{at + 1},{fruit},{letters.char_list().map(letter => "{letter}").join(",")}\n")
-  }
-
-  cross.parse(text)
-}
-
-// S3 is a misfit with an error, S6 has no readings, S7 has no score, and S8 is a toss-up.
-pub fn doubtful_cross() -> Cross {
-  cross_of([
-    ("white", "BBBBBB"),
-    ("white", "AAABBB"),
-    ("white", "AAAABA"),
-    ("red", "AAAAAA"),
-    ("red", "AAAAAA"),
-    ("red", "------"),
-    ("-", "BBBBBB"),
-    ("red", "----AB"),
-    ("white", "BBBBBB"),
-  ])
-}
-
-// Two regions tie, one for each ancestor.
-pub fn tied_cross() -> Cross {
-  white = ("white", "BBBAAA")
-  red = ("red", "AAABBB")
-  cross_of([white, white, white, red, red, ("red", "BBBAAA")])
-}
-
-// Turns text such as "AA-B" into readings.
-pub fn readings(letters: Str) -> List<Reading> {
-  letters.bytes.map(letter => match letter {
-    'A' => some(Ancestor.a)
-    'B' => some(Ancestor.b)
-    else => none
-  })
-}
 
 pub table Spelling | text: Str {
   empty            | ""

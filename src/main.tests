@@ -4,7 +4,8 @@ import sockets { FakeSignals }
 import system { FakeDisk, FakeEnv, FakeLog, FakeStdin, FakeStdout }
 import unix { FakeTerminal }
 import extra/tui
-import ./helpers { glyphs, row_of, small_text }
+import ./crosses { small_text }
+import ./helpers { glyphs, row_of }
 
 fn disk_with_table() -> FakeDisk {
   var disk = FakeDisk.new()

@@ -1,4 +1,5 @@
-import ./helpers { FewReadings, SmallPenalty, all_cheapest, readings }
+import ./crosses { readings }
+import ./helpers { FewReadings, SmallPenalty, all_cheapest }
 
 // Returns the painting as letters, in lower case for a toss-up.
 fn painted(letters: Str, switch: Penalty, error: Penalty) -> Text {

@@ -1,5 +1,6 @@
 import ./cross { Reading }
-import ./helpers { SmallPenalty, all_cheapest, readings }
+import ./crosses { readings }
+import ./helpers { SmallPenalty, all_cheapest }
 import ./painting { Penalties, usual_penalties }
 
 fn matches_of(with_value: [Str], without_value: [Str]) -> Matches {

@@ -3,7 +3,7 @@ import system { FakeDisk }
 import tasks
 import ./app { App }
 import ./cross { Reading }
-import ./helpers { cross_of, doubtful_cross, small_cross, small_text, tied_cross }
+import ./crosses { cross_of, doubtful_cross, small_cross, small_text, tied_cross }
 import ./outer { Slack }
 import ./painting { usual_penalties }
 

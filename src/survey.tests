@@ -1,7 +1,7 @@
 import ./cross { Cross }
 import ./demo
 import ./grouping { Grouping }
-import ./helpers { readings }
+import ./crosses { readings }
 import ./painting { Penalties, usual_penalties }
 
 const two_and_two = [Group.with_value, :with_value, :without_value, :without_value]

@@ -2,10 +2,11 @@
 import system { FakeDisk }
 import ./cross { Cross }
 import ./demo
-import ./helpers {
-  Drawn, Missing, cross_of, doubtful_cross, drawn_row, glyphs, row_of, small_cross, small_text,
-  strawberry, teal, tied_cross,
+import ./crosses {
+  Fruit, Row, Seedlings, cross_from, cross_of, doubtful_cross, markers_at, readings, rows_of,
+  small_cross, small_text, tied_cross,
 }
+import ./helpers { Drawn, Missing, drawn_row, glyphs, row_of, strawberry, teal }
 import ./painting { Penalties, usual_penalties }
 
 const right = "\x1b[C"
@@ -153,13 +154,9 @@ type Results = List<(Place, cross.Reading)> where 1 <= it.size <= 12
 
 test "every reading can be seen at close zoom, however the markers are crowded" (results: Results) {
   sorted = results.sorted_by(result => result.0)
-  letters = sorted.map(result => result.1?.letter else "-")
-  rows = [
-    List.filled_by(sorted.size, at => "m{at}"),
-    sorted.map(_ => copy "1"),
-    sorted.map(result => "{result.0 * result.0 * 100}"),
-  ].map(cells => ",{cells.join(",")}\n")
-  shown = cross.parse("id{rows.join("")}S1,{letters.join(",")}\n")
+  letters = sorted.map(result => copy (result.1?.letter else "-"))
+  markers = markers_at(sorted.map(result => result.0 * result.0 * 100))
+  shown = cross_from(markers, [Row { name: "S1", scores: [], readings: letters }], traits: [])
 
   var app = App.new(shown, usual_penalties), session = ui.Session.new((20, 24))
   _ = render(edit session, edit app)
@@ -312,8 +309,6 @@ test "q quits, even from the help" {
   expect session.has_quit()
 }
 
-type Score = white | red | pink
-type Seedlings = List<(Score?, [cross.Reading; 7])> where 1 <= it.size <= 6
 type Step = key(u8) | resize(columns: u8, rows: u8)
 type Steps = List<Step> where it.size <= 25
 
@@ -321,14 +316,10 @@ test "after any keys and resizes, the cursor is on the selected seedling's row" 
   seedlings: Seedlings,
   steps: Steps,
 ) {
-  var text = "id,fruit,a,b,c,d,e,f,g\n,,1,1,1,1,1,1,2\n,,0,0,1,2,2,900,4\n"
-  for at, (score, recorded) in seedlings {
-    letters = recorded.map(reading => copy (reading?.letter else "-"))
-    text.add("S{at},{score?.name else "-"},{letters.join(",")}\n")
-  }
-
+  shown =
+    cross_from(markers_at([0, 0, 1, 2, 2, 900]) + markers_at([4], "2", "n"), rows_of(seedlings))
   keys = "hlHL^$+-zjkJKgcCtvbr[]xsSeEoOnwmM"
-  var app = App.new(cross.parse(text), usual_penalties), session = ui.Session.new((30, 14))
+  var app = App.new(shown, usual_penalties), session = ui.Session.new((30, 14))
   for step in steps {
     match step {
       :key(choice) => session.send_event(:key(:char(Char(keys[choice % keys.size])), :plain))
@@ -339,7 +330,7 @@ test "after any keys and resizes, the cursor is on the selected seedling's row" 
     if frame.columns < 8 or frame.rows < min_rows { continue }
     (column, row) = frame.cursor else panic("there's no cursor in\n{frame.text()}")
     expect 6 <= column < frame.columns
-      and frame.text().lines()[row].starts_with(" S{app.seedling} ")
+      and frame.text().lines()[row].starts_with(" S{app.seedling + 1} ")
   }
 }
 
@@ -452,13 +443,7 @@ test "a chromosome is shown the same, whatever is on the one before it" (
   seedlings: Seedlings,
   choices: Keys,
 ) {
-  var text = "id,fruit,a,b,c,d,e,f,g\n,,1,1,1,2,2,2,2\n,,0,1,2,3,4,5,6\n"
-  for at, (score, recorded) in seedlings {
-    letters = recorded.map(reading => copy (reading?.letter else "-"))
-    text.add("S{at},{score?.name else "-"},{letters.join(",")}\n")
-  }
-
-  both = cross.parse(text)
+  both = cross_from(markers_at([0, 1, 2]) + markers_at([3, 4, 5, 6], "2", "n"), rows_of(seedlings))
   alone = Cross { ..both, chromosomes: [both.chromosomes[1]] }
   keys = choices.map(choice => "{Char("hljr[]xs"[choice % 8])}").join("")
   expect rows_on(both, "2", keys) == rows_on(alone, "2", keys)
@@ -569,28 +554,24 @@ fn verdict(shown: Cross, keys: Str, count: Size) -> (List<Text>, Text) {
   (lines, marks(frame, count))
 }
 
-type Scored = List<(Score, [cross.Reading; 7])> where 1 <= it.size <= 4
+type Scored = List<(Fruit, [cross.Reading; 7])> where 1 <= it.size <= 4
 type Unscored = List<(Missing, [cross.Reading; 7])> where 1 <= it.size <= 4
-
-fn line_for(name: Str, score: Str, recorded: [cross.Reading]) -> Text {
-  "{name},{score},{recorded.map(reading => copy (reading?.letter else "-")).join(",")}\n"
-}
 
 test "a seedling whose score is missing never counts for or against a region" (
   scored: Scored,
   unscored: Unscored,
   choices: Keys,
 ) {
-  heading = "id,fruit,a,b,c,d,e,f,g\n,,1,1,1,1,1,2,2\n,,0,1,2,3,4,5,6\n"
-  var rows = "", extra_rows = ""
-  for at, (score, recorded) in scored { rows.add(line_for("S{at + 1}", score.name, recorded)) }
-  for at, (missing, recorded) in unscored {
-    extra_rows.add(line_for("U{at}", missing.text(), recorded))
-  }
+  markers = markers_at([0, 1, 2, 3, 4]) + markers_at([5, 6], "2", "n")
+  rows = List.filled_by(scored.size, at => Row.at(at, scored[at].0.name, scored[at].1))
+  extra_rows = List.filled_by(unscored.size, at => Row {
+    ..Row.at(at, unscored[at].0.text(), unscored[at].1),
+    name: "U{at}",
+  })
 
   keys = choices.map(choice => "{Char("cbrvs[]"[choice % 7])}").join("")
-  expect verdict(cross.parse(heading + extra_rows + rows), keys, scored.size)
-    == verdict(cross.parse(heading + rows), keys, scored.size)
+  expect verdict(cross_from(markers, extra_rows + rows), keys, scored.size)
+    == verdict(cross_from(markers, rows), keys, scored.size)
 }
 
 // The legend and the key hints.
@@ -977,17 +958,16 @@ test "m doesn't bring back a choice in a tie that another key has undone" {
 
 // Two chromosomes, and two traits. The markers in `emptied` have empty cells.
 fn two_chromosomes(seedlings: Seedlings, emptied: Set<Text> = Set()) -> Cross {
-  markers = ["a", "b", "c", "d", "e", "f", "g"]
-  var text = "id,fruit,size,{markers.join(",")}\n,,,1,1,1,1,2,2,2\n,,,0,1,2,3,4,5,6\n"
-  for at, (score, recorded) in seedlings {
-    cells = List.filled_by(7, marker => {
-      copy if emptied.has(markers[marker]) { "" } else { recorded[marker]?.letter else "-" }
-    })
-
-    text.add("S{at},{score?.name else "-"},{at % 2},{cells.join(",")}\n")
+  markers = markers_at([0, 1, 2, 3]) + markers_at([4, 5, 6], "2", "n")
+  var rows = rows_of(seedlings)
+  for seedling, edit row in rows {
+    row.scores.push("{seedling % 2}")
+    for at, marker in markers {
+      if emptied.has(marker.name) { row.readings[at] = "" }
+    }
   }
 
-  cross.parse(text)
+  cross_from(markers, rows, traits: ["fruit", "size"])
 }
 
 type ManyKeys = List<u8> where it.size <= 16
@@ -1056,13 +1036,12 @@ test "the help explains m and M, and all of it still fits the usual window" {
 // S1 and S2 are white, and the other six are red. Each chromosome is given as a letter for each
 // seedling, which it reads at both markers.
 fn two_white_of_eight(first: Str, second: Str) -> Cross {
-  var text = "id,fruit,m1,m2,n1,n2\n,,1,1,2,2\n,,0,10,0,10\n"
-  for at in 0..8 {
-    cells = ",{Char(first[at])}".repeat(2) + ",{Char(second[at])}".repeat(2)
-    text.add("S{at + 1},{if at < 2 { "white" } else { "red" }}{cells}\n")
-  }
+  rows = List.filled_by(8, at => {
+    letters = "{Char(first[at])}".repeat(2) + "{Char(second[at])}".repeat(2)
+    Row.at(at, if at < 2 { "white" } else { "red" }, readings(letters))
+  })
 
-  cross.parse(text)
+  cross_from(markers_at([0, 10]) + markers_at([0, 10], "2", "n"), rows)
 }
 
 fn top_two_lines(shown: Cross, keys: Str) -> List<Text> {
@@ -1138,15 +1117,15 @@ type AnyRows = Int where 11 <= it <= 30
 
 // Every bar is the same, so the seedlings are listed in the table's order.
 fn three_groups(groups: [Suffixes; 3]) -> Cross {
-  var text = "id,fruit,m1,m2\n,,1,1\n,,0,10\n", number = 0
+  var rows = List<Row>()
   for at, score in ["white", "red", "-"] {
     for suffix in groups[at] {
-      text.add("S{number.zero_pad(2)}{"w".repeat(suffix.length)},{score},A,A\n")
-      number += 1
+      name = "S{rows.size.zero_pad(2)}{"w".repeat(suffix.length)}"
+      rows.push(Row { name, scores: [score], readings: ["A", "A"] })
     }
   }
 
-  cross.parse(text)
+  cross_from(markers_at([0, 10]), rows)
 }
 
 // The seedlings of `group` that have a bar on the screen, from the top down.
@@ -1239,10 +1218,10 @@ fn rows_starting(frame: tui.Frame, word: Str) -> List<Text> {
 
 test "a heading that's too long shortens the trait's name, and keeps its value and its count" {
   name = long_trait + each("", " at the east farm second scoring in June")
-  var text = "id,{name},m1,m2,m3,m4\n,,1,1,1,1\n,,0,10,20,30\n"
-  for at in 0..120 { text.add("R{at},moderately resistant,B,B,B,B\n") }
-  for at in 0..120 { text.add("S{at},susceptible,A,A,A,A\n") }
-  headings = rows_starting(frame_after(cross.parse(text), ""), "Anthracnose")
+  rows = List.filled_by(120, at => Row.at(at, "moderately resistant", readings("BBBB")))
+    + List.filled_by(120, at => Row.at(120 + at, "susceptible", readings("AAAA")))
+  shown = cross_from(markers_at([0, 10, 20, 30]), rows, traits: [name])
+  headings = rows_starting(frame_after(shown, ""), "Anthracnose")
   expect headings[0]
     == " Anthracnose crown rot response 2026 field tri… moderately resistant  1-5 of 120"
   expect headings[1].contains(" susceptible  1-5 of 120")
