@@ -1,45 +1,21 @@
-// A Session runs the view with no terminal.
 import system { FakeDisk }
 import ./cross { Cross }
-import ./demo
 import ./crosses {
   Fruit, Row, Seedlings, cross_from, cross_of, doubtful_cross, markers_at, readings, rows_of,
   small_cross, small_text, tied_cross,
 }
+import ./demo
 import ./helpers { Drawn, Missing, drawn_row, glyphs, row_of, strawberry, teal }
 import ./painting { Penalties, usual_penalties }
-
-const right = "\x1b[C"
-const down = "\x1b[B"
+import ./screens/session {
+  Keys, bar_on, colors, frame_after, from_fit_track, keys_from, lines_after, marks, outline, render,
+  says, screen_after, slack_caption,
+}
 
 with Fs, Disk, FileInfo, FileControl = FakeDisk.new()
 
-fn render(edit session: ui.Session, edit app: App, palette: Palette = :monochrome) -> tui.Frame {
-  session.render((edit provider) => with ui.View = edit provider { show(edit app, palette) })
-}
-
-fn frame_after(
-  shown: Cross,
-  keys: Str,
-  size: (Int, Int) = (80, 24),
-  palette: Palette = :monochrome,
-) -> tui.Frame {
-  var app = App.new(shown, usual_penalties), session = ui.Session.new(size)
-  _ = render(edit session, edit app, palette)
-  session.send_keys(keys)
-  render(edit session, edit app, palette)
-}
-
-fn screen_after(keys: Str, size: (Int, Int) = (80, 24)) -> Text {
-  frame_after(small_cross(), keys, size).text()
-}
-
-// Returns the part of a seedling's row that follows its name and its margin.
-fn bar_on(screen: Str, name: Str) -> Text {
-  line = screen.lines().first_where(line => line.starts_with(" {name} "))
-    else panic("no {name} in\n{screen}")
-  line[name.size + 4..]
-}
+const right = "\x1b[C"
+const down = "\x1b[B"
 
 test "each seedling is a bar, with a switch across its whole gap" {
   screen = screen_after("", (36, 26))
@@ -85,21 +61,6 @@ test "at close zoom an error is shown as it was recorded, and stands out" {
   expect bar_on(frame.text(), "S4") == "A████A████A████B████A████A████A████A"
   expect bar_on(frame.text(), "S3") == "B────B────B────B░░░░░░░░░A████A████A"
   expect ui.highlighted_text(frame).lines() == ["S2", "B", "A"]  // The A is in the legend.
-}
-
-// Returns a letter for each column's color: s for strawberry, t for teal, or ! for an error.
-fn colors(row: [Drawn]) -> Text {
-  row
-    .map(drawn => if drawn.style.reverse {
-      "!"
-    } else if drawn.style.color == strawberry {
-      "s"
-    } else if drawn.style.color == teal {
-      "t"
-    } else {
-      "."
-    })
-    .join("")
 }
 
 fn toss_up_cross() -> Cross {
@@ -170,14 +131,6 @@ test "every reading can be seen at close zoom, however the markers are crowded" 
   }
 }
 
-// Returns the headings, and the first word of each seedling's row.
-fn outline(screen: Str) -> List<Text> {
-  screen.lines().filter_map(line => {
-    if line.contains("-") and line.contains(" of ") { return line.trim().cut_text("  ").0 }
-    if line.starts_with(" S") and not line.contains("): ") { line.words().first() } else { none }
-  })
-}
-
 test "seedlings are grouped by the trait, and g goes from one group to the next" {
   expect outline(screen_after("")).join(", ")
     == "fruit white, S2, S3, S1, fruit red, S5, S6, S4, fruit not scored, S7"
@@ -204,13 +157,6 @@ test "t and v choose the trait and its value" {
 test "a table with no traits can still be browsed" {
   shown = cross.parse("id,m\n,1\n,0\nS1,A\n")
   expect outline(frame_after(shown, "tvg").text()) == ["all seedlings", "S1"]
-}
-
-// Returns the screen's rows from the fit track down, however many the captions above it take.
-fn from_fit_track(screen: Str) -> List<Text> {
-  lines = screen.lines()
-  top = lines.find_where(line => line.starts_with(" fit ")) else panic("no fit track in\n{screen}")
-  lines[top..].map(line => copy line)
 }
 
 test "brackets show the region, and the seedlings that define its edges" {
@@ -340,11 +286,6 @@ test "where tied regions overlap, neither's line hides the other's bracket" {
     == "      [━━━[━━━]━━━]"
 }
 
-// Whether the screen has all of a text, on one row or on several.
-fn says(frame: tui.Frame, text: Str) -> Bool {
-  frame.text().words().list().join("").contains(text.words().list().join(""))
-}
-
 test "the penalties can be read on a chromosome that isn't the best" {
   expect frame_after(demo.simulated_cross(), "c").text().contains("penalties: switch 4, error 3")
 }
@@ -361,7 +302,6 @@ test "the names of a strawberry array's markers fit the usual window" {
 type NameLength = Int where 1 <= it <= 30
 type UsualColumns = Int where 60 <= it <= 120
 type UsualRows = Int where 24 <= it <= 30
-type Keys = List<u8> where it.size <= 6
 
 test "in a usual window no caption is cut off, whatever the names and the keys" (
   lengths: [NameLength; 4],
@@ -445,13 +385,8 @@ test "a chromosome is shown the same, whatever is on the one before it" (
 ) {
   both = cross_from(markers_at([0, 1, 2]) + markers_at([3, 4, 5, 6], "2", "n"), rows_of(seedlings))
   alone = Cross { ..both, chromosomes: [both.chromosomes[1]] }
-  keys = choices.map(choice => "{Char("hljr[]xs"[choice % 8])}").join("")
+  keys = keys_from("hljr[]xs", choices)
   expect rows_on(both, "2", keys) == rows_on(alone, "2", keys)
-}
-
-// Returns the mark beside each of the first few seedlings, from S1 on, or a dot if it has none.
-fn marks(frame: tui.Frame, count: Size) -> Text {
-  List.filled_by(count, at => glyphs(row_of(frame, "S{at + 1}")[4..5]).replace(" ", ".")).join("")
 }
 
 // On chromosome 1, A and B are swapped from m7 on.
@@ -569,7 +504,7 @@ test "a seedling whose score is missing never counts for or against a region" (
     name: "U{at}",
   })
 
-  keys = choices.map(choice => "{Char("cbrvs[]"[choice % 7])}").join("")
+  keys = keys_from("cbrvs[]", choices)
   expect verdict(cross_from(markers, extra_rows + rows), keys, scored.size)
     == verdict(cross_from(markers, rows), keys, scored.size)
 }
@@ -666,12 +601,6 @@ test "the slack leaves the chosen region, the view and the selection where they 
   (before, after) = (frame_after(small_cross(), keys), frame_after(small_cross(), keys + "ooO"))
   expect after.text().lines()[..6] == before.text().lines()[..6]
   expect selected(small_cross(), keys + "ooO") == selected(small_cross(), keys)
-}
-
-// Returns the caption of the outer brackets, if there is one.
-fn slack_caption(shown: Cross, keys: Str, size: (Int, Int) = (120, 30)) -> Text? {
-  lines = frame_after(shown, keys, size).text().lines().map(line => copy line.trim())
-  lines.first_where(line => line.starts_with("slack "))
 }
 
 // The captions for a slack of 0, 1 and 2.
@@ -860,15 +789,13 @@ test "a marker stays aside when the penalties, the slack or the trait's value ch
   expect screen_after("hmSov").contains("red with A, 0 misfits in 6, from m2 (10) to m6 (50)")
 }
 
-fn top_line(shown: Cross, keys: Str) -> Text { frame_after(shown, keys).text().lines()[0] }
-
 test "the top line counts the markers that are aside" {
-  expect ["m", "hmlllm", "mm"].map(keys => top_line(small_cross(), keys)) == [
+  expect ["m", "hmlllm", "mm"].map(keys => lines_after(small_cross(), keys)[0]) == [
     " Chromosome 1  1/1  zoom 1×  best match  1 marker set aside",
     " Chromosome 1  1/1  zoom 1×  best match  2 markers set aside",
     " Chromosome 1  1/1  zoom 1×  best match",
   ]
-  expect top_line(cross_of([("white", "B"), ("red", "A")]), "m")
+  expect lines_after(cross_of([("white", "B"), ("red", "A")]), "m")[0]
     == " Chromosome 1  1/1  zoom 1×  1 marker set aside"
 }
 
@@ -888,7 +815,7 @@ fn rival_cross() -> Cross {
 }
 
 test "another chromosome can become the best, while the open one stays open" {
-  expect ["", "^m", "^mb", "^mbm"].map(keys => top_line(rival_cross(), keys)) == [
+  expect ["", "^m", "^mb", "^mbm"].map(keys => lines_after(rival_cross(), keys)[0]) == [
     " Chromosome 1  1/2  zoom 1×  best match",
     " Chromosome 1  1/2  zoom 1×  2 is better  1 marker set aside",
     " Chromosome 2  2/2  zoom 1×  best match  1 marker set aside",
@@ -913,7 +840,7 @@ test "the ruler has × at each marker that's aside, unless the cursor is there" 
 
 test "a × shows where markers share a column, and only on its own chromosome" {
   shown = demo.simulated_cross()
-  expect top_line(shown, "").contains("zoom 1×")
+  expect lines_after(shown, "")[0].contains("zoom 1×")
   cursor = ruler(shown, "").char_list().find('▼')
   for keys in ["m^", "m^cC^"] {
     expect ruler(shown, keys).count("×") == 1 and ruler(shown, keys).char_list().find('×') == cursor
@@ -937,7 +864,7 @@ test "with every marker aside there's no region and nothing to retest, until M t
 
 test "M takes back the markers on every chromosome, and the open one stays open" {
   keys = each("^mb", "^mbm", "^mbmlm")
-  expect top_line(rival_cross(), keys + "M") == " Chromosome 2  2/2  zoom 1×  1 is better"
+  expect lines_after(rival_cross(), keys + "M")[0] == " Chromosome 2  2/2  zoom 1×  1 is better"
   expect frame_after(rival_cross(), keys + "Mb").text() == frame_after(rival_cross(), "cb").text()
 }
 
@@ -1044,29 +971,25 @@ fn two_white_of_eight(first: Str, second: Str) -> Cross {
   cross_from(markers_at([0, 10]) + markers_at([0, 10], "2", "n"), rows)
 }
 
-fn top_two_lines(shown: Cross, keys: Str) -> List<Text> {
-  frame_after(shown, keys).text().lines()[..2].map(line => copy line)
-}
-
 test "a chromosome where nobody has B isn't better than a convincing one" {
   shown = two_white_of_eight("BBBBBAAA", "AAAAAAAA")
-  expect top_two_lines(shown, each("", "cb")) == [
+  expect lines_after(shown, each("", "cb"))[..2] == [
     " Chromosome 1  1/2  zoom 1×  best match",
     " white with B, 3 misfits in 8, from m1 (0) to m2 (10)",
   ]
-  expect top_two_lines(shown, "c") == [
+  expect lines_after(shown, "c")[..2] == [
     " Chromosome 2  2/2  zoom 1×  1 is better",
     " white with B, 2 misfits in 8, from n1 (0) to n2 (10)",
   ]
-  expect top_line(shown, each("cv", "ct")) == " Chromosome 1  1/2  zoom 1×  best match"
+  expect lines_after(shown, each("cv", "ct"))[0] == " Chromosome 1  1/2  zoom 1×  best match"
 }
 
 test "if both chromosomes are convincing, or neither is, the greater lead is better" {
-  expect top_two_lines(two_white_of_eight("BBBBBAAA", "BAAAAAAA"), "") == [
+  expect lines_after(two_white_of_eight("BBBBBAAA", "BAAAAAAA"), "")[..2] == [
     " Chromosome 2  2/2  zoom 1×  best match",
     " white with B, 1 misfit in 8, from n1 (0) to n2 (10)",
   ]
-  expect top_two_lines(two_white_of_eight("AAAAAAAB", "AAAAAAAA"), "") == [
+  expect lines_after(two_white_of_eight("AAAAAAAB", "AAAAAAAA"), "")[..2] == [
     " Chromosome 2  2/2  zoom 1×  best match",
     " white with B, 2 misfits in 8, from n1 (0) to n2 (10)",
   ]
@@ -1149,7 +1072,7 @@ test "in any window, each page takes up where the last left off, until the list 
 
   // With no choices it starts from an end.
   if not is_down { session.send_keys("j".repeat(count)) }
-  session.send_keys(choices.map(choice => "{Char("jkJKgn"[choice % 6])}").join(""))
+  session.send_keys(keys_from("jkJKgn", choices))
 
   (key, step, end) = if is_down { ("J", 1, count - 1) } else { ("K", -1, 0) }
   var next: Int? = none
@@ -1178,7 +1101,7 @@ test "pages are the same if their keys come all at once, even before the first f
   choices: Keys,
 ) {
   if groups.all(group => group.is_empty()) { return }
-  keys = choices.map(choice => "{Char("JJKj"[choice % 4])}").join("")
+  keys = keys_from("JJKj", choices)
   var typed = App.new(three_groups(groups), usual_penalties), slow = ui.Session.new((columns, rows))
   var pasted = copy typed, quick = ui.Session.new((columns, rows))
   for key in keys.chars {
