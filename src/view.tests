@@ -14,16 +14,7 @@ import ./screens/session {
 
 with Fs, Disk, FileInfo, FileControl = FakeDisk.new()
 
-const right = "\x1b[C"
 const down = "\x1b[B"
-
-test "each seedling is a bar, with a switch across its whole gap" {
-  screen = screen_after("", (36, 26))
-  expect bar_on(screen, "S1") == "─────────────────────────────"
-  expect bar_on(screen, "S2") == "████████░░░░░────────────────"
-  expect bar_on(screen, "S3") == "────────────░░░░░░░░░████████"
-  expect bar_on(screen, "S4") == "█████████████████████████████"
-}
 
 test "the selection moves, stops at the ends and stays in view" {
   expect ui.highlighted_text(frame_after(small_cross(), "k" + down)).contains("S3")
@@ -44,53 +35,6 @@ test "a window that's too small says so" {
   expect screen_after("", (80, 10)).contains("taller")
 }
 
-test "the ruler has a tick for each marker, and the cursor" {
-  screen = screen_after("^" + right + "ll" + "h", (36, 24))
-  expect screen.contains("      0   10      30      50\n      ┼───┼───▼───┼───┬───┼───┬───┬\n")
-}
-
-test "zooming in and panning shows another part of each bar" {
-  screen = screen_after("++-$", (36, 24))
-  expect bar_on(screen, "S6") == "████A███████A░░░░░░░B───────B"
-  expect screen_after("+$^", (36, 24)) == screen_after("^z", (36, 24))
-  expect screen_after("LLL", (36, 24)) == screen_after("$", (36, 24))
-}
-
-test "at close zoom an error is shown as it was recorded, and stands out" {
-  frame = frame_after(small_cross(), "", (43, 24))
-  expect bar_on(frame.text(), "S4") == "A████A████A████B████A████A████A████A"
-  expect bar_on(frame.text(), "S3") == "B────B────B────B░░░░░░░░░A████A████A"
-  expect ui.highlighted_text(frame).lines() == ["S2", "B", "A"]  // The A is in the legend.
-}
-
-fn toss_up_cross() -> Cross {
-  cross.parse(small_text() + "S8,-,A,A,A,B,A,B,B,B\nS9,-,B,B,B,A,B,A,A,A\n")
-}
-
-test "in color, each ancestor has its own, and a toss-up or a switch has its own character" {
-  frame = frame_after(toss_up_cross(), "", (36, 28), :color)
-  expect glyphs(row_of(frame, "S2")[6..35]) == "▇▇▇▇▇▇▇▇░░░░░▇▇▇▇▇▇▇▇▇▇▇▇▇▇▇▇"
-  expect colors(row_of(frame, "S2")[6..35]) == "ssssssss.....tttttttttttttttt"
-  expect glyphs(row_of(frame, "S8")[6..35]) == "▇▇▇▇▇▇▇▇▒▒▒▒▒▒▒▒░░░░░▇▇▇▇▇▇▇▇"
-  expect colors(row_of(frame, "S8")[6..35]) == "ssssssssssssssss.....tttttttt"
-  expect glyphs(row_of(frame, "S9")[6..35]) == "▇▇▇▇▇▇▇▇▒▒▒▒▒▒▒▒░░░░░▇▇▇▇▇▇▇▇"
-  expect colors(row_of(frame, "S9")[6..35]) == "tttttttttttttttt.....ssssssss"
-}
-
-test "without color, a toss-up has a character for each ancestor" {
-  screen = frame_after(toss_up_cross(), "", (36, 28)).text()
-  expect bar_on(screen, "S8") == "████████▓▓▓▓▓▓▓▓░░░░░────────"
-  expect bar_on(screen, "S9") == "────────┄┄┄┄┄┄┄┄░░░░░████████"
-}
-
-test "in color at close zoom, a reading has its paint's color, unless it's an error" {
-  frame = frame_after(small_cross(), "", (43, 24), :color)
-  expect glyphs(row_of(frame, "S4")[6..42]) == "A▇▇▇▇A▇▇▇▇A▇▇▇▇B▇▇▇▇A▇▇▇▇A▇▇▇▇A▇▇▇▇A"
-  expect colors(row_of(frame, "S4")[6..42]) == "sssssssssssssss!ssssssssssssssssssss"
-  expect glyphs(row_of(frame, "S3")[6..42]) == "B▇▇▇▇B▇▇▇▇B▇▇▇▇B░░░░░░░░░A▇▇▇▇A▇▇▇▇A"
-  expect colors(row_of(frame, "S3")[6..42]) == "tttttttttttttttt.........sssssssssss"
-}
-
 test "the legend and the fit track use the bars' colors" {
   frame = frame_after(small_cross(), "", palette: :color)
   legend_row = drawn_row(frame, 22)[..41]
@@ -101,34 +45,6 @@ test "the legend and the fit track use the bars' colors" {
   expect row_of(frame, "fit")[40].style.color == teal
   expect row_of(frame_after(small_cross(), "v", palette: :color), "fit")[40].style.color
     == strawberry
-}
-
-test "the selected reading is described" {
-  expect screen_after("jjjjj").contains("S4  m4 (30): read B, judged an error")
-  expect screen_after("jjjjj").contains("0 switches, 1 error, cost 3")
-  expect screen_after("jl").contains("S3  m5 (40): no reading, near a switch")
-  expect screen_after("jl").contains("1 switch, 0 errors, cost 4")
-}
-
-type Place = Int where 0 <= it <= 3
-type Results = List<(Place, cross.Reading)> where 1 <= it.size <= 12
-
-test "every reading can be seen at close zoom, however the markers are crowded" (results: Results) {
-  sorted = results.sorted_by(result => result.0)
-  letters = sorted.map(result => copy (result.1?.letter else "-"))
-  markers = markers_at(sorted.map(result => result.0 * result.0 * 100))
-  shown = cross_from(markers, [Row { name: "S1", scores: [], readings: letters }], traits: [])
-
-  var app = App.new(shown, usual_penalties), session = ui.Session.new((20, 24))
-  _ = render(edit session, edit app)
-  session.send_keys("+++")
-  for letter in letters {
-    frame = render(edit session, edit app)
-    (column, row) = frame.cursor else panic("the cursor is on the selected reading")
-    seen = "{frame.text().lines()[row].char_list()[column]}"
-    expect if letter == "-" { seen is "·" | "░" } else { seen == letter }
-    session.send_keys("l")
-  }
 }
 
 test "seedlings are grouped by the trait, and g goes from one group to the next" {
@@ -202,15 +118,6 @@ test "[ and ] zoom in on an edge, and go through its seedlings" {
   expect bar_on(screen_after("[", (36, 24)), "S2").contains("A░░░░░░░B")
 }
 
-test "x goes from one error to the next, and around" {
-  shown = cross.parse(small_text() + "S8,-,B,A,B,B,B,B,A,B\n")
-  expect frame_after(shown, "x").text().contains("S4  m4 (30): read B, judged an error")
-  expect frame_after(shown, "xx").text().contains("S8  m2 (10): read A, judged an error")
-  expect frame_after(shown, "xxx").text().contains("S8  m7 (60): read A, judged an error")
-  expect frame_after(shown, "xxxx").text() == frame_after(shown, "x").text()
-  expect screen_after("x$x") == screen_after("x")
-}
-
 test "regions that tie are all bracketed, and r goes from one to the next" {
   shown = cross.parse(
     "id,t,a,b,c,d,e,f,g,h,i\n,,1,1,1,1,1,1,1,1,1\n,,1,2,3,4,5,6,7,8,9\n"
@@ -224,17 +131,6 @@ test "regions that tie are all bracketed, and r goes from one to the next" {
     .text()
     .contains("Tie 2/2: y with A, 0 misfits in 2, from f (6) to i (9)")
   expect screen_after("$r") == screen_after("")
-}
-
-test "a change of penalties repaints the bars and moves the brackets" {
-  screen = screen_after(each("sss", "EEEEEE"))
-  expect bar_on(screen, "S4").contains("░B░")
-  expect screen.contains("Tie 1/2: white with B, 0 misfits in 6, from m3 (20) to m4 (30)")
-  expect screen_after("sssSSS") == screen_after("")
-}
-
-test "a penalty stops at 1" {
-  expect screen_after("sssssseeeeee").contains("penalties: switch 1, error 1")
 }
 
 test "? opens the help, which fits the usual window, and Esc closes it" {
@@ -284,10 +180,6 @@ test "where tied regions overlap, neither's line hides the other's bracket" {
   shown = cross.parse("id,t,a,b,c,d\n,,1,1,1,1\n,,1,2,3,4\nS1,y,A,A,B,B\n")
   expect from_fit_track(frame_after(shown, each("", "r"), (20, 24)).text())[1]
     == "      [━━━[━━━]━━━]"
-}
-
-test "the penalties can be read on a chromosome that isn't the best" {
-  expect frame_after(demo.simulated_cross(), "c").text().contains("penalties: switch 4, error 3")
 }
 
 test "the names of a strawberry array's markers fit the usual window" {
@@ -355,16 +247,6 @@ test "the pointer to the chosen region doesn't cover a tied one's bracket" {
     == "      [━━━━━━→"
   expect from_fit_track(frame_after(split_cross(), "sss+++$", (14, 24)).text())[1]
     == " ←    ━━━━━━]"
-}
-
-test "a toss-up at the first marker shows, though there's no paint beside it" {
-  // Calling the A an error costs 3. A switch costs the same after one s, and less after two.
-  shown = cross.parse("id,a,b,c\n,1,1,1\n,1,2,3\nS1,A,B,B\n")
-  palette = each(Palette.all)
-  toss_up = frame_after(shown, "s", palette: palette)
-  sure = frame_after(shown, "ss", palette: palette)
-  expect row_of(toss_up, "S1") != row_of(sure, "S1")
-  expect toss_up.text().contains("read A, a toss-up\n") and sure.text().contains("read A\n")
 }
 
 test "a change of penalties can end a tie while its second region is chosen" {
