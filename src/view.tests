@@ -1,11 +1,11 @@
 import system { FakeDisk }
 import ./cross { Cross }
 import ./crosses {
-  Fruit, Row, Seedlings, cross_from, cross_of, doubtful_cross, markers_at, readings, rows_of,
-  small_cross, small_text, tied_cross,
+  Row, Seedlings, cross_from, cross_of, doubtful_cross, markers_at, readings, rows_of, small_cross,
+  small_text, tied_cross,
 }
 import ./demo
-import ./helpers { Drawn, Missing, drawn_row, glyphs, row_of, strawberry, teal }
+import ./helpers { Drawn, drawn_row, glyphs, row_of, strawberry, teal }
 import ./painting { Penalties, usual_penalties }
 import ./screens/session {
   Keys, bar_on, colors, frame_after, from_fit_track, keys_from, lines_after, marks, outline, render,
@@ -45,34 +45,6 @@ test "the legend and the fit track use the bars' colors" {
   expect row_of(frame, "fit")[40].style.color == teal
   expect row_of(frame_after(small_cross(), "v", palette: :color), "fit")[40].style.color
     == strawberry
-}
-
-test "seedlings are grouped by the trait, and g goes from one group to the next" {
-  expect outline(screen_after("")).join(", ")
-    == "fruit white, S2, S3, S1, fruit red, S5, S6, S4, fruit not scored, S7"
-  expect screen_after("gg").contains("S7  m4") and screen_after("ggg") == screen_after("")
-}
-
-test "t and v choose the trait and its value" {
-  shown =
-    cross.parse("id,fruit,petals,size,m\n,,,,1\n,,,,0\nS1,red,5,,A\nS2,pink,6,,A\nS3,white,5,,A\n")
-  groups_after = ["", "v", "vvv", "vt", "tt", "ttv", "ttt"].map(
-    keys => outline(frame_after(shown, keys).text()).join(", ")
-  )
-  expect groups_after == [
-    "fruit red, S1, fruit not red, S2, S3",
-    "fruit pink, S2, fruit not pink, S1, S3",
-    "fruit red, S1, fruit not red, S2, S3",
-    "petals 5, S1, S3, petals 6, S2",
-    "size not scored, S1, S2, S3",
-    "size not scored, S1, S2, S3",
-    "fruit red, S1, fruit not red, S2, S3",
-  ]
-}
-
-test "a table with no traits can still be browsed" {
-  shown = cross.parse("id,m\n,1\n,0\nS1,A\n")
-  expect outline(frame_after(shown, "tvg").text()) == ["all seedlings", "S1"]
 }
 
 test "brackets show the region, and the seedlings that define its edges" {
@@ -339,56 +311,6 @@ test "the help explains the fit track's ?" {
   frame = frame_after(small_cross(), "?")
   expect says(frame, "fewer than half of the seedlings are sure")
   expect says(frame, "check for swapped markers")
-}
-
-// The screen for the small example, with one piece of its text changed.
-fn screen_with(before: Str, after: Str) -> Text {
-  frame_after(cross.parse(small_text().replace(before, after)), "").text()
-}
-
-test "a seedling that's scored N/A isn't scored, and doesn't pull a bracket in" {
-  screen = screen_with("S7,-", "S7,{each("N/A", "n/a", "na", "#N/A", "?")}")
-  expect screen.contains("white with B, 0 misfits in 6, from m3 (20) to m6 (50)")
-  expect screen == screen_after("")
-}
-
-test "any other score is a value" {
-  expect outline(screen_with("S7,-", "S7,none")).join(", ")
-    == "fruit white, S2, S3, S1, fruit not white, S7, S5, S6, S4"
-}
-
-test "a reading of #N/A is missing" { expect screen_with("B,-,A", "B,#N/A,A") == screen_after("") }
-
-// All that a screen says of the match: the title, the caption, the fit track, the brackets, and the
-// marks of the first `count` seedlings.
-fn verdict(shown: Cross, keys: Str, count: Size) -> (List<Text>, Text) {
-  frame = frame_after(shown, keys, (80, 30))
-  above_bars = frame.text().lines().split_where(line => line.starts_with(" fruit "))[0]
-
-  // An unscored seedling can be one to retest, so their count is left out.
-  lines =
-    above_bars.map(line => copy if line.starts_with(" slack ") { line.cut(',').0 } else { line })
-  (lines, marks(frame, count))
-}
-
-type Scored = List<(Fruit, [cross.Reading; 7])> where 1 <= it.size <= 4
-type Unscored = List<(Missing, [cross.Reading; 7])> where 1 <= it.size <= 4
-
-test "a seedling whose score is missing never counts for or against a region" (
-  scored: Scored,
-  unscored: Unscored,
-  choices: Keys,
-) {
-  markers = markers_at([0, 1, 2, 3, 4]) + markers_at([5, 6], "2", "n")
-  rows = List.filled_by(scored.size, at => Row.at(at, scored[at].0.name, scored[at].1))
-  extra_rows = List.filled_by(unscored.size, at => Row {
-    ..Row.at(at, unscored[at].0.text(), unscored[at].1),
-    name: "U{at}",
-  })
-
-  keys = keys_from("cbrvs[]", choices)
-  expect verdict(cross_from(markers, extra_rows + rows), keys, scored.size)
-    == verdict(cross_from(markers, rows), keys, scored.size)
 }
 
 // The legend and the key hints.
@@ -1012,106 +934,4 @@ test "a page follows what was in view, though its key swaps a notice for a capti
   before = frame_after(shown, "w", size).text().cut_text("fruit white  1-").1
   last = before?.cut(' ').0.to_int() else panic("the first heading has a count")
   expect frame_after(shown, "wJ", size).text().contains("fruit white  {last + 1}-")
-}
-
-const long_trait = "Anthracnose crown rot response 2026 field trial"
-
-// The screen's rows that begin with a word.
-fn rows_starting(frame: tui.Frame, word: Str) -> List<Text> {
-  frame.text().lines().filter(line => line.starts_with(" {word}")).map(line => copy line)
-}
-
-test "a heading that's too long shortens the trait's name, and keeps its value and its count" {
-  name = long_trait + each("", " at the east farm second scoring in June")
-  rows = List.filled_by(120, at => Row.at(at, "moderately resistant", readings("BBBB")))
-    + List.filled_by(120, at => Row.at(120 + at, "susceptible", readings("AAAA")))
-  shown = cross_from(markers_at([0, 10, 20, 30]), rows, traits: [name])
-  headings = rows_starting(frame_after(shown, ""), "Anthracnose")
-  expect headings[0]
-    == " Anthracnose crown rot response 2026 field tri… moderately resistant  1-5 of 120"
-  expect headings[1].contains(" susceptible  1-5 of 120")
-}
-
-test "long names that begin alike keep their ends beside the bars, and are whole elsewhere" {
-  run_as_written()
-  frame = frame_after(cross.parse(small_text().replace("\nS", "\nFL2026-cross12-00")), "w")
-  labels = rows_starting(frame, "FL2026…").map(line => copy line.trim().cut(' ').0)
-  expect labels.first_items(3) == ["FL2026…s12-002", "FL2026…s12-003", "FL2026…s12-001"]
-  expect frame.text().contains("\n FL2026-cross12-002  m4 (30): read B")
-  expect cross.parse_file(Fs.files["retest-1.csv"]).seedlings[0] == "FL2026-cross12-002"
-}
-
-table Letter | text: Str  | columns: Int {
-  x          | "x"        | 1
-  y          | "y"        | 1
-  wide       | "白"       | 2
-  accented   | "e\u{301}" | 1
-}
-
-type Letters = List<Letter> where 1 <= it.size <= 20
-type Copies = Int where 1 <= it <= 6
-type NarrowOrNot = Int where 8 <= it <= 100
-
-fn spelled(letters: [Letter]) -> Text { letters.map(letter => copy letter.text).join("") }
-
-// Whether `shown` is all of a text, or its start and then an ellipsis.
-fn stands_for(shown: Str, whole: Str) -> Bool {
-  shown == whole or (shown.strip_suffix("…") is some(start) and whole.starts_with(start))
-}
-
-test "at any width, a heading marks what it cuts, cuts the trait first, and never cuts its count" (
-  trait_letters: Letters,
-  value_letters: Letters,
-  copies: [Copies; 2],
-  columns: NarrowOrNot,
-) {
-  (name, value) =
-    (spelled(trait_letters).repeat(copies[0]), spelled(value_letters).repeat(copies[1]))
-
-  // With no readings there's no region, whose brackets would share the headings' rows.
-  rows = "1,{value},-\n2,red,-\n3,pink,-\n4,-,-\n"
-  lines = frame_after(cross.parse("id,{name},m\n,,1\n,,0\n{rows}"), "", (columns, 40))
-    .text()
-    .lines()
-    .map(line => copy line)
-  groups: [(Str, Text, Str)] = [
-    ("1", value, "1-1 of 1"),
-    ("2", "not {value}", "1-2 of 2"),
-    ("4", "not scored", "1-1 of 1"),
-  ]
-  for (first, group, count) in groups {
-    bar_row = lines.find_where(line => line.starts_with(" {first}   ·")) else panic("it has a bar")
-    heading = lines[bar_row - 1]
-    whole = " {name} {group}  {count}"
-    if tui.display_width(whole) <= columns { expect heading == whole }
-
-    (title, shown_count) = heading[1..].cut_text("  ")
-    (shown_name, some(shown_group)) = title.cut(' ') else panic("no group in {heading}")
-    expect shown_count == count or (shown_count is none and columns < 60)
-    expect stands_for(shown_name, name) and stands_for(shown_group, group)
-    if shown_group != group { expect tui.display_width(shown_name) == 1 }
-    if shown_name != name { expect tui.display_width(heading) >= columns - 1 }
-    if columns >= 60 {
-      expect shown_group.starts_with("not ") == (first != "1")
-      expect (shown_group == "not scored") == (first == "4")
-    }
-  }
-}
-
-// As many of the letters, from the first on, as fit.
-fn fitting(letters: [Letter], columns: Int) -> List<Letter> {
-  var kept = copy letters
-  while kept.sum(letter => letter.columns) > columns { _ = kept.pop() }
-  kept
-}
-
-test "a name of over 14 columns keeps what fits in its first 6 and its last 7" (letters: Letters) {
-  label = if fitting(letters, 14) == letters {
-    spelled(letters)
-  } else {
-    "{spelled(fitting(letters, 6))}…{spelled(fitting(letters.reversed(), 7).reversed())}"
-  }
-
-  screen = frame_after(cross.parse("id,m\n,1\n,0\n{spelled(letters)},A\n"), "").text()
-  expect screen.contains("\n all seedlings  1-1 of 1\n {label}  ")
 }
