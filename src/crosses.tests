@@ -89,3 +89,18 @@ pub fn tied_cross() -> Cross {
   red = ("red", "AAABBB")
   cross_of([white, white, white, red, red, ("red", "BBBAAA")])
 }
+
+// On chromosome 1, A and B are swapped from m7 on.
+pub fn swapped_cross() -> Cross {
+  cross.parse("""
+    id,fruit,m1,m2,m3,m4,m5,m6,m7,m8,m9,other
+    ,,1,1,1,1,1,1,1,1,1,2
+    ,,0,10,20,30,40,50,60,70,80,0
+    S1,white,B,B,B,B,B,B,A,A,A,A
+    S2,white,B,B,B,A,A,A,B,B,B,A
+    S3,white,B,B,B,B,B,B,A,A,A,B
+    S4,red,A,A,A,A,A,A,B,B,B,B
+    S5,red,A,A,A,B,B,B,A,A,A,B
+    S6,red,B,B,B,B,B,B,A,A,A,A
+    """)
+}

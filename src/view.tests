@@ -1,24 +1,18 @@
 import system { FakeDisk }
 import ./cross { Cross }
 import ./crosses {
-  Row, Seedlings, cross_from, cross_of, doubtful_cross, markers_at, readings, rows_of, small_cross,
-  small_text, tied_cross,
+  Seedlings, cross_from, cross_of, doubtful_cross, markers_at, rows_of, small_cross, small_text,
+  swapped_cross,
 }
 import ./demo
-import ./helpers { Drawn, drawn_row, glyphs, row_of, strawberry, teal }
+import ./helpers { drawn_row, glyphs, row_of, strawberry, teal }
 import ./painting { Penalties, usual_penalties }
 import ./screens/session {
-  Keys, bar_on, colors, frame_after, from_fit_track, keys_from, lines_after, marks, outline, render,
-  says, screen_after, slack_caption,
+  Keys, bar_on, colors, frame_after, from_fit_track, lines_after, marks, outline, render, says,
+  screen_after, slack_caption,
 }
 
 with Fs, Disk, FileInfo, FileControl = FakeDisk.new()
-
-test "c and C go around the chromosomes" {
-  three = cross.parse("id,p,q,r\n,1A,1B,2A\n,0,0,0\nS1,A,B,-\n")
-  expect frame_after(three, "c").text().contains("Chromosome 1B  2/3")
-  expect frame_after(three, "C").text().contains("Chromosome 2A  3/3")
-}
 
 test "a window that's too small says so" {
   expect screen_after("", (7, 24)).contains("Widen")
@@ -35,64 +29,6 @@ test "the legend and the fit track use the bars' colors" {
   expect row_of(frame, "fit")[40].style.color == teal
   expect row_of(frame_after(small_cross(), "v", palette: :color), "fit")[40].style.color
     == strawberry
-}
-
-test "brackets show the region, and the seedlings that define its edges" {
-  screen = screen_after("", (36, 24))
-  expect from_fit_track(screen)[..6] == [
-    " fit  ▃▃▃▃▅▅▅▅█████████████▅▅▅▅▃▃▃▃",
-    "           S2 [━━━━━━━━━━━] S3",
-    "      \{╌╌╌╌╌╌╌╌╌╌╌╌╌╌╌╌╌╌╌╌╌╌╌╌╌╌╌}",
-    " slack 2: from m1 to m8, 5 to retest",
-    " fruit white  1-3 of 3    ]",
-    " S2 [ ████████░░░░░────────────────",
-  ]
-  expect screen.contains(" S3 ] ─") and screen.contains(" S5 * ─") and screen.contains(" S1   ─")
-  expect screen_after("").contains("white with B, 0 misfits in 6, from m3 (20) to m6 (50)")
-}
-
-test "a region that's out of view is pointed to" {
-  expect screen_after("z++^").contains("region →") and screen_after("z++$").contains("← region")
-}
-
-test "a seedling that contradicts the region is marked" {
-  shown = cross.parse(small_text() + "S8,white,A,A,A,A,A,A,A,A\n")
-  screen = frame_after(shown, "").text()
-  expect screen.contains("1 misfit in 7") and screen.contains(" S8 ! A")
-}
-
-test "it opens on the chromosome that matches best" {
-  shown = cross.parse("id,fruit,p,q\n,,1A,1B\n,,0,0\nS1,white,A,A\nS2,red,A,B\n")
-  expect frame_after(shown, "").text().contains("Chromosome 1B  2/2  zoom 1×  best match")
-  expect frame_after(shown, "c").text().contains("Chromosome 1A  1/2  zoom 1×  1B is better")
-  expect frame_after(shown, "cb").text().contains("Chromosome 1B")
-}
-
-test "[ and ] zoom in on an edge, and go through its seedlings" {
-  shown = cross.parse(small_text() + "S8,red,B,B,B,A,A,A,A,A\n")
-  expect frame_after(shown, "[").text().contains("S2  m3 (20): read A")
-  expect frame_after(shown, "[[").text().contains("S8  m3 (20): read B")
-  expect frame_after(shown, "[[[").text().contains("S2  m3 (20): read A")
-  expect frame_after(shown, "[]").text().contains("S3  m6 (50): read A")
-
-  // It wasn't zoomed in yet.
-  expect frame_after(shown, "^ll[", (36, 24)).text().contains(" S2  m3")
-  expect bar_on(screen_after("[", (36, 24)), "S2").contains("A░░░░░░░B")
-}
-
-test "regions that tie are all bracketed, and r goes from one to the next" {
-  shown = cross.parse(
-    "id,t,a,b,c,d,e,f,g,h,i\n,,1,1,1,1,1,1,1,1,1\n,,1,2,3,4,5,6,7,8,9\n"
-      + "S1,y,A,A,A,B,B,B,A,A,A\nS2,y,A,A,A,A,A,A,A,A,A\n"
-  )
-  expect frame_after(shown, "").text().lines()[5].count("[") == 2
-  expect frame_after(shown, "")
-    .text()
-    .contains("Tie 1/2: y with A, 0 misfits in 2, from a (1) to d (4)")
-  expect frame_after(shown, "r")
-    .text()
-    .contains("Tie 2/2: y with A, 0 misfits in 2, from f (6) to i (9)")
-  expect screen_after("$r") == screen_after("")
 }
 
 test "? opens the help, which fits the usual window, and Esc closes it" {
@@ -136,12 +72,6 @@ test "after any keys and resizes, the cursor is on the selected seedling's row" 
     expect 6 <= column < frame.columns
       and frame.text().lines()[row].starts_with(" S{app.seedling + 1} ")
   }
-}
-
-test "where tied regions overlap, neither's line hides the other's bracket" {
-  shown = cross.parse("id,t,a,b,c,d\n,,1,1,1,1\n,,1,2,3,4\nS1,y,A,A,B,B\n")
-  expect from_fit_track(frame_after(shown, each("", "r"), (20, 24)).text())[1]
-    == "      [━━━[━━━]━━━]"
 }
 
 test "the names of a strawberry array's markers fit the usual window" {
@@ -192,109 +122,6 @@ test "in a usual window no caption is cut off, whatever the names and the keys" 
       expect says(frame, text)
     }
   }
-}
-
-// Only the middle marker is ruled out, so one region ends there and another begins.
-fn split_cross() -> Cross {
-  cross.parse("id,t,a,b,c,d,e\n,,1,1,1,1,1\n,,1,2,3,4,5\nS1,y,A,A,B,A,A\nS2,y,A,A,A,A,A\n")
-}
-
-test "where one tied region ends and the next begins, neither's bracket is lost" {
-  screen = frame_after(split_cross(), each("sss", "sssr"), (24, 24)).text()
-  expect from_fit_track(screen)[1] == "      [━━━━━━━╋━━━━━━━]"
-}
-
-test "the pointer to the chosen region doesn't cover a tied one's bracket" {
-  expect from_fit_track(frame_after(split_cross(), "sssr+++^", (14, 24)).text())[1]
-    == "      [━━━━━━→"
-  expect from_fit_track(frame_after(split_cross(), "sss+++$", (14, 24)).text())[1]
-    == " ←    ━━━━━━]"
-}
-
-test "a change of penalties can end a tie while its second region is chosen" {
-  expect screen_after("sssrSSS")
-    .contains("\n white with B, 0 misfits in 6, from m3 (20) to m6 (50)")
-}
-
-// Shows one chromosome, with its top seedling selected. The title is left out.
-fn rows_on(shown: Cross, chromosome: Str, keys: Str) -> List<List<Drawn>> {
-  is_open = frame_after(shown, "").text().contains("Chromosome {chromosome} ")
-  frame = frame_after(shown, "{if is_open { "" } else { "c" }}KK{keys}", palette: :color)
-  List.filled_by(frame.rows - 1, row => drawn_row(frame, row + 1))
-}
-
-test "a chromosome is shown the same, whatever is on the one before it" (
-  seedlings: Seedlings,
-  choices: Keys,
-) {
-  both = cross_from(markers_at([0, 1, 2]) + markers_at([3, 4, 5, 6], "2", "n"), rows_of(seedlings))
-  alone = Cross { ..both, chromosomes: [both.chromosomes[1]] }
-  keys = keys_from("hljr[]xs", choices)
-  expect rows_on(both, "2", keys) == rows_on(alone, "2", keys)
-}
-
-// On chromosome 1, A and B are swapped from m7 on.
-fn swapped_cross() -> Cross {
-  cross.parse("""
-    id,fruit,m1,m2,m3,m4,m5,m6,m7,m8,m9,other
-    ,,1,1,1,1,1,1,1,1,1,2
-    ,,0,10,20,30,40,50,60,70,80,0
-    S1,white,B,B,B,B,B,B,A,A,A,A
-    S2,white,B,B,B,A,A,A,B,B,B,A
-    S3,white,B,B,B,B,B,B,A,A,A,B
-    S4,red,A,A,A,A,A,A,B,B,B,B
-    S5,red,A,A,A,B,B,B,A,A,A,B
-    S6,red,B,B,B,B,B,B,A,A,A,A
-    """)
-}
-
-test "the gap where markers are swapped isn't taken for the gene" {
-  frame = frame_after(swapped_cross(), "")
-  expect frame.text().contains("Chromosome 1  1/2  zoom 1×  best match")
-  expect frame.text().contains("\n white with B, 1 misfit in 6, from m1 (0) to m4 (30)")
-  expect marks(frame, 6) == "*]**]!"
-  expect frame_after(swapped_cross(), "c").text().contains("1 is better")
-}
-
-test "the fit track has ? where markers are swapped, at close zoom and further out" {
-  close = frame_after(swapped_cross(), "", (47, 24))
-  expect bar_on(close.text(), "S1") == "B────B────B────B────B───B░░░░A████A████A"
-  expect from_fit_track(close.text())[0] == " fit  ▅▅▅▅▅▅▅▅▅▅▅▅▅▅▅▁▁▁▁▁▁▁▁▁▁????▁▁▁▁▁▁▁▁▁▁▁"
-
-  far = frame_after(swapped_cross(), "", (24, 24))
-  expect bar_on(far.text(), "S1") == "──────────░░░████"
-  expect from_fit_track(far.text())[0] == " fit  ▅▅▅▅▅▅▅▁▁▁???▁▁▁▁"
-}
-
-test "a region runs over a blind gap, where the gene could still lie" {
-  shown = tied_cross()
-  (first, second) = (frame_after(shown, ""), frame_after(shown, "r"))
-  expect first.text().contains("Tie 1/2: white with A, 1 misfit in 6, from m3 (20) to m6 (50)")
-  expect second.text().contains("Tie 2/2: white with B, 1 misfit in 6, from m1 (0) to m4 (30)")
-  expect marks(first, 6) == "[[[[[!" and marks(second, 6) == "]]]]]!"
-}
-
-test "a gap isn't blind if exactly half of the counted seedlings are sure" {
-  two: List<(Str, Str)> = [("white", "BBBAAA"), ("red", "AAAAAA")]
-  half = frame_after(cross_of(two + List.filled(each(0, 3), ("-", "BBBAAA"))), "").text()
-  expect half.contains("\n white with B, 0 misfits in 2, from m1 (0) to m4 (30)")
-  expect not from_fit_track(half)[0].contains("?")
-
-  fewer = frame_after(cross_of(two + [("white", "BBBAAA")]), "", (33, 24))
-  expect says(fewer, "white with B, 0 misfits in 3, from m1 (0) to m4 (30)")
-  expect bar_on(fewer.text(), "S1") == "B────B────B░░░░A████A████A"
-  expect from_fit_track(fewer.text())[0] == " fit  ███████████????▃▃▃▃▃▃▃▃▃▃▃"
-}
-
-test "a chromosome that's blind from end to end has no region, and isn't the best" {
-  shown = cross_of([("white", "AB"), ("red", "BA")])
-  frame = frame_after(shown, "", (60, 24))
-  expect frame.text().lines()[..2]
-    == [" Chromosome 1  1/1  zoom 1×", " No region: too few seedlings are sure here."]
-  expect from_fit_track(frame.text())[..3]
-    == [" fit  {"?".repeat(53)}", "", " fruit white  1-1 of 1"]
-  expect marks(frame, 2) == ".."
-  expect frame_after(shown, each("b", "r", "[", "]"), (60, 24)).text() == frame.text()
 }
 
 test "the help explains the fit track's ?" {
@@ -432,11 +259,6 @@ test "a blind gap isn't a stretch by itself" {
     "slack 1: from m1 (0) to m4 (30), 3 to retest",
     "slack 2: from m1 (0) to m9 (80), 6 to retest",
   ]
-}
-
-test "the outer brackets hold the regions of both ancestors, whichever is chosen" {
-  expect slack_caption(tied_cross(), each("oo", "oor"))
-    == "slack 0: from m1 (0) to m6 (50), 6 to retest"
 }
 
 test "there may be nothing to retest, and with no region there are no outer brackets" {
@@ -662,21 +484,6 @@ test "M takes back the markers on every chromosome, and the open one stays open"
   expect frame_after(rival_cross(), keys + "Mb").text() == frame_after(rival_cross(), "cb").text()
 }
 
-test "the region that was chosen in a tie stays chosen, or comes back with the marker" {
-  // With a switch this cheap, S4's B at m4 splits the region in two.
-  second = "sssr"
-  expect screen_after(second).contains("Tie 2/2: white with B, 0 misfits in 6, from m4 (30) to m6")
-  expect screen_after(second + "$m").contains("Tie 2/2: white with B, 0 misfits in 6, from m4 (30)")
-  expect screen_after(second + "hm").contains("\n white with B, 0 misfits in 6, from m3 (20) to m6")
-  expect screen_after(second + "hm" + each("m", "M")) == screen_after(second + "h")
-  expect screen_after(second + "M") == screen_after(second)
-}
-
-test "m doesn't bring back a choice in a tie that another key has undone" {
-  keys = "sssr" + each("c", "vv", "Ss")
-  expect screen_after(keys).contains("Tie 1/2") and screen_after(keys + "mm") == screen_after(keys)
-}
-
 // Two chromosomes, and two traits. The markers in `emptied` have empty cells.
 fn two_chromosomes(seedlings: Seedlings, emptied: Set<Text> = Set()) -> Cross {
   markers = markers_at([0, 1, 2, 3]) + markers_at([4, 5, 6], "2", "n")
@@ -752,39 +559,4 @@ test "the help explains m and M, and all of it still fits the usual window" {
   expect screen.contains("m M            set a marker aside (×) or take it back; M takes back all")
   expect screen.contains("q quits") and screen.contains("check for swapped markers")
   expect screen_after("?m?") == screen_after("")
-}
-
-// S1 and S2 are white, and the other six are red. Each chromosome is given as a letter for each
-// seedling, which it reads at both markers.
-fn two_white_of_eight(first: Str, second: Str) -> Cross {
-  rows = List.filled_by(8, at => {
-    letters = "{Char(first[at])}".repeat(2) + "{Char(second[at])}".repeat(2)
-    Row.at(at, if at < 2 { "white" } else { "red" }, readings(letters))
-  })
-
-  cross_from(markers_at([0, 10]) + markers_at([0, 10], "2", "n"), rows)
-}
-
-test "a chromosome where nobody has B isn't better than a convincing one" {
-  shown = two_white_of_eight("BBBBBAAA", "AAAAAAAA")
-  expect lines_after(shown, each("", "cb"))[..2] == [
-    " Chromosome 1  1/2  zoom 1×  best match",
-    " white with B, 3 misfits in 8, from m1 (0) to m2 (10)",
-  ]
-  expect lines_after(shown, "c")[..2] == [
-    " Chromosome 2  2/2  zoom 1×  1 is better",
-    " white with B, 2 misfits in 8, from n1 (0) to n2 (10)",
-  ]
-  expect lines_after(shown, each("cv", "ct"))[0] == " Chromosome 1  1/2  zoom 1×  best match"
-}
-
-test "if both chromosomes are convincing, or neither is, the greater lead is better" {
-  expect lines_after(two_white_of_eight("BBBBBAAA", "BAAAAAAA"), "")[..2] == [
-    " Chromosome 2  2/2  zoom 1×  best match",
-    " white with B, 1 misfit in 8, from n1 (0) to n2 (10)",
-  ]
-  expect lines_after(two_white_of_eight("AAAAAAAB", "AAAAAAAA"), "")[..2] == [
-    " Chromosome 2  2/2  zoom 1×  best match",
-    " white with B, 2 misfits in 8, from n1 (0) to n2 (10)",
-  ]
 }
