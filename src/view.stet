@@ -11,7 +11,7 @@ import ./scene { Layout }
 import ./sheet
 
 // The text above and below the bars takes ten rows, unless it wraps.
-const min_rows = 11
+pub const min_rows = 11
 
 // This many of those rows are captions, which wrap if they're too long.
 const caption_count = 4

@@ -1,15 +1,11 @@
 import system { FakeDisk }
 import ./cross { Cross }
-import ./crosses {
-  Seedlings, cross_from, cross_of, doubtful_cross, markers_at, rows_of, small_cross, small_text,
-  swapped_cross,
-}
+import ./crosses { Seedlings, cross_from, cross_of, markers_at, rows_of, small_cross, small_text }
 import ./demo
 import ./helpers { drawn_row, glyphs, row_of, strawberry, teal }
 import ./painting { Penalties, usual_penalties }
 import ./screens/session {
-  Keys, bar_on, colors, frame_after, from_fit_track, lines_after, marks, outline, render, says,
-  screen_after, slack_caption,
+  Keys, bar_on, colors, frame_after, lines_after, marks, render, says, screen_after, slack_caption,
 }
 
 with Fs, Disk, FileInfo, FileControl = FakeDisk.new()
@@ -163,163 +159,6 @@ test "at any width, the legend and the hints lose only whole items, and only for
     expect by_need[..shown.size].all(item => shown.has(item))
     if by_need.get(shown.size) is some(next) { expect "{row}  {next}".char_count() > columns }
   }
-}
-
-test "o and O move the outer brackets, which show even where the region's stand" {
-  rows = ["", "o", "oo", "ooo", "oooO"].map(keys => from_fit_track(screen_after(keys, (36, 24))))
-  expect rows.all(shown => shown[1] == "           S2 [━━━━━━━━━━━] S3")
-  expect rows.map(shown => shown[2]) == [
-    "      \{╌╌╌╌╌╌╌╌╌╌╌╌╌╌╌╌╌╌╌╌╌╌╌╌╌╌╌}",
-    "          \{╌╌╌╌╌╌╌╌╌╌╌╌╌╌╌╌╌╌╌}",
-    "              \{╌╌╌╌╌╌╌╌╌╌╌}",
-    "              \{╌╌╌╌╌╌╌╌╌╌╌}",
-    "          \{╌╌╌╌╌╌╌╌╌╌╌╌╌╌╌╌╌╌╌}",
-  ]
-}
-
-test "both outer brackets show on a chromosome of one marker" {
-  shown = cross_of([("white", "B"), ("red", "A")])
-  expect from_fit_track(frame_after(shown, "").text())[1..3] == ["      []", "      \{}"]
-}
-
-test "the other seedlings to retest are marked *, and the slack leaves the edges alone" {
-  frames = ["", "o", "oo"].map(keys => frame_after(small_cross(), keys))
-  expect frames.map(frame => marks(frame, 7)) == [".[].***", ".[].***", ".[]...*"]
-  for frame in frames {
-    expect frame.text().contains("\n white with B, 0 misfits in 6, from m3 (20) to m6 (50)\n")
-  }
-
-  expect screen_after("ooo") == screen_after("oo")
-}
-
-fn selected(shown: Cross, keys: Str) -> Text {
-  ui.highlighted_text(frame_after(shown, keys)).lines().first_where(line => line.starts_with("S"))
-    else panic("a seedling is selected")
-}
-
-test "n goes down the seedlings to retest, and round again" {
-  expect List.filled_by(6, count => selected(small_cross(), "o" + "n".repeat(count)))
-    == ["S2", "S3", "S5", "S6", "S7", "S2"]
-
-  // It goes on from the selected seedling, even if that isn't one of them.
-  expect selected(small_cross(), "ojj") == "S1" and selected(small_cross(), "ojjn") == "S5"
-}
-
-test "n does no harm if there's nothing to retest" {
-  shown =
-    each(cross_of([("white", "BBB"), ("red", "AAA")]), cross_of([("white", "AB"), ("red", "BA")]))
-  expect frame_after(shown, "jn").text() == frame_after(shown, "j").text()
-}
-
-test "a toss-up is to retest, and comes before the rest of its group" {
-  frame = frame_after(doubtful_cross(), "oo", (80, 30))
-  expect marks(frame, 9) == ".[!....*."
-  expect outline(frame.text()).join(", ").contains("fruit red, S8, S4, S5, S6")
-}
-
-test "the slack leaves the chosen region, the view and the selection where they are" {
-  keys = "sssr+lj"
-  (before, after) = (frame_after(small_cross(), keys), frame_after(small_cross(), keys + "ooO"))
-  expect after.text().lines()[..6] == before.text().lines()[..6]
-  expect selected(small_cross(), keys + "ooO") == selected(small_cross(), keys)
-}
-
-// The captions for a slack of 0, 1 and 2.
-fn slack_captions(shown: Cross, keys: Str = "") -> List<Text> {
-  ["oo", "o", ""].filter_map(lower => slack_caption(shown, keys + lower))
-}
-
-test "a caption gives the slack, the outer brackets' markers and how many are to retest" {
-  expect slack_captions(small_cross()) == [
-    "slack 0: from m3 (20) to m6 (50), 3 to retest",
-    "slack 1: from m2 (10) to m7 (60), 5 to retest",
-    "slack 2: from m1 (0) to m8 (70), 5 to retest",
-  ]
-  expect slack_caption(doubtful_cross(), "oo") == "slack 0: from m3 (20) to m6 (50), 3 to retest"
-}
-
-test "one pair of outer brackets holds stretches that are apart" {
-  shown = cross_of([
-    ("white", "BBBBBAAABBBB"),
-    ("white", "BBBBBAAABBBB"),
-    ("white", "AABBBBBBBBBB"),
-    ("red", "BBAAABBBAAAA"),
-    ("red", "AAAAAAAABBBB"),
-    ("red", "AAAAAAAAAAAA"),
-  ])
-  expect slack_captions(shown)[..2] == [
-    "slack 0: from m2 (10) to m6 (50), 4 to retest",
-    "slack 1: from m2 (10) to m12 (110), 5 to retest",
-  ]
-  expect marks(frame_after(shown, "o"), 6) == "]][[*."
-}
-
-test "a blind gap isn't a stretch by itself" {
-  expect slack_captions(swapped_cross())[1..] == [
-    "slack 1: from m1 (0) to m4 (30), 3 to retest",
-    "slack 2: from m1 (0) to m9 (80), 6 to retest",
-  ]
-}
-
-test "there may be nothing to retest, and with no region there are no outer brackets" {
-  expect slack_caption(cross_of([("white", "BBB"), ("red", "AAA")]), "")
-    == "slack 2: from m1 (0) to m3 (20), 0 to retest"
-  expect slack_captions(cross_of([("white", "AB"), ("red", "BA")])).is_empty()
-}
-
-test "the outer brackets follow the chromosome, the trait and the penalties" {
-  shown = cross.parse("""
-    id,fruit,size,a,b,c,d,e,f
-    ,,,1,1,1,1,2,2
-    ,,,0,1,2,3,4,5
-    S1,white,big,B,B,B,A,A,A
-    S2,red,big,A,A,A,A,A,A
-    S3,red,small,A,A,A,A,B,B
-    """)
-  expect ["oo", "ooss", "ooc", "oot"].filter_map(keys => slack_caption(shown, keys)) == [
-    "slack 0: from a (0) to d (3), 0 to retest",
-    "slack 0: from a (0) to d (3), 1 to retest",
-    "slack 0: from e (4) to f (5), 1 to retest",
-    "slack 0: from e (4) to f (5), 0 to retest",
-  ]
-}
-
-test "the slack's caption says less of the markers where its row is too short" {
-  expect [45, 44, 35, 34, 20].filter_map(columns => slack_caption(small_cross(), "", (columns, 24)))
-    == [
-      "slack 2: from m1 (0) to m8 (70), 5 to retest",
-      "slack 2: from m1 to m8, 5 to retest",
-      "slack 2: from 0 to 70, 5 to retest",
-      "slack 2: 5 to retest",
-      "slack 2: 5 to rete…",
-    ]
-}
-
-test "the outer brackets and their caption take two rows, unless the selected bar needs them" {
-  shown = demo.simulated_cross()
-  for (rows, taken) in [(min_rows, 0), (min_rows + 1, 1), (min_rows + 2, 2), (24, 2)] {
-    below = from_fit_track(frame_after(shown, "", (each(30, 80), rows)).text())[2..]
-    expect below.find_where(line => line.starts_with(" S") or line.starts_with(" fruit")) == taken
-  }
-}
-
-test "w says which sheet it wrote, until the next key" {
-  run_as_written()
-  expect screen_after("w").contains("\n Wrote retest-1.csv\n")
-  expect screen_after("wwj") == screen_after("j")
-  expect Fs.files.keys().sorted() == ["retest-1.csv", "retest-2.csv", "retest-3.csv"]
-}
-
-test "with nothing to retest, w says so and writes no file" {
-  shown = cross_of(each([("white", "BBB"), ("red", "AAA")], [("white", "AB"), ("red", "BA")]))
-  expect frame_after(shown, "w").text().contains("nothing to retest") and Fs.files.is_empty()
-}
-
-test "w says why a sheet couldn't be written, and the keys still work" {
-  run_as_written()
-  Fs.free_bytes = 0
-  expect screen_after("w").contains("Couldn't write ./retest-1.csv: the disk is full")
-  expect screen_after("wj") == screen_after("j") and Fs.files.is_empty()
 }
 
 test "the help explains the slack, the seedlings to retest and the sheet, in the usual window" {

@@ -98,3 +98,8 @@ pub fn slack_caption(shown: Cross, keys: Str, size: (Int, Int) = (120, 30)) -> T
   lines = frame_after(shown, keys, size).text().lines().map(line => copy line.trim())
   lines.first_where(line => line.starts_with("slack "))
 }
+
+pub fn selected(shown: Cross, keys: Str) -> Text {
+  ui.highlighted_text(frame_after(shown, keys)).lines().first_where(line => line.starts_with("S"))
+    else panic("a seedling is selected")
+}
