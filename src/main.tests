@@ -64,6 +64,14 @@ test "a mistake in the table is reported with its line" {
     == [`strawberry: small.csv, line 8: the reading at m1 is "H", but has to be A, B or -`]
 }
 
+test "a space outside a cell's quotes is refused, and so is a CR alone for each line's end" {
+  run_as_written()
+  (before, after, line) =
+    each(("S1,white,", `S1, "white",`, 4), ("S1,white,", `S1,"white" ,`, 4), ("\n", "\r", 1))
+  Fs.files["small.csv"] = small_text().replace(before, after).into_bytes()
+  expect main() == 1 and Log.lines[0].starts_with("strawberry: small.csv, line {line}: ")
+}
+
 test "a missing table is reported" {
   Env.arguments = ["other.csv"]
   Stdin.after(1s, "q")
@@ -75,6 +83,14 @@ test "the penalties come from the command line" {
   Env.arguments = ["small.csv", "--switch", "7", "-e", "9"]
   Stdin.after(1s, "q")
   expect main() == 0 and last_screen().contains("switch 7, error 9")
+}
+
+test "a penalty stops at 1,000" {
+  run_as_written()
+  (keys, penalty) = each(("SEq", 1000), ("SEseq", 999))
+  Env.arguments = ["small.csv", "--switch", "1000", "--error", "1000"]
+  for at, key in keys.char_list() { Stdin.after(1s * (at + 1), "{key}") }
+  expect main() == 0 and last_screen().contains("penalties: switch {penalty}, error {penalty}")
 }
 
 test "a penalty that's out of range is refused" {

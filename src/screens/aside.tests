@@ -9,7 +9,8 @@ import ../demo
 import ../helpers { glyphs, row_of }
 import ../painting { usual_penalties }
 import ./session {
-  bar_on, colors, frame_after, lines_after, marks, render, says, screen_after, slack_caption,
+  bar_on, colors, frame_after, left_arrow, lines_after, marks, render, right_arrow, says,
+  screen_after, slack_caption,
 }
 
 with Fs, Disk, FileInfo, FileControl = FakeDisk.new()
@@ -124,6 +125,24 @@ test "a × shows where markers share a column, and only on its own chromosome" {
   }
 
   expect ruler(shown, "m^c").count("×") == 0
+}
+
+// The marker that the line about the selected seedling names.
+fn cursor_marker(shown: Cross, keys: Str) -> Text {
+  lines_after(shown, keys).first_where(line => line.contains("): "))?.words().get(1)
+    else panic("a reading is always described")
+}
+
+test "zoomed out, the arrows can come back to another marker than the one that m set aside" {
+  shown = demo.simulated_cross()
+  there_and_back = "m" + right_arrow + left_arrow
+  expect says(frame_after(shown, "m"), "1 marker set aside")
+  expect cursor_marker(shown, "m") == "m1.36" and cursor_marker(shown, there_and_back) == "m1.37"
+  expect says(frame_after(shown, there_and_back + "m"), "2 markers set aside")
+
+  // At close zoom they pass over none.
+  expect cursor_marker(shown, "z" + there_and_back) == "m1.36"
+  expect not says(frame_after(shown, "z" + there_and_back + "m"), "set aside")
 }
 
 // Chromosome 1 is the better, but only by its first marker.

@@ -34,6 +34,17 @@ test "it opens on the chromosome that matches best" {
   expect frame_after(shown, "cb").text().contains("Chromosome 1B")
 }
 
+test "b goes around the chromosomes that tie for best" {
+  shown = cross.parse("id,fruit,p,q,r\n,,1,2,3\n,,0,0,0\nS1,white,B,A,A\nS2,red,A,A,B\n")
+  expect ["", "b", "bb", "bbc"].map(keys => lines_after(shown, keys)[0]) == [
+    " Chromosome 1  1/3  zoom 1×  tied for best",
+    " Chromosome 3  3/3  zoom 1×  tied for best",
+    " Chromosome 1  1/3  zoom 1×  tied for best",
+    " Chromosome 2  2/3  zoom 1×  1 is better",
+  ]
+  expect lines_after(shown, "b")[1].starts_with(" white with A, 0 misfits in 2,")
+}
+
 // S1 and S2 are white, and the other six are red. Each chromosome is given as a letter for each
 // seedling, which it reads at both markers.
 fn two_white_of_eight(first: Str, second: Str) -> Cross {

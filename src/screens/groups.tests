@@ -48,6 +48,24 @@ test "any other score is a value" {
     == "fruit white, S2, S3, S1, fruit not white, S7, S5, S6, S4"
 }
 
+test "a score that differs only in its case is a value of its own" {
+  expect screen_with("S2,white", "S2,White")
+    .contains("\n white with B, 0 misfits in 6, from m2 (10) to m4 (30)\n")
+}
+
+test "a trait that's scored + and - has only the + seedlings scored" {
+  shown = cross.parse(small_text().replace("white", "+").replace("red", "-"))
+  screen = frame_after(shown, "").text()
+  expect screen.contains("\n + with B, 0 misfits in 3, from m3 (20) to m6 (50)\n")
+  expect outline(screen).join(", ") == "fruit +, S2, S3, S1, fruit not scored, S7, S5, S6, S4"
+}
+
+test "the first column may share its name with a trait or a marker" {
+  screen = screen_with("seedling", each("fruit", "m1"))
+  expect screen.contains("\n white with B, 0 misfits in 6, from m3 (20) to m6 (50)\n")
+  expect screen == screen_after("")
+}
+
 test "a reading of #N/A is missing" { expect screen_with("B,-,A", "B,#N/A,A") == screen_after("") }
 
 // All that a screen says of the match: the title, the caption, the fit track, the brackets, and the

@@ -4,13 +4,26 @@ import ../app { App }
 import ../cross
 import ../crosses { Row, cross_from, markers_at }
 import ../painting { usual_penalties }
-import ./session { bar_on, render, screen_after }
+import ./session { bar_on, render, right_arrow, screen_after }
 
-const right = "\x1b[C"
+const shift_left = "\x1b[1;2D"
+const shift_right = "\x1b[1;2C"
+const home = "\x1b[H"
+const end = "\x1b[F"
 
 test "the ruler has a tick for each marker, and the cursor" {
-  screen = screen_after("^" + right + "ll" + "h", (36, 24))
+  screen = screen_after("^" + right_arrow + "ll" + "h", (36, 24))
   expect screen.contains("      0   10      30      50\n      ┼───┼───▼───┼───┬───┼───┬───┬\n")
+}
+
+test "Home and End go to the ends, and Shift with an arrow goes by half a screen" {
+  for (keys, marker) in [(home, 1), (home + shift_right, 5), (end, 8), (end + shift_left, 4)] {
+    expect screen_after(keys).contains("\n S2  m{marker} (")
+  }
+}
+
+test "= zooms in, as + does" {
+  expect screen_after("=").contains("zoom 2×") and screen_after("=") == screen_after("+")
 }
 
 test "zooming in and panning shows another part of each bar" {

@@ -1,7 +1,7 @@
 // The region, its brackets and edges, and the blind places that can't be one.
 import ../cross
 import ../crosses { cross_of, small_text, swapped_cross, tied_cross }
-import ./session { bar_on, frame_after, from_fit_track, marks, says, screen_after }
+import ./session { bar_on, frame_after, from_fit_track, lines_after, marks, says, screen_after }
 
 test "brackets show the region, and the seedlings that define its edges" {
   screen = screen_after("", (36, 24))
@@ -37,6 +37,26 @@ test "[ and ] zoom in on an edge, and go through its seedlings" {
   // It wasn't zoomed in yet.
   expect frame_after(shown, "^ll[", (36, 24)).text().contains(" S2  m3")
   expect bar_on(screen_after("[", (36, 24)), "S2").contains("A░░░░░░░B")
+}
+
+test "a switch in the first gap is taken for an error, until a switch costs less than one" {
+  shown = cross_of([("white", "BAAABB"), ("white", "BBBBBB"), ("red", "AAAAAA")])
+  expect lines_after(shown, "")[1] == " white with B, 0 misfits in 3, from m4 (30) to m6 (50)"
+  expect says(
+    frame_after(shown, "^"),
+    "S1 m1 (0): read B, judged an error 1 switch, 1 error, cost 7",
+  )
+  expect lines_after(shown, "ss")[1]
+    == " Tie 1/2: white with B, 0 misfits in 3, from m1 (0) to m2 (10)"
+  expect says(frame_after(shown, "ss^"), "S1 m1 (0): read B 2 switches, 0 errors, cost 4")
+}
+
+test "the paint beyond a seedling's last reading can make it a misfit" {
+  first: List<(Str, Str)> = [("white", "BBBBBB"), ("red", "AAAAAA"), ("white", "AAAABB")]
+  expect lines_after(cross_of(first + [("white", "BBAA--"), ("red", "AABB--")]), "")[1]
+    == " white with B, 1 misfit in 5, from m1 (0) to m3 (20)"
+  expect lines_after(cross_of(first + [("white", "BBAABB"), ("red", "AABBAA")]), "")[1]
+    == " white with B, 0 misfits in 5, from m4 (30) to m6 (50)"
 }
 
 test "the gap where markers are swapped isn't taken for the gene" {

@@ -10,6 +10,9 @@ import ../looks { Palette }
 import ../painting { usual_penalties }
 import ../view
 
+pub const left_arrow = "\x1b[D"
+pub const right_arrow = "\x1b[C"
+
 pub fn render(
   edit session: ui.Session,
   edit app: App,
