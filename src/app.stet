@@ -4,9 +4,9 @@ import ./bar { Bar }
 import ./camera { Camera, Viewport }
 import ./cross { Chromosome, Cross, Reading }
 import ./grouping { Group, Grouping }
+import ./listing { Listing }
 import ./outer { Slack }
 import ./painting { Penalties, Penalty }
-import ./panes { Anchor, Pane }
 import ./region { Region, Role }
 import ./retest { Plan }
 import ./sheet
@@ -22,12 +22,10 @@ pub type App {
   pub readonly grouping: Frozen<Grouping>,
   findings: Frozen<List<Finding?>>,  // by chromosome
   plan: Frozen<Plan?>,               // for the open chromosome
-  pub readonly panes: List<Pane> = [],
   pub readonly chromosome_index: Size = 0,
   pub readonly region_index: Size = 0,  // among those that tie on this chromosome
   picked: Region? = none,               // the one of those that the breeder last went to
-  pub readonly seedling: Size = 0,
-  pub readonly anchor: Anchor = :middle,
+  pub listing: Listing = Listing.new(),
   pub readonly camera: Camera = Camera {},
   pub shows_help: Bool = false,
   pub notice: Text? = none,  // what came of the last key, if the screen wouldn't show it otherwise
@@ -215,7 +213,7 @@ pub fn App.role_of(self, seedling: Size) -> Role {
 }
 
 pub fn App.seedlings_with(self, has_role: fn(Role) -> Bool) -> List<Size> {
-  @order().filter(seedling => has_role(@role_of(seedling)))
+  @listing.order().filter(seedling => has_role(@role_of(seedling)))
 }
 
 // `columns` is how many the screen has for the bars, here and below.
@@ -278,7 +276,8 @@ pub fn App.step_penalties(edit self, switch: Int, error: Int) {
 // It does nothing if the slack would go out of range.
 pub fn App.step_slack(edit self, step: Int) {
   // It changes no bar or region, and moves neither the view nor the selection.
-  claim identical(self, App { ..old self, slack: @slack, plan: @plan, panes: @panes })
+  claim identical(self, App { ..old self, slack: @slack, plan: @plan, listing: @listing })
+  claim @listing.selected == old @listing.selected and @listing.anchor == old @listing.anchor
 
   @slack = Slack.of(@slack + step) else return
   @plan =
@@ -295,8 +294,8 @@ spec fn App.differs_only_by_aside(self, before: App) -> Bool {
     and @slack == before.slack
     and @chromosome_index == before.chromosome_index
     and @camera == before.camera
-    and @seedling == before.seedling
-    and @anchor == before.anchor
+    and @listing.selected == before.listing.selected
+    and @listing.anchor == before.listing.anchor
 }
 
 // Sets aside the marker at the cursor, or takes it back.
@@ -380,73 +379,19 @@ fn App.open_leader(edit self) {
   claim if @has_convincing() { @is_convincing(@chromosome_index) }
 
   @open_chromosome(@leaders().first() else @chromosome_index)
-  @select(@panes[0].seedlings[0])
+  @listing.select_first()
 }
 
 fn App.arrange(edit self) {
-  @panes = Group.all.map(group => @pane_of(group)).filter(pane => not pane.seedlings.is_empty())
-}
-
-fn App.pane_of(self, group: Group) -> Pane {
-  members = @grouping.members(group)
-  best = @region() else return Pane { group, seedlings: members }
-  Pane {
-    group,
-    seedlings: survey.by_interest(
-      members,
-      @bars.value[@chromosome_index],
-      group,
-      best,
-      seedling => @is_to_retest(seedling),
-    ),
-  }
-}
-
-// Every seedling, from the top of the first pane to the bottom of the last.
-fn App.order(self) -> List<Size> { @panes.flat_map(pane => pane.seedlings) }
-
-fn App.select(edit self, seedling: Size, anchor: Anchor = :middle) {
-  @seedling = seedling
-  @anchor = anchor
-}
-
-// It keeps the anchor, so that a pane scrolls by no more than the selection moves.
-pub fn App.step_seedling(edit self, rows: Int) {
-  order = @order()
-  at = order.find(@seedling) else panic("every seedling is in a pane")
-  @seedling = order[(at + rows).clamp(0, order.size - 1)]
-}
-
-pub type Direction = up | down
-
-// Selects the seedling just beyond those in view, or else the one at that end. `room` is how many
-// rows the panes have. The new page may have more or fewer, if the captions wrap differently, so
-// it's anchored at the edge where it meets this one.
-pub fn App.turn_page(edit self, room: Size, direction: Direction) {
-  order = @order()
-  page = panes.page(@panes, @seedling, @anchor, room)
-  (edge, step, anchor) = match direction {
-    :up => (page[0], -1, Anchor.bottom)
-    :down => (page[page.size - 1], 1, Anchor.top)
-  }
-
-  at = order.find(edge) else panic("every seedling is in a pane")
-  if order.get(at + step) is some(next) { @select(next, anchor) } else { @select(edge) }
+  bars = @bars.value[@chromosome_index]
+  @listing =
+    @listing.arranged(@grouping.value, bars, @region(), seedling => @is_to_retest(seedling))
 }
 
 // Selects the next seedling to retest, down the screen and round again to the top.
 pub fn App.next_to_retest(edit self) {
-  order = @order()
-  at = order.find(@seedling) else panic("every seedling is in a pane")
-  around = order[at + 1..] + order[..at]
-  @select(around.first_where(seedling => @is_to_retest(seedling)) else return)
-}
-
-// Selects the top of the next pane.
-pub fn App.next_group(edit self) {
-  at = @panes.find_where(pane => pane.seedlings.has(@seedling))
-    else panic("every seedling is in a pane")
-  @select(@panes[(at + 1) % @panes.size].seedlings[0])
+  others = @listing.others()
+  @listing.select(others.first_where(seedling => @is_to_retest(seedling)) else return)
 }
 
 // Returns the item that follows `current`, going around, or the first if `current` isn't there.
@@ -478,22 +423,19 @@ pub fn App.go_to_edge(edit self, columns: Size, side: Side) {
   defining =
     @seedlings_with(role => if side is :left { role.is_left_edge } else { role.is_right_edge })
   is_there = @camera.marker == marker and @viewport(columns).axis.is_close
-  next = if is_there { next_among(defining, @seedling) } else { defining.first() }
-  if next is some(seedling) { @select(seedling) }
+  next = if is_there { next_among(defining, @listing.selected) } else { defining.first() }
+  if next is some(seedling) { @listing.select(seedling) }
   @inspect(columns, marker)
 }
 
 // Zooms in on the next error on this chromosome, reading each bar in turn from the cursor.
 pub fn App.go_to_error(edit self, columns: Size) {
-  order = @order()
-  start = order.find(@seedling) else panic("every seedling is in a pane")
-
   // The selected bar comes up twice, since it may have an error before the cursor.
-  for step in 0..=order.size {
-    seedling = order[(start + step) % order.size]
+  selected = @listing.selected
+  for step, seedling in [selected] + @listing.others() + [selected] {
     from = if step == 0 { @camera.marker + 1 } else { 0 }
     marker = @bar_of(seedling).find_error(@readings_in_use(seedling), from) else continue
-    @select(seedling)
+    @listing.select(seedling)
     return @inspect(columns, marker)
   }
 }

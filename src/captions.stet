@@ -9,9 +9,9 @@ fn marker_name(marker: Marker) -> Text { "{marker.name} ({marker.recorded_positi
 
 // Sums up the selected seedling's bar.
 pub fn seedling(app: App) -> Text {
-  bar = app.bar_of(app.seedling)
+  bar = app.bar_of(app.listing.selected)
   switches = bar.count_switches()
-  errors = bar.count_errors(app.readings_in_use(app.seedling))
+  errors = bar.count_errors(app.readings_in_use(app.listing.selected))
   cost = switches * app.penalties.switch + errors * app.penalties.error
   "{switches.with_noun("switch", "switches")}, {errors.with_noun("error", "errors")}, cost {cost}"
 }
@@ -19,8 +19,8 @@ pub fn seedling(app: App) -> Text {
 // Describes the selected seedling's reading at the cursor.
 pub fn reading(app: App) -> Text {
   marker = app.camera.marker
-  bar = app.bar_of(app.seedling)
-  recorded = app.chromosome().readings[app.seedling][marker]
+  bar = app.bar_of(app.listing.selected)
+  recorded = app.chromosome().readings[app.listing.selected][marker]
   what = if recorded is some(ancestor) { "read {ancestor.letter}" } else { "no reading" }
   verdict = if app.aside_here()[marker] {
     ", set aside"

@@ -42,14 +42,14 @@ pub fn draw(
   }
 
   room = max(frame.rows - top, 0)
-  for at, shown in panes.visible_rows(app.panes, app.seedling, app.anchor, room) {
+  for at, shown in app.listing.visible_rows(room) {
     match shown {
       :heading(pane, first, last) => {
         if app.region() is some(best) {
           brackets.draw_pair(edit frame, top + at, best, scene, looks.bracket)
         }
 
-        draw_heading(edit frame, top + at, app, app.panes[pane], first, last)
+        draw_heading(edit frame, top + at, app, app.listing.panes[pane], first, last)
       }
       :seedling(seedling) => draw_seedling(edit frame, top + at, app, scene, seedling)
     }
@@ -112,7 +112,7 @@ fn draw_ruler(edit frame: Frame, app: App, scene: Scene) {
 }
 
 fn draw_seedling(edit frame: Frame, row: Int, app: App, scene: Scene, seedling: Size) {
-  is_selected = seedling == app.seedling
+  is_selected = seedling == app.listing.selected
   name = labels.seedling(app.cross.seedlings[seedling])
   frame.put(1, row, name, Style { reverse: is_selected })
   mark = role_mark(app.role_of(seedling), app.is_to_retest(seedling))

@@ -36,14 +36,6 @@ pub fn visible_rows(panes: [Pane], selected: Size, anchor: Anchor, room: Size) -
   rows
 }
 
-// Returns the seedlings that are in view in the selected one's pane, from the top down.
-pub fn page(panes: [Pane], selected: Size, anchor: Anchor, room: Size) -> List<Size> {
-  pane = panes.first_where(each => each.seedlings.has(selected))
-    else panic("every seedling is in a pane")
-  rows = visible_rows(panes, selected, anchor, room)
-  pane.seedlings.filter(seedling => rows.has(:seedling(seedling)))
-}
-
 // Returns how many seedlings each pane shows. If they can't all show one, the selected pane is
 // alone.
 fn heights(panes: [Pane], selected: Size, room: Size) -> List<Size> {

@@ -165,40 +165,3 @@ pub fn leaders(findings: [Finding?]) -> List<Size> {
 
   indexes
 }
-
-// Puts the seedlings that say most about a region first: those at its edges, then its misfits, then
-// any others to retest, and then the rest. Within those, it's by how near they come to switching in
-// it.
-pub fn by_interest(
-  seedlings: [Size],
-  bars: [Bar],
-  group: Group,
-  best: Region,
-  is_to_retest: fn(Size) -> Bool,
-) -> List<Size> {
-  keyed = seedlings.map(seedling => {
-    role = best.role_of(bars[seedling], group)
-    (
-      not role.is_left_edge,
-      not role.is_right_edge,
-      not role.is_misfit,
-      not is_to_retest(seedling),
-      spots_to_switch(bars[seedling], best),
-      seedling,
-    )
-  })
-
-  keyed.sorted().map(key => key.5)
-}
-
-// A bar with no switch counts as further away than any that has one.
-fn spots_to_switch(bar: Bar, best: Region) -> Int {
-  var nearest = bar.shades.size
-  for spot, shade in bar.shades {
-    if shade is :switch {
-      nearest = min(nearest, max(max(best.first - spot, spot - best.last), 0))
-    }
-  }
-
-  nearest
-}

@@ -54,13 +54,6 @@ test "the two groups have to fit at the same place" {
   expect not is_convincing(["BBBAAA", "BBBAAA", "BBBAAA", "BBBAAA"], two_and_two)
 }
 
-test "the seedlings that say most about a region come first" {
-  bars = bars_of(["AAAAAAAA", "AAAAAABB", "BBBBBBBB", "AAAAABBB", "BBAAAAAA"])
-  best = Region { ancestor: :a, first: 3, last: 9 }
-  expect by_interest([0, 1, 2, 3, 4], bars, :with_value, best, _ => false) == [4, 3, 2, 1, 0]
-  expect by_interest([0, 1, 2, 3, 4], bars, :with_value, best, at => at != 1) == [4, 3, 2, 0, 1]
-}
-
 // Expects each of the demo's genes to be in a short region, or at most `slack` markers outside it.
 fn expect_genes_found(simulated: Cross, slack: Size) {
   bars = simulated.chromosomes.map(

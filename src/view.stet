@@ -81,7 +81,7 @@ fn title(app: App, columns: Size) -> List<Run> {
 
 fn selection(app: App) -> List<Run> {
   [
-    Run { text: app.cross.seedlings[app.seedling], style: looks.strong },
+    Run { text: app.cross.seedlings[app.listing.selected], style: looks.strong },
     Run { text: "  {captions.reading(app)}" },
   ]
 }
@@ -181,11 +181,11 @@ fn camera_keys(edit app: App, columns: Size) {
 }
 
 fn seedling_keys(edit app: App, room: Size) {
-  if is_either(:up, 'k') { app.step_seedling(-1) }
-  if is_either(:down, 'j') { app.step_seedling(1) }
-  if is_either(:page_up, 'K') { app.turn_page(room, :up) }
-  if is_either(:page_down, 'J') { app.turn_page(room, :down) }
-  if is_typed('g') { app.next_group() }
+  if is_either(:up, 'k') { app.listing.step(-1) }
+  if is_either(:down, 'j') { app.listing.step(1) }
+  if is_either(:page_up, 'K') { app.listing.turn_page(room, :up) }
+  if is_either(:page_down, 'J') { app.listing.turn_page(room, :down) }
+  if is_typed('g') { app.listing.next_group() }
 }
 
 fn chromosome_keys(edit app: App) {

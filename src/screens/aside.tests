@@ -220,11 +220,11 @@ test "after any keys, all is as it would be if the markers that are aside had em
     model.step_chromosome(app.chromosome_index - model.chromosome_index)
     expect app.count_aside() == aside.size and app.leaders() == model.leaders()
     expect app.finding() == model.finding() and app.retest_plan() == model.retest_plan()
-    if app.region_index == 0 { expect app.panes == model.panes }
+    if app.region_index == 0 { expect app.listing.panes == model.listing.panes }
     for at in 0..seedlings.size { expect app.bar_of(at) == model.bar_of(at) }
 
-    model.step_seedling(-seedlings.size)
-    while model.seedling != app.seedling { model.step_seedling(1) }
+    model.listing.step(-seedlings.size)
+    while model.listing.selected != app.listing.selected { model.listing.step(1) }
     expect captions.seedling(app) == captions.seedling(model)
   }
 }
@@ -237,11 +237,11 @@ test "after any keys, m and M leave the view where it is, and a second m undoes 
   _ = render(edit session, edit app)
   session.send_keys(choices.map(choice => copy keys_for(choice)).join(""))
   before = render(edit session, edit app, :color).runs()
-  place = (app.chromosome_index, app.camera, app.seedling)
+  place = (app.chromosome_index, app.camera, app.listing.selected)
   for at, key in ["m", "m", "M"] {
     session.send_keys(key)
     frame = render(edit session, edit app, :color)
-    expect (app.chromosome_index, app.camera, app.seedling) == place
+    expect (app.chromosome_index, app.camera, app.listing.selected) == place
     if at == 1 { expect frame.runs() == before }
   }
 }

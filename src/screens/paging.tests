@@ -122,10 +122,10 @@ test "in any window, each page takes up where the last left off, until the list 
   var next: Int? = none
   while next != end + step {
     frame = render(edit session, edit app)
-    members = app.grouping.members(app.grouping.groups[app.seedling])
+    members = app.grouping.members(app.grouping.groups[app.listing.selected])
     group = if is_down { members } else { members.reversed() }
     page = if is_down { in_view(frame, group) } else { in_view(frame, group).reversed() }
-    expect page.has(app.seedling)
+    expect page.has(app.listing.selected)
     if next is some(due) {
       expect page[0] == due or (page.has(due) and page.last() == group.last())
     }
@@ -135,7 +135,7 @@ test "in any window, each page takes up where the last left off, until the list 
   }
 
   _ = render(edit session, edit app)
-  expect app.seedling == end
+  expect app.listing.selected == end
 }
 
 test "pages are the same if their keys come all at once, even before the first frame" (

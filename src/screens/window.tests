@@ -37,7 +37,7 @@ test "after any keys and resizes, the cursor is on the selected seedling's row" 
     if frame.columns < 8 or frame.rows < min_rows { continue }
     (column, row) = frame.cursor else panic("there's no cursor in\n{frame.text()}")
     expect 6 <= column < frame.columns
-      and frame.text().lines()[row].starts_with(" S{app.seedling + 1} ")
+      and frame.text().lines()[row].starts_with(" S{app.listing.selected + 1} ")
   }
 }
 
@@ -82,7 +82,7 @@ test "in a usual window no caption is cut off, whatever the names and the keys" 
       captions.markers_aside(app),
       captions.best_region(app),
       if app.retest_plan() is some(plan) { "{plan.count()} to retest" } else { "" },
-      "{app.cross.seedlings[app.seedling]} {captions.reading(app)}",
+      "{app.cross.seedlings[app.listing.selected]} {captions.reading(app)}",
       captions.seedling(app),
       "penalties: switch {switch}, error {error}",
     ] {
