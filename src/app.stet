@@ -20,8 +20,8 @@ pub type App {
   is_aside: Frozen<List<List<Bool>>>,  // by chromosome, and then by marker
   bars: Frozen<List<List<Bar>>>,       // by chromosome, and then by seedling
   pub readonly grouping: Frozen<Grouping>,
-  findings: Frozen<List<Finding?>>,  // by chromosome
-  plan: Frozen<Plan?>,               // for the open chromosome
+  findings: Frozen<List<Finding>>,  // by chromosome
+  plan: Frozen<Plan?>,              // for the open chromosome
   pub readonly chromosome_index: Size = 0,
   pub readonly region_index: Size = 0,  // among those that tie on this chromosome
   picked: Region? = none,               // the one of those that the breeder last went to
@@ -93,10 +93,10 @@ fn plan_on(
   chromosome: Size,
   bars: [List<Bar>],
   groups: [Group],
-  findings: [Finding?],
+  findings: [Finding],
   slack: Slack,
 ) -> Plan? {
-  found = try findings[chromosome]
+  found = try findings[chromosome].location()
   retest.plan(bars[chromosome], groups, found.matches, slack)
 }
 
@@ -131,19 +131,20 @@ pub fn App.bar_of(self, seedling: Size) -> read Bar {
   @bars.value[@chromosome_index][seedling]
 }
 
-pub fn App.finding(self) -> read Finding? {
+pub fn App.finding(self) -> read Finding {
   // The regions that are shown are this chromosome's.
   spec bars = paint_one(@chromosome(), @aside_here(), @penalties)
-  claim if result is some(found) {
-    found.matches == region.best_matches(bars, @grouping.groups, bars[0].shades.size)
+  claim if result.matches() is some(found) {
+    found == region.best_matches(bars, @grouping.groups, bars[0].shades.size)
   }
 
   @findings.value[@chromosome_index]
 }
 
 spec fn App.is_convincing(self, chromosome: Int) -> Bool {
-  @findings.value.get(chromosome) is some(some(found))
-    and survey.convinces(@bars.value[chromosome], @grouping.groups, found.matches.regions)
+  @findings.value.get(chromosome) is some(found)
+    and found.matches() is some(matches)
+    and survey.convinces(@bars.value[chromosome], @grouping.groups, matches.regions)
 }
 
 spec fn App.has_convincing(self) -> Bool {
@@ -158,27 +159,27 @@ pub fn App.leaders(self) -> List<Size> {
 
   // A chromosome with no region is never the best.
   claim every at in result {
-    @findings.value[at] is some(found) and not found.matches.regions.is_empty()
+    @findings.value[at].location() is some(found) and not found.matches.regions.is_empty()
   }
 
-  survey.leaders(@findings.value)
+  survey.leaders(@findings.value.map(found => found.standing()))
 }
 
 pub fn App.region(self) -> Region? {
-  claim (result is not none) == (@finding() is some(found) and not found.matches.regions.is_empty())
+  claim (result is not none)
+    == (@finding().matches() is some(found) and not found.regions.is_empty())
   claim if result is some(best) {
-    @finding() is some(found) and found.matches.regions.has(best)
+    @finding().location() is some(found) and found.matches.regions.has(best)
   }
 
-  regions = (try @finding()).matches.regions
-  if regions.is_empty() { none } else { regions[@region_index] }
+  (try @finding().location()).matches.regions[@region_index]
 }
 
 pub fn App.retest_plan(self) -> read Plan? {
   // It's for this chromosome's bars and regions, and the current groups and slack.
   spec bars = paint_one(@chromosome(), @aside_here(), @penalties)
-  claim if @finding() is some(found) {
-    result == retest.plan(bars, @grouping.groups, found.matches, @slack)
+  claim if @finding().matches() is some(found) {
+    result == retest.plan(bars, @grouping.groups, found, @slack)
   } else {
     result is none
   }
@@ -356,7 +357,7 @@ pub proof fn taking_back_leaves_no_trace(one: App, another: App) {
 // forgotten, since it comes back with the marker that was set aside.
 fn App.find_picked(self) -> Size? {
   picked = try @picked
-  (try @finding()).matches.regions.find_where(
+  (try @finding().location()).matches.regions.find_where(
     tied => tied.ancestor == picked.ancestor
       and tied.first <= picked.last
       and picked.first <= tied.last
@@ -408,9 +409,8 @@ pub fn App.go_to_best_chromosome(edit self) {
 
 // Goes to the middle of the region, or of the next one if several tie.
 pub fn App.go_to_region(edit self) {
-  count = @finding()?.matches.regions.size else return
-  if count == 0 { return }
-  @choose_region((@region_index + 1) % count)
+  found = @finding().location() else return
+  @choose_region((@region_index + 1) % found.matches.regions.size)
   @picked = @region()
 }
 

@@ -4,26 +4,25 @@ import ./app { App }
 import ./cross { Ancestor }
 import ./looks { Look }
 import ./outer { Outer }
-import ./region { Region, Role }
+import ./region { Matches, Region, Role }
 import ./scene { Scene }
-import ./survey { Finding }
 
 const levels = ["▁", "▂", "▃", "▄", "▅", "▆", "▇", "█"]
 
 // A column is full if no seedling is a misfit, and lowest if half are, as they would be by chance.
 // It has the color of the ancestor that the value comes with. One that holds a blind spot is a `?`.
-pub fn draw_profile(edit frame: Frame, row: Int, found: Finding, scene: Scene) {
+pub fn draw_profile(edit frame: Frame, row: Int, matches: Matches, scene: Scene) {
   if scene.layout.left > "fit".size + 1 { frame.put(1, row, "fit", looks.muted) }
-  tested = found.matches.tested
+  tested = matches.tested
   for column in 0..scene.layout.columns {
     spots = scene.viewport.axis.spots_in(scene.viewport.start + column) else continue
-    if found.matches.blind[spots.first..=spots.last].has(true) {
+    if matches.blind[spots.first..=spots.last].has(true) {
       scene.put(edit frame, column, row, Look { glyph: "?", style: looks.strong })
       continue
     }
 
-    with_a = found.matches.with_a[spots.first..=spots.last].min() else panic("it has a spot")
-    with_b = found.matches.with_b[spots.first..=spots.last].min() else panic("it has a spot")
+    with_a = matches.with_a[spots.first..=spots.last].min() else panic("it has a spot")
+    with_b = matches.with_b[spots.first..=spots.last].min() else panic("it has a spot")
     ancestor: Ancestor = if with_a <= with_b { :a } else { :b }
     level = (tested - 2 * min(with_a, with_b)) * (levels.size - 1) / tested
     scene.put(edit frame, column, row, Look { glyph: levels[level], style: looks.faded(ancestor) })
@@ -31,18 +30,18 @@ pub fn draw_profile(edit frame: Frame, row: Int, found: Finding, scene: Scene) {
 }
 
 // Draws every region that ties for best, and names the seedlings at the edges of the chosen one.
-pub fn draw_regions(edit frame: Frame, row: Int, app: App, found: Finding, scene: Scene) {
+pub fn draw_regions(edit frame: Frame, row: Int, app: App, matches: Matches, scene: Scene) {
   chosen = app.region() else return
-  for tied in found.matches.regions { draw_line(edit frame, row, tied, scene, looks.muted) }
+  for tied in matches.regions { draw_line(edit frame, row, tied, scene, looks.muted) }
   draw_line(edit frame, row, chosen, scene, looks.bracket)
 
   // The brackets come after all of the lines, since regions for different ancestors can overlap.
-  for tied in found.matches.regions { draw_pair(edit frame, row, tied, scene, looks.muted) }
+  for tied in matches.regions { draw_pair(edit frame, row, tied, scene, looks.muted) }
   draw_pair(edit frame, row, chosen, scene, looks.bracket)
 
   // Where one region ends and another begins, a cross stands for both brackets.
   (left, right) = bracket_columns(chosen, scene)
-  pairs = found.matches.regions.map(tied => bracket_columns(tied, scene))
+  pairs = matches.regions.map(tied => bracket_columns(tied, scene))
   for column in Set.of(pairs.map(pair => pair.0)).intersection(Set.of(pairs.map(pair => pair.1))) {
     style = if column == left or column == right { looks.bracket } else { looks.muted }
     scene.put(edit frame, column, row, Look { glyph: "╋", style })
@@ -124,8 +123,8 @@ fn bracket_columns(best: Region, scene: Scene) -> (Int, Int) {
 }
 
 // The outer brackets have a row to themselves, since they can share a column with a region's.
-pub fn draw_outer(edit frame: Frame, row: Int, wider: Outer, found: Finding, scene: Scene) {
-  (left, right) = outer_columns(wider, found.matches.regions, scene)
+pub fn draw_outer(edit frame: Frame, row: Int, wider: Outer, matches: Matches, scene: Scene) {
+  (left, right) = outer_columns(wider, matches.regions, scene)
   for column in max(left, 0)..min(right, scene.layout.columns) {
     scene.put(edit frame, column, row, Look { glyph: "╌", style: looks.muted })
   }

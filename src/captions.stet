@@ -70,14 +70,18 @@ fn extent(best: Region, markers: [Marker]) -> Text {
 pub fn best_region(app: App) -> Text {
   claim if app.region() is some(shown) { result.ends_with(extent(shown, app.chromosome().markers)) }
 
-  found = app.finding() else return "No region: no seedling has both a score and a reading here."
-  fewest = found.matches.fewest else return "No region: too few seedlings are sure here."
+  found = match app.finding() {
+    :uncounted => return "No region: no seedling has both a score and a reading here."
+    :blind(_) => return "No region: too few seedlings are sure here."
+    :located(location) => location
+  }
+
   best = found.matches.regions[app.region_index]
   markers = app.chromosome().markers
   ties = found.matches.regions.size
   tie = if ties > 1 { "Tie {app.region_index + 1}/{ties}: " } else { "" }
   value = app.grouping.values[app.grouping.value_index]
-  misfits = fewest.with_noun("misfit", "misfits")
+  misfits = found.misfits.with_noun("misfit", "misfits")
   tested = found.matches.tested
   "{tie}{value} with {best.ancestor.letter}, {misfits} in {tested}, {extent(best, markers)}"
 }

@@ -25,14 +25,14 @@ pub fn draw(
   scene = Scene { layout, viewport: app.viewport(layout.columns), palette }
   draw_ruler(edit frame, app, scene)
   var top = ruler_rows
-  if app.finding() is some(found) {
-    brackets.draw_profile(edit frame, top, found, scene)
-    brackets.draw_regions(edit frame, top + 1, app, found, scene)
+  if app.finding().matches() is some(matches) {
+    brackets.draw_profile(edit frame, top, matches, scene)
+    brackets.draw_regions(edit frame, top + 1, app, matches, scene)
     top += 2
 
     // These two rows give way in a short window, so that the selected bar has one.
     if app.retest_plan() is some(plan) and top + 1 < frame.rows {
-      brackets.draw_outer(edit frame, top, plan.outer, found, scene)
+      brackets.draw_outer(edit frame, top, plan.outer, matches, scene)
       top += 1
       if top + 1 < frame.rows {
         draw_slack_caption(edit frame, top, app, plan, legend)

@@ -385,12 +385,14 @@ fn expect_chart(app: App, layout: Layout, seedlings: [Seedling], aside: Set<Int>
   wider = outer_markers(best_stretches(modeled, tested, misfits + app.slack))
   chart.expect_outer(wider, stretches)
   chart.expect_marks_in_order()
-  expect app.finding()?.lead == stretches.filter_map(best => lead_in(modeled, best)).max()
+  expect app.finding().standing()?.lead
+    == stretches.filter_map(best => lead_in(modeled, best)).max()
   counted = List
     .filled_by(seedlings.size, at => at)
     .filter(at => emptied(seedlings[at].recorded, aside).any(reading => reading is not none))
     .map(at => modeled[at])
-  expect app.finding()?.is_convincing == stretches.any(best => convinces_in(counted, best))
+  expect app.finding().standing()?.is_convincing
+    == stretches.any(best => convinces_in(counted, best))
   expect caption.contains(
     "{value else panic("a seedling is scored")} with {chosen.ancestor.letter}, {misfits} misfit"
   )

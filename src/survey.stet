@@ -4,14 +4,47 @@ import ./cross { Ancestor }
 import ./grouping { Group }
 import ./region { Matches, Region }
 
+// What one chromosome says about a trait. It has a region exactly if it's `located`, so that's the
+// one thing to ask. The other cases say why it has none.
+pub type Finding =
+  | uncounted       // No scored seedling has a reading on it.
+  | blind(Matches)  // Too few seedlings are sure, from end to end.
+  | located(Location)
+
+// `misfits` is the fewest at any spot that isn't blind.
+pub type Location {
+  pub readonly matches: Matches,
+  pub readonly misfits: Int,
+  pub readonly standing: Standing,
+}
+  claim not @matches.regions.is_empty() and @matches.fewest == @misfits
+
+// What chromosomes are compared by, in the order of these fields. The greater is the better.
+//
 // `lead` is how many more seedlings surely fit than surely don't, at the clearest spot in a region.
-// Chromosomes are compared by that and not by misfits, or one that's hardly been tested would win.
-// It's none if there's no region.
+// It's used in place of the misfits, or a chromosome that's hardly been tested would win.
 //
 // One large group can give a lead by itself, even where every seedling has the same ancestor. So a
 // chromosome that's convincing comes first. That's one where at least half of each group surely
 // fit, at some one spot in a region.
-pub data Finding { matches: Matches, is_convincing: Bool, lead: Int? }
+pub data Standing { is_convincing: Bool, lead: Int }
+
+Standing is Ordered
+
+pub fn Finding.location(self) -> read Location? {
+  if self is :located(found) { found } else { none }
+}
+
+pub fn Finding.standing(self) -> Standing? { @location()?.standing }
+
+// How well each spot matches, which is known even if they're all blind.
+pub fn Finding.matches(self) -> read Matches? {
+  match self {
+    :uncounted => none
+    :blind(matches) => matches
+    :located(found) => found.matches
+  }
+}
 
 // The definitions that the claims use. No code shares them.
 spec fn counted_in(bars: [Bar], groups: [Group], group: Group) -> Int {
@@ -44,38 +77,40 @@ pub spec fn convinces(bars: [Bar], groups: [Group], regions: [Region]) -> Bool {
   }
 }
 
-// `bars` are by chromosome, and then by seedling. A chromosome has no finding if no scored seedling
-// has a reading on it.
-pub fn survey(bars: [List<Bar>], groups: [Group]) -> List<Finding?> {
+// `bars` are by chromosome, and then by seedling.
+pub fn survey(bars: [List<Bar>], groups: [Group]) -> List<Finding> {
   // Each chromosome's regions come from its own bars.
   claim result.size == bars.size
     and every at, its_bars in bars { result[at] == finding(its_bars, groups) }
-
-  claim every at, its_bars in bars {
-    if result[at] is some(found) {
-      found.matches == region.best_matches(its_bars, groups, its_bars[0].shades.size)
-    }
-  }
-
-  // Only a chromosome that has a region has a lead.
-  claim every each in result {
-    if each is some(found) { (found.lead is none) == found.matches.regions.is_empty() }
-  }
 
   bars.map(its_bars => finding(its_bars, groups))
 }
 
 // `bars` are one chromosome's.
-pub fn finding(bars: [Bar], groups: [Group]) -> Finding? {
-  claim if result is some(found) {
-    found.is_convincing == convinces(bars, groups, found.matches.regions)
+pub fn finding(bars: [Bar], groups: [Group]) -> Finding {
+  claim (result is :uncounted) == (region.counted(bars, groups) == 0)
+  claim if result.matches() is some(found) {
+    found == region.best_matches(bars, groups, bars[0].shades.size)
+  }
+
+  // It has a standing exactly if it has a region.
+  claim if result.matches() is some(found) {
+    (result.location() is none) == found.regions.is_empty()
+  }
+
+  claim if result.location() is some(found) {
+    found.standing.is_convincing == convinces(bars, groups, found.matches.regions)
   }
 
   matches = region.best_matches(bars, groups, bars[0].shades.size)
-  if matches.tested == 0 { return none }
-  lead = matches.regions.map(best => lead_in(matches, best)).max()
-  is_convincing = matches.regions.any(best => is_convincing_in(bars, groups, best))
-  Finding { matches, is_convincing, lead }
+  if matches.tested == 0 { return :uncounted }
+  misfits = matches.fewest else return :blind(matches)
+  standing = Standing {
+    is_convincing: matches.regions.any(best => is_convincing_in(bars, groups, best)),
+    lead: matches.regions.map(best => lead_in(matches, best)).max() else panic("it has a region"),
+  }
+
+  :located(Location { matches, misfits, standing })
 }
 
 fn is_convincing_in(bars: [Bar], groups: [Group], best: Region) -> Bool {
@@ -129,38 +164,33 @@ fn lead_in(matches: Matches, best: Region) -> Int {
   lead
 }
 
-spec fn is_better(one: Finding?, other: Finding?) -> Bool {
+spec fn is_better(one: Standing?, other: Standing?) -> Bool {
   one is some(first)
     and other is some(second)
-    and first.lead is some(first_lead)
-    and second.lead is some(second_lead)
     and if first.is_convincing == second.is_convincing {
-      first_lead > second_lead
+      first.lead > second.lead
     } else {
       first.is_convincing
     }
 }
 
-// A chromosome with no region has no rank.
-fn rank_of(found: Finding?) -> (Bool, Int)? { ((try found).is_convincing, try found?.lead) }
-
-// Returns the best chromosomes. There are several if they tie.
-pub fn leaders(findings: [Finding?]) -> List<Size> {
-  claim every at in result { at < findings.size and findings[at]?.lead is not none }
-  claim result.is_empty() == every found in findings { found?.lead is none }
-  claim every at, found in findings {
+// Returns the best chromosomes. There are several if they tie. One with no region has no standing.
+pub fn leaders(standings: [Standing?]) -> List<Size> {
+  claim every at in result { at < standings.size and standings[at] is not none }
+  claim result.is_empty() == every standing in standings { standing is none }
+  claim every at, standing in standings {
     result.has(at)
-      == (found?.lead is not none and every rival in findings { not is_better(rival, found) })
+      == (standing is not none and every rival in standings { not is_better(rival, standing) })
   }
 
-  greatest = findings.filter_map(rank_of).max() else return []
+  greatest = standings.filter_map(standing => standing).max() else return []
   var indexes = List<Size>()
-  for at, found in findings {
+  for at, standing in standings {
     invariant every index: Size {
-      indexes.has(index) == (index < at and rank_of(findings[index]) == greatest)
+      indexes.has(index) == (index < at and standings[index] == greatest)
     }
 
-    if rank_of(found) == greatest { indexes.push(at) }
+    if standing == greatest { indexes.push(at) }
   }
 
   indexes

@@ -8,14 +8,18 @@ const two_and_two = [Group.with_value, :with_value, :without_value, :without_val
 
 fn bars_of(rows: [Str]) -> List<Bar> { rows.map(row => bar.paint(readings(row), usual_penalties)) }
 
+fn leaders_of(findings: [Finding]) -> List<Size> {
+  leaders(findings.map(found => found.standing()))
+}
+
 test "a chromosome that's hardly been tested doesn't win for having no misfits" {
   findings = survey(
     [bars_of(["-", "-", "-", "-"]), bars_of(["A", "-", "-", "-"]), bars_of(["A", "A", "B", "A"])],
     two_and_two,
   )
-  expect findings.map(found => found?.lead) == [none, some(1), some(2)]
-  expect findings.map(found => found?.matches.tested) == [none, some(1), some(4)]
-  expect leaders(findings) == [2]
+  expect findings.map(found => found.standing()?.lead) == [none, some(1), some(2)]
+  expect findings.map(found => found.matches()?.tested) == [none, some(1), some(4)]
+  expect leaders_of(findings) == [2]
 }
 
 test "misfits at a blind spot in a region don't add to its lead" {
@@ -25,22 +29,25 @@ test "misfits at a blind spot in a region don't add to its lead" {
     error: 3,
   }))
 
-  found = finding(bars, List.filled(5, Group.with_value)) else panic("they're all tested")
-  expect found.matches.regions == [Region { ancestor: :a, first: 0, last: 4 }] and found.lead == 1
+  found =
+    finding(bars, List.filled(5, Group.with_value)).location() else panic("they're all tested")
+  expect found.matches.regions == [Region { ancestor: :a, first: 0, last: 4 }]
+    and found.standing.lead == 1
 }
 
 test "a chromosome that's blind from end to end loses even to one with no lead" {
   findings = survey([bars_of(["AB", "AB", "BA", "BA"]), bars_of(["A", "B", "A", "B"])], two_and_two)
-  expect findings.map(found => found?.lead) == [none, some(0)] and leaders(findings) == [1]
+  expect findings.map(found => found.standing()?.lead) == [none, some(0)]
+    and leaders_of(findings) == [1]
 }
 
 test "chromosomes can tie" {
   findings = survey([bars_of(["A", "A", "B", "B"]), bars_of(["B", "B", "A", "A"])], two_and_two)
-  expect leaders(findings) == [0, 1] and leaders([none]).is_empty()
+  expect leaders_of(findings) == [0, 1] and leaders_of([:uncounted]).is_empty()
 }
 
 fn is_convincing(rows: [Str], groups: [Group]) -> Bool {
-  finding(bars_of(rows), groups)?.is_convincing == true
+  finding(bars_of(rows), groups).standing()?.is_convincing == true
 }
 
 test "half of each group's counted seedlings are enough to convince, and none of none" {
@@ -61,9 +68,9 @@ fn expect_genes_found(simulated: Cross, slack: Size) {
   )
   for index, gene in demo.genes {
     findings = survey(bars, Grouping.new(simulated, index).groups)
-    expect leaders(findings) == [gene.chromosome]
+    expect leaders_of(findings) == [gene.chromosome]
     positions = simulated.chromosomes[gene.chromosome].markers.map(marker => marker.position)
-    found = findings[gene.chromosome] else panic("it's the leader")
+    found = findings[gene.chromosome].location() else panic("it's the leader")
     expect found.matches.regions.any(best => {
       (left, right) = (best.left_marker(), best.right_marker())
       positions[left - slack] <= gene.position <= positions[right + slack]
@@ -99,5 +106,5 @@ test "wherever swapped markers begin, the gene's chromosome is still the best" {
   bars = simulated.chromosomes.map(
     chromosome => chromosome.readings.map(row => bar.paint(row, usual_penalties))
   )
-  expect leaders(survey(bars, groups)) == [home]
+  expect leaders_of(survey(bars, groups)) == [home]
 }
