@@ -161,7 +161,7 @@ fn outer_columns(wider: Outer, regions: [Region], scene: Scene) -> (Int, Int) {
 }
 
 fn names_with(app: App, has_role: fn(Role) -> Bool) -> List<Text> {
-  app.seedlings_with(has_role).map(seedling => app.cross.seedlings[seedling])
+  app.seedlings_with(has_role).map(seedling => app.analysis.cross.seedlings[seedling])
 }
 
 // Lists as many names as fit, and counts the rest. It's empty if not even the count fits.

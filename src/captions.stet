@@ -9,20 +9,20 @@ fn marker_name(marker: Marker) -> Text { "{marker.name} ({marker.recorded_positi
 
 // Sums up the selected seedling's bar.
 pub fn seedling(app: App) -> Text {
-  bar = app.bar_of(app.listing.selected)
+  bar = app.analysis.bar_of(app.listing.selected)
   switches = bar.count_switches()
-  errors = bar.count_errors(app.readings_in_use(app.listing.selected))
-  cost = switches * app.penalties.switch + errors * app.penalties.error
+  errors = bar.count_errors(app.analysis.readings_in_use(app.listing.selected))
+  cost = switches * app.analysis.penalties.switch + errors * app.analysis.penalties.error
   "{switches.with_noun("switch", "switches")}, {errors.with_noun("error", "errors")}, cost {cost}"
 }
 
 // Describes the selected seedling's reading at the cursor.
 pub fn reading(app: App) -> Text {
   marker = app.camera.marker
-  bar = app.bar_of(app.listing.selected)
+  bar = app.analysis.bar_of(app.listing.selected)
   recorded = app.chromosome().readings[app.listing.selected][marker]
   what = if recorded is some(ancestor) { "read {ancestor.letter}" } else { "no reading" }
-  verdict = if app.aside_here()[marker] {
+  verdict = if app.analysis.aside_here()[marker] {
     ", set aside"
   } else if bar.is_error(marker, recorded) {
     ", judged an error"
@@ -41,10 +41,10 @@ pub fn reading(app: App) -> Text {
 
 // Says how this chromosome compares with the others.
 pub fn standing(app: App) -> Text {
-  leaders = app.leaders()
+  leaders = app.analysis.leaders()
   first = leaders.first() else return ""
-  if not leaders.has(app.chromosome_index) {
-    return "{app.cross.chromosomes[first].name} is better"
+  if not leaders.has(app.analysis.chromosome_index) {
+    return "{app.analysis.cross.chromosomes[first].name} is better"
   }
 
   if leaders.size == 1 { "best match" } else { "tied for best" }
@@ -52,7 +52,7 @@ pub fn standing(app: App) -> Text {
 
 // Counts the markers that are set aside. It's empty if there are none.
 pub fn markers_aside(app: App) -> Text {
-  count = app.count_aside()
+  count = app.analysis.count_aside()
   if count == 0 { "" } else { "{count.with_noun("marker", "markers")} set aside" }
 }
 
@@ -70,7 +70,7 @@ fn extent(best: Region, markers: [Marker]) -> Text {
 pub fn best_region(app: App) -> Text {
   claim if app.region() is some(shown) { result.ends_with(extent(shown, app.chromosome().markers)) }
 
-  found = match app.finding() {
+  found = match app.analysis.finding() {
     :uncounted => return "No region: no seedling has both a score and a reading here."
     :blind(_) => return "No region: too few seedlings are sure here."
     :located(location) => location
@@ -80,7 +80,7 @@ pub fn best_region(app: App) -> Text {
   markers = app.chromosome().markers
   ties = found.matches.regions.size
   tie = if ties > 1 { "Tie {app.region_index + 1}/{ties}: " } else { "" }
-  value = app.grouping.values[app.grouping.value_index]
+  value = app.analysis.grouping.values[app.analysis.grouping.value_index]
   misfits = found.misfits.with_noun("misfit", "misfits")
   tested = found.matches.tested
   "{tie}{value} with {best.ancestor.letter}, {misfits} in {tested}, {extent(best, markers)}"
@@ -92,10 +92,10 @@ pub fn outer_brackets(app: App, plan: Plan, columns: Size) -> Text {
   right = app.chromosome().markers[plan.outer.right]
   count = "{plan.count()} to retest"
   wordings = [
-    "slack {app.slack}: from {marker_name(left)} to {marker_name(right)}, {count}",
-    "slack {app.slack}: from {left.name} to {right.name}, {count}",
-    "slack {app.slack}: from {left.recorded_position} to {right.recorded_position}, {count}",
+    "slack {app.analysis.slack}: from {marker_name(left)} to {marker_name(right)}, {count}",
+    "slack {app.analysis.slack}: from {left.name} to {right.name}, {count}",
+    "slack {app.analysis.slack}: from {left.recorded_position} to {right.recorded_position}, {count}",
   ]
   wordings.first_where(wording => tui.display_width(wording) <= columns)
-    else tui.truncate("slack {app.slack}: {count}", columns)
+    else tui.truncate("slack {app.analysis.slack}: {count}", columns)
 }

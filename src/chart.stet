@@ -25,13 +25,13 @@ pub fn draw(
   scene = Scene { layout, viewport: app.viewport(layout.columns), palette }
   draw_ruler(edit frame, app, scene)
   var top = ruler_rows
-  if app.finding().matches() is some(matches) {
+  if app.analysis.finding().matches() is some(matches) {
     brackets.draw_profile(edit frame, top, matches, scene)
     brackets.draw_regions(edit frame, top + 1, app, matches, scene)
     top += 2
 
     // These two rows give way in a short window, so that the selected bar has one.
-    if app.retest_plan() is some(plan) and top + 1 < frame.rows {
+    if app.analysis.retest_plan() is some(plan) and top + 1 < frame.rows {
       brackets.draw_outer(edit frame, top, plan.outer, matches, scene)
       top += 1
       if top + 1 < frame.rows {
@@ -67,8 +67,8 @@ fn draw_slack_caption(edit frame: Frame, row: Int, app: App, plan: Plan, legend:
 
 fn draw_heading(edit frame: Frame, row: Int, app: App, pane: Pane, first: Size, last: Size) {
   (title, count) = labels.heading(
-    app.grouping.trait_name,
-    app.grouping.name_of(pane.group),
+    app.analysis.grouping.trait_name,
+    app.analysis.grouping.name_of(pane.group),
     "  {first}-{last} of {pane.seedlings.size}",
     frame.columns - 1,
   )
@@ -98,7 +98,7 @@ fn draw_ruler(edit frame: Frame, app: App, scene: Scene) {
     free_from = end + 3
   }
 
-  for at, is_aside in app.aside_here() {
+  for at, is_aside in app.analysis.aside_here() {
     if is_aside {
       scene.put(edit frame, scene.viewport.column_of(at), 1, Look {
         glyph: "×",
@@ -113,20 +113,20 @@ fn draw_ruler(edit frame: Frame, app: App, scene: Scene) {
 
 fn draw_seedling(edit frame: Frame, row: Int, app: App, scene: Scene, seedling: Size) {
   is_selected = seedling == app.listing.selected
-  name = labels.seedling(app.cross.seedlings[seedling])
+  name = labels.seedling(app.analysis.cross.seedlings[seedling])
   frame.put(1, row, name, Style { reverse: is_selected })
-  mark = role_mark(app.role_of(seedling), app.is_to_retest(seedling))
+  mark = role_mark(app.role_of(seedling), app.analysis.is_to_retest(seedling))
   frame.put(scene.layout.left - 2, row, mark, looks.bracket)
   if is_selected {
     frame.cursor = (scene.layout.left + scene.viewport.column_of(app.camera.marker), row)
   }
 
-  bar = app.bar_of(seedling)
+  bar = app.analysis.bar_of(seedling)
   readings = app.chromosome().readings[seedling]
   for column in 0..scene.layout.columns {
     on_axis = scene.viewport.start + column
-    shown =
-      cell.cell_at(bar, readings, app.aside_here(), scene.viewport.axis, on_axis) else continue
+    shown = cell.cell_at(bar, readings, app.analysis.aside_here(), scene.viewport.axis, on_axis)
+      else continue
     scene.put(edit frame, column, row, looks.cell_look(shown, scene.palette))
   }
 }

@@ -350,9 +350,9 @@ fn expect_names(beside: Str, edges: [Text], room: Int) {
 fn expect_chart(app: App, layout: Layout, seedlings: [Seedling], aside: Set<Int>) {
   chart = Chart.of(app, layout)
   chart.expect_ruler(app.camera.marker, aside)
-  value = app.grouping.values.get(app.grouping.value_index)
+  value = app.analysis.grouping.values.get(app.analysis.grouping.value_index)
   modeled = seedlings.map(seedling => Modeled {
-    sure: sure_spots(emptied(seedling.recorded, aside), app.penalties),
+    sure: sure_spots(emptied(seedling.recorded, aside), app.analysis.penalties),
     has_value: seedling.score.map(score => score.name == value),
   })
 
@@ -382,16 +382,16 @@ fn expect_chart(app: App, layout: Layout, seedlings: [Seedling], aside: Set<Int>
   stretches = best_stretches(modeled, tested, misfits)
   chosen = stretches[app.region_index]
   chart.expect_brackets(stretches, chosen)
-  wider = outer_markers(best_stretches(modeled, tested, misfits + app.slack))
+  wider = outer_markers(best_stretches(modeled, tested, misfits + app.analysis.slack))
   chart.expect_outer(wider, stretches)
   chart.expect_marks_in_order()
-  expect app.finding().standing()?.lead
+  expect app.analysis.finding().standing()?.lead
     == stretches.filter_map(best => lead_in(modeled, best)).max()
   counted = List
     .filled_by(seedlings.size, at => at)
     .filter(at => emptied(seedlings[at].recorded, aside).any(reading => reading is not none))
     .map(at => modeled[at])
-  expect app.finding().standing()?.is_convincing
+  expect app.analysis.finding().standing()?.is_convincing
     == stretches.any(best => convinces_in(counted, best))
   expect caption.contains(
     "{value else panic("a seedling is scored")} with {chosen.ancestor.letter}, {misfits} misfit"
@@ -403,7 +403,7 @@ fn expect_chart(app: App, layout: Layout, seedlings: [Seedling], aside: Set<Int>
   var left_edges = List<Text>(), right_edges = List<Text>(), to_retest = 0
   for at, each in modeled {
     reason = reason_for(each, emptied(seedlings[at].recorded, aside), stretches, wider)
-    expect app.retest_plan() is some(plan) and plan.reasons[at] == reason
+    expect app.analysis.retest_plan() is some(plan) and plan.reasons[at] == reason
     if reason is not none { to_retest += 1 }
     var mark = mark_for(each, chosen)
     if mark.is_empty() and reason is not none { mark = "*" }
@@ -413,7 +413,7 @@ fn expect_chart(app: App, layout: Layout, seedlings: [Seedling], aside: Set<Int>
   }
 
   (from, to) = (app.chromosome().markers[wider.0], app.chromosome().markers[wider.1])
-  whole = "slack {app.slack}: from m{wider.0 + 1} ({from.recorded_position}) "
+  whole = "slack {app.analysis.slack}: from m{wider.0 + 1} ({from.recorded_position}) "
     + "to m{wider.1 + 1} ({to.recorded_position}), {to_retest} to retest"
   if whole.size < chart.frame.columns {
     expect chart.frame.text().lines()[outer_row + 1] == " {whole}"

@@ -10,7 +10,7 @@ pub data Layout { left: Size, columns: Size }
 
 // Returns none if the screen is too narrow for any bars.
 pub fn Layout.of(app: App, screen_columns: Size) -> Layout? {
-  longest = app.cross.seedlings.map(name => tui.display_width(name)).max()
+  longest = app.analysis.cross.seedlings.map(name => tui.display_width(name)).max()
     else panic("a cross has seedlings")
   left = min(longest, labels.max_name_columns) + 4
   columns = screen_columns - left - 1

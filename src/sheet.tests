@@ -10,7 +10,10 @@ import ./painting { usual_penalties }
 with Fs, Disk, FileInfo, FileControl = FakeDisk.new()
 
 fn sheet_of(shown: Cross, slack: Slack) -> Text {
-  text(App.new(shown, usual_penalties, slack).sheet_rows() else panic("there's nothing to retest"))
+  text(
+    App.new(shown, usual_penalties, slack).analysis.sheet_rows()
+      else panic("there's nothing to retest")
+  )
 }
 
 test "the sheet has the seedlings to retest, and the markers between the outer brackets" {
@@ -36,7 +39,7 @@ test "the readings at a marker that's aside are there as they were recorded" {
   var app = App.new(small_cross(), usual_penalties, 0)
   app.pan(80, -1)
   app.toggle_aside()
-  expect text(app.sheet_rows() else panic("there are four to retest")) == """
+  expect text(app.analysis.sheet_rows() else panic("there are four to retest")) == """
     seedling,fruit,why,m2,m3,m4,m5,m6
     ,,,1,1,1,1,1
     ,,,10,20,30,40,50
@@ -51,13 +54,13 @@ test "the readings at a marker that's aside are there as they were recorded" {
 test "the reasons come from all of the regions that tie, whichever is chosen" {
   var app = App.new(tied_cross(), usual_penalties, 0)
   if each(false, true) { app.go_to_region() }
-  all = app.sheet_rows() else panic("there are six to retest")
+  all = app.analysis.sheet_rows() else panic("there are six to retest")
   expect all[3..].map(row => copy row[2]) == ["edge", "edge", "edge", "edge", "edge", "misfit"]
 }
 
 test "there's no sheet if there's nothing to retest" {
   shown = cross_of(each([("white", "BBB"), ("red", "AAA")], [("white", "AB"), ("red", "BA")]))
-  expect App.new(shown, usual_penalties).sheet_rows() is none
+  expect App.new(shown, usual_penalties).analysis.sheet_rows() is none
 }
 
 test "the sheet is for the open chromosome and the chosen trait, with its markers in order" {
@@ -69,7 +72,7 @@ test "the sheet is for the open chromosome and the chosen trait, with its marker
   )
   app.next_trait()
   app.step_chromosome(1)
-  expect text(app.sheet_rows() else panic("S2 is to retest"))
+  expect text(app.analysis.sheet_rows() else panic("S2 is to retest"))
     == "id,size,why,q,r\n,,,2,2\n,,,3,9.50\nS2,-,unscored,B,A\n"
 }
 
@@ -141,10 +144,10 @@ test "whatever the names and scores hold, the sheet opens again with what was re
 
   shown = cross.parse(source)
   app = App.new(shown, usual_penalties, each(0, 2))
-  to_retest = List.filled_by(seedlings.size, at => at).filter(at => app.is_to_retest(at))
-  expect (app.sheet_rows() is none) == to_retest.is_empty()
-  written = cross.parse(text(app.sheet_rows() else return))
-  plan = app.retest_plan() else panic("there's a sheet")
+  to_retest = List.filled_by(seedlings.size, at => at).filter(at => app.analysis.is_to_retest(at))
+  expect (app.analysis.sheet_rows() is none) == to_retest.is_empty()
+  written = cross.parse(text(app.analysis.sheet_rows() else return))
+  plan = app.analysis.retest_plan() else panic("there's a sheet")
   (left, right) = (plan.outer.left, plan.outer.right)
   expect written.seedling_heading == shown.seedling_heading
   expect written.seedlings == to_retest.map(at => copy shown.seedlings[at])

@@ -73,7 +73,10 @@ fn title(app: App, columns: Size) -> List<Run> {
     [captions.standing(app), captions.markers_aside(app)].filter(text => not text.is_empty())
   [
     Run { text: "Chromosome {app.chromosome().name}", style: looks.strong },
-    Run { text: "  {app.chromosome_index + 1}/{app.cross.chromosomes.size}", style: looks.muted },
+    Run {
+      text: "  {app.analysis.chromosome_index + 1}/{app.analysis.cross.chromosomes.size}",
+      style: looks.muted,
+    },
     Run { text: "  zoom {1 << zoom}×" },
     Run { text: "  {remarks.join("  ")}", style: looks.bracket },
   ]
@@ -81,7 +84,7 @@ fn title(app: App, columns: Size) -> List<Run> {
 
 fn selection(app: App) -> List<Run> {
   [
-    Run { text: app.cross.seedlings[app.listing.selected], style: looks.strong },
+    Run { text: app.analysis.cross.seedlings[app.listing.selected], style: looks.strong },
     Run { text: "  {captions.reading(app)}" },
   ]
 }
@@ -90,7 +93,7 @@ fn cost(app: App) -> List<Run> {
   [
     Run { text: captions.seedling(app) },
     Run {
-      text: "  penalties: switch {app.penalties.switch}, error {app.penalties.error}",
+      text: "  penalties: switch {app.analysis.penalties.switch}, error {app.analysis.penalties.error}",
       style: looks.muted,
     },
   ]
@@ -219,7 +222,7 @@ fn retest_keys(edit app: App) {
 
 // Returns what to tell the breeder.
 fn write_sheet(app: App) -> Text {
-  rows = app.sheet_rows() else return "There's nothing to retest, so no sheet was written."
+  rows = app.analysis.sheet_rows() else return "There's nothing to retest, so no sheet was written."
   name = sheet.save(rows) catch e { return "Couldn't write {e.unquoted()}" }
   "Wrote {name}"
 }

@@ -214,14 +214,17 @@ test "after any keys, all is as it would be if the markers that are aside had em
     session.send_keys("{key}")
     _ = render(edit session, edit app)
 
-    var model = App.new(two_chromosomes(seedlings, aside), app.penalties, app.slack)
-    if app.grouping.trait_index == 1 { model.next_trait() }
-    for _ in 0..app.grouping.value_index { model.next_value() }
-    model.step_chromosome(app.chromosome_index - model.chromosome_index)
-    expect app.count_aside() == aside.size and app.leaders() == model.leaders()
-    expect app.finding() == model.finding() and app.retest_plan() == model.retest_plan()
+    var model =
+      App.new(two_chromosomes(seedlings, aside), app.analysis.penalties, app.analysis.slack)
+    if app.analysis.grouping.trait_index == 1 { model.next_trait() }
+    for _ in 0..app.analysis.grouping.value_index { model.next_value() }
+    model.step_chromosome(app.analysis.chromosome_index - model.analysis.chromosome_index)
+    expect app.analysis.count_aside() == aside.size
+      and app.analysis.leaders() == model.analysis.leaders()
+    expect app.analysis.finding() == model.analysis.finding()
+      and app.analysis.retest_plan() == model.analysis.retest_plan()
     if app.region_index == 0 { expect app.listing.panes == model.listing.panes }
-    for at in 0..seedlings.size { expect app.bar_of(at) == model.bar_of(at) }
+    for at in 0..seedlings.size { expect app.analysis.bar_of(at) == model.analysis.bar_of(at) }
 
     model.listing.step(-seedlings.size)
     while model.listing.selected != app.listing.selected { model.listing.step(1) }
@@ -237,11 +240,11 @@ test "after any keys, m and M leave the view where it is, and a second m undoes 
   _ = render(edit session, edit app)
   session.send_keys(choices.map(choice => copy keys_for(choice)).join(""))
   before = render(edit session, edit app, :color).runs()
-  place = (app.chromosome_index, app.camera, app.listing.selected)
+  place = (app.analysis.chromosome_index, app.camera, app.listing.selected)
   for at, key in ["m", "m", "M"] {
     session.send_keys(key)
     frame = render(edit session, edit app, :color)
-    expect (app.chromosome_index, app.camera, app.listing.selected) == place
+    expect (app.analysis.chromosome_index, app.camera, app.listing.selected) == place
     if at == 1 { expect frame.runs() == before }
   }
 }

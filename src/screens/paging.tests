@@ -122,7 +122,7 @@ test "in any window, each page takes up where the last left off, until the list 
   var next: Int? = none
   while next != end + step {
     frame = render(edit session, edit app)
-    members = app.grouping.members(app.grouping.groups[app.listing.selected])
+    members = app.analysis.grouping.members(app.analysis.grouping.groups[app.listing.selected])
     group = if is_down { members } else { members.reversed() }
     page = if is_down { in_view(frame, group) } else { in_view(frame, group).reversed() }
     expect page.has(app.listing.selected)

@@ -81,8 +81,8 @@ test "in a usual window no caption is cut off, whatever the names and the keys" 
       captions.standing(app),
       captions.markers_aside(app),
       captions.best_region(app),
-      if app.retest_plan() is some(plan) { "{plan.count()} to retest" } else { "" },
-      "{app.cross.seedlings[app.listing.selected]} {captions.reading(app)}",
+      if app.analysis.retest_plan() is some(plan) { "{plan.count()} to retest" } else { "" },
+      "{app.analysis.cross.seedlings[app.listing.selected]} {captions.reading(app)}",
       captions.seedling(app),
       "penalties: switch {switch}, error {error}",
     ] {
