@@ -1,6 +1,7 @@
 // The crosses that tests open. One that isn't written out in full is made by `cross_from`, except
 // where a test is about how a table is spelled.
 import ./cross { Ancestor, Cross, Reading }
+import ./reader
 
 pub data Column { name: Text, chromosome: Text, position: Int }
 
@@ -34,7 +35,7 @@ pub fn cross_from(markers: [Column], rows: [Row], traits: [Str] = ["fruit"]) -> 
     blanks + markers.map(marker => "{marker.position}"),
   ]
   lines = heading + rows.map(row => [row.name] + row.scores + row.readings)
-  cross.parse(lines.map(cells => "{cells.join(",")}\n").join(""))
+  reader.parse(lines.map(cells => "{cells.join(",")}\n").join(""))
 }
 
 // Turns text such as "AA-B" into readings.
@@ -66,7 +67,7 @@ pub fn rows_of(seedlings: Seedlings) -> List<Row> {
 const small_table: [u8] = embed "../examples/small.csv"
 
 pub fn small_text() -> Text { small_table.utf8_lossy() }
-pub fn small_cross() -> Cross { cross.parse(small_text()) }
+pub fn small_cross() -> Cross { reader.parse(small_text()) }
 
 // S3 is a misfit with an error, S6 has no readings, S7 has no score, and S8 is a toss-up.
 pub fn doubtful_cross() -> Cross {
@@ -92,7 +93,7 @@ pub fn tied_cross() -> Cross {
 
 // On chromosome 1, A and B are swapped from m7 on.
 pub fn swapped_cross() -> Cross {
-  cross.parse("""
+  reader.parse("""
     id,fruit,m1,m2,m3,m4,m5,m6,m7,m8,m9,other
     ,,1,1,1,1,1,1,1,1,1,2
     ,,0,10,20,30,40,50,60,70,80,0

@@ -13,6 +13,7 @@ import ./demo
 import ./looks { Palette }
 import ./outer { Slack }
 import ./painting { Penalties, Penalty, usual_penalties }
+import ./reader
 import ./view
 
 // No file that exists is ever changed, since `save_new` fails if anything has the name.
@@ -57,7 +58,7 @@ fn run_on_screen(edit app: App) -> ui.Ending {
 
 fn load(file: cli.File) -> Cross {
   contents = io.read(file.path()) catch e { fail Failure { message: "{e}" } }
-  cross.parse_file(contents) catch e {
+  reader.parse_file(contents) catch e {
     fail Failure { message: "{file}, line {e.line}: {system.unquoted_line(e.message)}" }
   }
 }

@@ -6,6 +6,7 @@ import unix { FakeTerminal }
 import extra/tui
 import ./crosses { small_text }
 import ./helpers { glyphs, row_of }
+import ./reader
 
 fn disk_with_table() -> FakeDisk {
   var disk = FakeDisk.new()
@@ -185,7 +186,7 @@ test "w never writes over a file, even the table that's open" {
   expect main() == 130 and last_screen().contains("Wrote retest-3.csv")
   expect Fs.files["retest-1.csv"] == original.bytes
   for name in ["retest-2.csv", "retest-3.csv"] {
-    written = cross.parse_file(Fs.files[name])
+    written = reader.parse_file(Fs.files[name])
     expect written.traits.map(each => copy each.name) == ["why", "why2"]
     expect written.seedlings[0] == `S2, row "7"`
   }

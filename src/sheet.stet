@@ -1,4 +1,4 @@
-// Makes a table of the seedlings to retest, in the layout that src/cross.stet reads.
+// Makes a table of the seedlings to retest, in the layout that src/reader.stet reads.
 import csv
 import io
 import ./cross { Chromosome, Cross, Trait }

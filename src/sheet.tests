@@ -6,6 +6,7 @@ import ./cross { Reading }
 import ./crosses { cross_of, doubtful_cross, small_cross, small_text, tied_cross }
 import ./outer { Slack }
 import ./painting { usual_penalties }
+import ./reader
 
 with Fs, Disk, FileInfo, FileControl = FakeDisk.new()
 
@@ -65,7 +66,7 @@ test "there's no sheet if there's nothing to retest" {
 
 test "the sheet is for the open chromosome and the chosen trait, with its markers in order" {
   var app = App.new(
-    cross.parse(
+    reader.parse(
       "id,p,fruit,r,size,q\n,1,,2,,2\n,0,,9.50,,3\nS1,A,red,A,big,n/a\nS2,B,white,A,NA,B\n"
     ),
     usual_penalties,
@@ -84,7 +85,7 @@ test "the column of reasons is named for none of the sheet's other columns" {
     ("m3", "why2", "why"),
     ("m1", "why", "why"),  // This marker isn't on the sheet.
   )
-  written = cross.parse(sheet_of(cross.parse(small_text().replace(before, after)), 1))
+  written = reader.parse(sheet_of(reader.parse(small_text().replace(before, after)), 1))
   expect written.traits[1].name == heading
 }
 
@@ -142,11 +143,11 @@ test "whatever the names and scores hold, the sheet opens again with what was re
     source.add(quoted_line([numbered(on_one_line(seedling.name), at), score] + letters))
   }
 
-  shown = cross.parse(source)
+  shown = reader.parse(source)
   app = App.new(shown, usual_penalties, each(0, 2))
   to_retest = List.filled_by(seedlings.size, at => at).filter(at => app.analysis.is_to_retest(at))
   expect (app.analysis.sheet_rows() is none) == to_retest.is_empty()
-  written = cross.parse(text(app.analysis.sheet_rows() else return))
+  written = reader.parse(text(app.analysis.sheet_rows() else return))
   plan = app.analysis.retest_plan() else panic("there's a sheet")
   (left, right) = (plan.outer.left, plan.outer.right)
   expect written.seedling_heading == shown.seedling_heading
@@ -180,8 +181,8 @@ test "other separators in the names don't make the sheet look like another kind 
 
   for at in 0..30 { source.add("R{at},red,A,A,A,A\n") }
 
-  shown = cross.parse(source)
-  written = cross.parse(sheet_of(shown, 1000))
+  shown = reader.parse(source)
+  written = reader.parse(sheet_of(shown, 1000))
   expect written.seedlings == shown.seedlings[..shown.seedlings.size - 30]
   expect written.chromosomes[0].markers == shown.chromosomes[0].markers
 }

@@ -8,6 +8,7 @@ import ../crosses { Seedlings, cross_from, cross_of, markers_at, rows_of, small_
 import ../demo
 import ../helpers { glyphs, row_of }
 import ../painting { usual_penalties }
+import ../reader
 import ./session {
   bar_on, colors, frame_after, left_arrow, lines_after, marks, render, right_arrow, says,
   screen_after, slack_caption,
@@ -26,7 +27,7 @@ test "a marker that's aside has no errors and costs nothing, until m takes it ba
 }
 
 test "x passes over a marker that's aside, to the errors at the others" {
-  shown = cross.parse(small_text() + "S8,-,B,A,B,B,B,B,A,B\n")
+  shown = reader.parse(small_text() + "S8,-,B,A,B,B,B,B,A,B\n")
   expect frame_after(shown, "mx").text().contains("S8  m2 (10): read A, judged an error")
   expect frame_after(shown, "mxxx").text() == frame_after(shown, "mx").text()
 }
@@ -147,7 +148,7 @@ test "zoomed out, the arrows can come back to another marker than the one that m
 
 // Chromosome 1 is the better, but only by its first marker.
 fn rival_cross() -> Cross {
-  cross.parse("""
+  reader.parse("""
     id,fruit,a,b,c,d
     ,,1,1,2,2
     ,,0,10,0,10

@@ -5,6 +5,7 @@ import ../crosses { small_cross, small_text }
 import ../demo
 import ../helpers { glyphs, row_of }
 import ../looks { Palette }
+import ../reader
 import ./session { bar_on, colors, frame_after, screen_after }
 
 test "each seedling is a bar, with a switch across its whole gap" {
@@ -16,7 +17,7 @@ test "each seedling is a bar, with a switch across its whole gap" {
 }
 
 fn toss_up_cross() -> Cross {
-  cross.parse(small_text() + "S8,-,A,A,A,B,A,B,B,B\nS9,-,B,B,B,A,B,A,A,A\n")
+  reader.parse(small_text() + "S8,-,A,A,A,B,A,B,B,B\nS9,-,B,B,B,A,B,A,A,A\n")
 }
 
 test "in color, each ancestor has its own, and a toss-up or a switch has its own character" {
@@ -37,7 +38,7 @@ test "without color, a toss-up has a character for each ancestor" {
 
 test "a toss-up at the first marker shows, though there's no paint beside it" {
   // Calling the A an error costs 3. A switch costs the same after one s, and less after two.
-  shown = cross.parse("id,a,b,c\n,1,1,1\n,1,2,3\nS1,A,B,B\n")
+  shown = reader.parse("id,a,b,c\n,1,1,1\n,1,2,3\nS1,A,B,B\n")
   palette = each(Palette.all)
   toss_up = frame_after(shown, "s", palette: palette)
   sure = frame_after(shown, "ss", palette: palette)
@@ -68,7 +69,7 @@ test "the selected reading is described" {
 }
 
 test "x goes from one error to the next, and around" {
-  shown = cross.parse(small_text() + "S8,-,B,A,B,B,B,B,A,B\n")
+  shown = reader.parse(small_text() + "S8,-,B,A,B,B,B,B,A,B\n")
   expect frame_after(shown, "x").text().contains("S4  m4 (30): read B, judged an error")
   expect frame_after(shown, "xx").text().contains("S8  m2 (10): read A, judged an error")
   expect frame_after(shown, "xxx").text().contains("S8  m7 (60): read A, judged an error")

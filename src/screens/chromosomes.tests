@@ -2,10 +2,11 @@
 import ../cross { Cross }
 import ../crosses { Row, Seedlings, cross_from, markers_at, readings, rows_of }
 import ../helpers { Drawn, drawn_row }
+import ../reader
 import ./session { Keys, frame_after, keys_from, lines_after }
 
 test "c and C go around the chromosomes" {
-  three = cross.parse("id,p,q,r\n,1A,1B,2A\n,0,0,0\nS1,A,B,-\n")
+  three = reader.parse("id,p,q,r\n,1A,1B,2A\n,0,0,0\nS1,A,B,-\n")
   expect frame_after(three, "c").text().contains("Chromosome 1B  2/3")
   expect frame_after(three, "C").text().contains("Chromosome 2A  3/3")
 }
@@ -28,14 +29,14 @@ test "a chromosome is shown the same, whatever is on the one before it" (
 }
 
 test "it opens on the chromosome that matches best" {
-  shown = cross.parse("id,fruit,p,q\n,,1A,1B\n,,0,0\nS1,white,A,A\nS2,red,A,B\n")
+  shown = reader.parse("id,fruit,p,q\n,,1A,1B\n,,0,0\nS1,white,A,A\nS2,red,A,B\n")
   expect frame_after(shown, "").text().contains("Chromosome 1B  2/2  zoom 1×  best match")
   expect frame_after(shown, "c").text().contains("Chromosome 1A  1/2  zoom 1×  1B is better")
   expect frame_after(shown, "cb").text().contains("Chromosome 1B")
 }
 
 test "b goes around the chromosomes that tie for best" {
-  shown = cross.parse("id,fruit,p,q,r\n,,1,2,3\n,,0,0,0\nS1,white,B,A,A\nS2,red,A,A,B\n")
+  shown = reader.parse("id,fruit,p,q,r\n,,1,2,3\n,,0,0,0\nS1,white,B,A,A\nS2,red,A,A,B\n")
   expect ["", "b", "bb", "bbc"].map(keys => lines_after(shown, keys)[0]) == [
     " Chromosome 1  1/3  zoom 1×  tied for best",
     " Chromosome 3  3/3  zoom 1×  tied for best",

@@ -2,6 +2,7 @@
 import ../cross { Cross }
 import ../crosses { Fruit, Row, cross_from, markers_at, small_text }
 import ../helpers { Missing }
+import ../reader
 import ./session { Keys, frame_after, keys_from, marks, outline, screen_after }
 
 test "seedlings are grouped by the trait, and g goes from one group to the next" {
@@ -12,7 +13,7 @@ test "seedlings are grouped by the trait, and g goes from one group to the next"
 
 test "t and v choose the trait and its value" {
   shown =
-    cross.parse("id,fruit,petals,size,m\n,,,,1\n,,,,0\nS1,red,5,,A\nS2,pink,6,,A\nS3,white,5,,A\n")
+    reader.parse("id,fruit,petals,size,m\n,,,,1\n,,,,0\nS1,red,5,,A\nS2,pink,6,,A\nS3,white,5,,A\n")
   groups_after = ["", "v", "vvv", "vt", "tt", "ttv", "ttt"].map(
     keys => outline(frame_after(shown, keys).text()).join(", ")
   )
@@ -28,13 +29,13 @@ test "t and v choose the trait and its value" {
 }
 
 test "a table with no traits can still be browsed" {
-  shown = cross.parse("id,m\n,1\n,0\nS1,A\n")
+  shown = reader.parse("id,m\n,1\n,0\nS1,A\n")
   expect outline(frame_after(shown, "tvg").text()) == ["all seedlings", "S1"]
 }
 
 // The screen for the small example, with one piece of its text changed.
 fn screen_with(before: Str, after: Str) -> Text {
-  frame_after(cross.parse(small_text().replace(before, after)), "").text()
+  frame_after(reader.parse(small_text().replace(before, after)), "").text()
 }
 
 test "a seedling that's scored N/A isn't scored, and doesn't pull a bracket in" {
@@ -54,7 +55,7 @@ test "a score that differs only in its case is a value of its own" {
 }
 
 test "a trait that's scored + and - has only the + seedlings scored" {
-  shown = cross.parse(small_text().replace("white", "+").replace("red", "-"))
+  shown = reader.parse(small_text().replace("white", "+").replace("red", "-"))
   screen = frame_after(shown, "").text()
   expect screen.contains("\n + with B, 0 misfits in 3, from m3 (20) to m6 (50)\n")
   expect outline(screen).join(", ") == "fruit +, S2, S3, S1, fruit not scored, S7, S5, S6, S4"

@@ -1,8 +1,8 @@
 // Headings and names that are too long for their places.
 import system { FakeDisk }
 import extra/tui
-import ../cross
 import ../crosses { Row, cross_from, markers_at, readings, small_text }
+import ../reader
 import ./session { frame_after }
 
 with Fs, Disk, FileInfo, FileControl = FakeDisk.new()
@@ -54,7 +54,7 @@ test "at any width, a heading marks what it cuts, cuts the trait first, and neve
 
   // With no readings there's no region, whose brackets would share the headings' rows.
   rows = "1,{value},-\n2,red,-\n3,pink,-\n4,-,-\n"
-  lines = frame_after(cross.parse("id,{name},m\n,,1\n,,0\n{rows}"), "", (columns, 40))
+  lines = frame_after(reader.parse("id,{name},m\n,,1\n,,0\n{rows}"), "", (columns, 40))
     .text()
     .lines()
     .map(line => copy line)
@@ -84,11 +84,11 @@ test "at any width, a heading marks what it cuts, cuts the trait first, and neve
 
 test "long names that begin alike keep their ends beside the bars, and are whole elsewhere" {
   run_as_written()
-  frame = frame_after(cross.parse(small_text().replace("\nS", "\nFL2026-cross12-00")), "w")
+  frame = frame_after(reader.parse(small_text().replace("\nS", "\nFL2026-cross12-00")), "w")
   labels = rows_starting(frame, "FL2026…").map(line => copy line.trim().cut(' ').0)
   expect labels.first_items(3) == ["FL2026…s12-002", "FL2026…s12-003", "FL2026…s12-001"]
   expect frame.text().contains("\n FL2026-cross12-002  m4 (30): read B")
-  expect cross.parse_file(Fs.files["retest-1.csv"]).seedlings[0] == "FL2026-cross12-002"
+  expect reader.parse_file(Fs.files["retest-1.csv"]).seedlings[0] == "FL2026-cross12-002"
 }
 
 // As many of the letters, from the first on, as fit.
@@ -105,6 +105,6 @@ test "a name of over 14 columns keeps what fits in its first 6 and its last 7" (
     "{spelled(fitting(letters, 6))}…{spelled(fitting(letters.reversed(), 7).reversed())}"
   }
 
-  screen = frame_after(cross.parse("id,m\n,1\n,0\n{spelled(letters)},A\n"), "").text()
+  screen = frame_after(reader.parse("id,m\n,1\n,0\n{spelled(letters)},A\n"), "").text()
   expect screen.contains("\n all seedlings  1-1 of 1\n {label}  ")
 }

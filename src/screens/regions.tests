@@ -1,6 +1,6 @@
 // The region, its brackets and edges, and the blind places that can't be one.
-import ../cross
 import ../crosses { cross_of, small_text, swapped_cross, tied_cross }
+import ../reader
 import ./session { bar_on, frame_after, from_fit_track, lines_after, marks, says, screen_after }
 
 test "brackets show the region, and the seedlings that define its edges" {
@@ -22,13 +22,13 @@ test "a region that's out of view is pointed to" {
 }
 
 test "a seedling that contradicts the region is marked" {
-  shown = cross.parse(small_text() + "S8,white,A,A,A,A,A,A,A,A\n")
+  shown = reader.parse(small_text() + "S8,white,A,A,A,A,A,A,A,A\n")
   screen = frame_after(shown, "").text()
   expect screen.contains("1 misfit in 7") and screen.contains(" S8 ! A")
 }
 
 test "[ and ] zoom in on an edge, and go through its seedlings" {
-  shown = cross.parse(small_text() + "S8,red,B,B,B,A,A,A,A,A\n")
+  shown = reader.parse(small_text() + "S8,red,B,B,B,A,A,A,A,A\n")
   expect frame_after(shown, "[").text().contains("S2  m3 (20): read A")
   expect frame_after(shown, "[[").text().contains("S8  m3 (20): read B")
   expect frame_after(shown, "[[[").text().contains("S2  m3 (20): read A")

@@ -2,6 +2,7 @@
 import ../cross { Cross }
 import ../crosses { cross_of, doubtful_cross, small_cross, swapped_cross }
 import ../demo
+import ../reader
 import ../view { min_rows }
 import ./session { frame_after, from_fit_track, marks, screen_after, selected, slack_caption }
 
@@ -73,7 +74,7 @@ test "there may be nothing to retest, and with no region there are no outer brac
 }
 
 test "the outer brackets follow the chromosome, the trait and the penalties" {
-  shown = cross.parse("""
+  shown = reader.parse("""
     id,fruit,size,a,b,c,d,e,f
     ,,,1,1,1,1,2,2
     ,,,0,1,2,3,4,5

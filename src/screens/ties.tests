@@ -1,10 +1,11 @@
 // Several regions that match equally well, and which of them is chosen.
 import ../cross { Cross }
 import ../crosses { tied_cross }
+import ../reader
 import ./session { frame_after, from_fit_track, screen_after, slack_caption }
 
 test "regions that tie are all bracketed, and r goes from one to the next" {
-  shown = cross.parse(
+  shown = reader.parse(
     "id,t,a,b,c,d,e,f,g,h,i\n,,1,1,1,1,1,1,1,1,1\n,,1,2,3,4,5,6,7,8,9\n"
       + "S1,y,A,A,A,B,B,B,A,A,A\nS2,y,A,A,A,A,A,A,A,A,A\n"
   )
@@ -19,14 +20,14 @@ test "regions that tie are all bracketed, and r goes from one to the next" {
 }
 
 test "where tied regions overlap, neither's line hides the other's bracket" {
-  shown = cross.parse("id,t,a,b,c,d\n,,1,1,1,1\n,,1,2,3,4\nS1,y,A,A,B,B\n")
+  shown = reader.parse("id,t,a,b,c,d\n,,1,1,1,1\n,,1,2,3,4\nS1,y,A,A,B,B\n")
   expect from_fit_track(frame_after(shown, each("", "r"), (20, 24)).text())[1]
     == "      [━━━[━━━]━━━]"
 }
 
 // Only the middle marker is ruled out, so one region ends there and another begins.
 fn split_cross() -> Cross {
-  cross.parse("id,t,a,b,c,d,e\n,,1,1,1,1,1\n,,1,2,3,4,5\nS1,y,A,A,B,A,A\nS2,y,A,A,A,A,A\n")
+  reader.parse("id,t,a,b,c,d,e\n,,1,1,1,1,1\n,,1,2,3,4,5\nS1,y,A,A,B,A,A\nS2,y,A,A,A,A,A\n")
 }
 
 test "where one tied region ends and the next begins, neither's bracket is lost" {

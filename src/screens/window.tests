@@ -3,9 +3,9 @@ import system { FakeDisk }
 import extra/term_ui as ui
 import ../app { App }
 import ../captions
-import ../cross
 import ../crosses { Seedlings, cross_from, markers_at, rows_of, small_text }
 import ../painting { Penalties, usual_penalties }
+import ../reader
 import ../view { min_rows }
 import ./session { Keys, frame_after, render, says, screen_after }
 
@@ -43,7 +43,7 @@ test "after any keys and resizes, the cursor is on the selected seedling's row" 
 
 test "the names of a strawberry array's markers fit the usual window" {
   shown =
-    cross.parse(small_text().replace(",m", ",AX-16651234").replace("\nS", "\nUCD-17C321P00-0"))
+    reader.parse(small_text().replace(",m", ",AX-16651234").replace("\nS", "\nUCD-17C321P00-0"))
   screen = frame_after(shown, "x").text()
   expect screen.contains("UCD-17C321P00-04  AX-166512344 (30): read B, judged an error")
   expect screen.contains("0 switches, 1 error, cost 3")
@@ -64,7 +64,7 @@ test "in a usual window no caption is cut off, whatever the names and the keys" 
 ) {
   [seedling, marker, chromosome, value] =
     lengths.map(length => "w".repeat(length)) else panic("there are four")
-  shown = cross.parse(
+  shown = reader.parse(
     "id,fruit,{marker}1,{marker}2,{marker}3,{marker}4\n"
       + ",,{chromosome}1,{chromosome}1,{chromosome}1,{chromosome}2\n"
       + ",,12345678,23456789,34567890,12345678\n"
