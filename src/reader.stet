@@ -53,18 +53,22 @@ fn separator_of(text: Str) -> csv.Separator {
     else csv.guess_separator(text)
 }
 
-// Counts the signs of a heading: each of its three rows is split, and the last two begin with an
-// empty cell. One with a mistake still has most of them, so the mistake can be found.
+// Counts the signs that a separator is the table's own. There are five in a good heading: each of
+// its three rows is split, and each of the last two begins with an empty cell. A heading with a
+// mistake still has most of them, so the mistake can be found.
 fn heading_fit(text: Str, separator: csv.Separator) -> Int {
   var rows = csv.reader(text, separator), signs = 0
   for at in 0..3 {
-    is_found = (if at == 0 { next_filled_row(edit rows) } else { next_row(edit rows) }) catch _ {
-      false
-    }
+    is_map_row = at > 0
 
+    // The wrong separator makes good quotes look misplaced, so a row that can't be read only ends
+    // the count. If this separator is chosen anyway, `parse` meets the same mistake and reports it.
+    is_found = next_row_where(edit rows, row => is_map_row or is_filled(row)) catch _ { false }
     if not is_found { break }
-    if rows.row.size == 1 { continue }
-    signs += if at > 0 and unicode.trim(rows.row[0]).is_empty() { 2 } else { 1 }
+
+    is_split = rows.row.size > 1
+    if is_split { signs += 1 }
+    if is_split and is_map_row and is_empty(rows.row[0]) { signs += 1 }
   }
 
   signs
@@ -76,38 +80,42 @@ fn next_row(edit rows: csv.Reader) -> Bool {
   rows.next() catch e { fail Mistake { line: e.line, message: "{e.kind.message()}" } }
 }
 
-fn is_filled(row: [Text]) -> Bool { row.any(cell => not unicode.trim(cell).is_empty()) }
+fn is_empty(cell: Str) -> Bool { unicode.trim(cell).is_empty() }
+fn is_filled(row: [Text]) -> Bool { not row.all(cell => is_empty(cell)) }
 
-// Spreadsheets often begin or end with rows of empty cells.
-fn next_filled_row(edit rows: csv.Reader) -> Bool {
+// Passes over the other rows, such as the empty ones that spreadsheets often begin or end with.
+fn next_row_where(edit rows: csv.Reader, is_wanted: fn([Text]) -> Bool) -> Bool {
   while next_row(edit rows) {
-    if is_filled(rows.row) { return true }
+    if is_wanted(rows.row) { return true }
   }
 
   false
 }
 
-// Two ditto marks on different lines look just like the quotes around one cell, which would swallow
-// a seedling. So a seedling's row has to keep to one line.
+// Every seedling's line has to become one seedling, or be refused. Stray quotes could lose one,
+// since two ditto marks look just like the quotes around a cell, which swallows all between them.
+// So a seedling's row has to keep to one line, and what has been swallowed is never skipped.
 fn next_seedling_row(edit rows: csv.Reader, separator: csv.Separator) -> Bool {
-  message = "a cell has a line break, so check for a stray quote or a ditto mark (\")"
-  loop {
-    is_found = next_row(edit rows) catch e {
-      // The reader only gets past the row's first line inside a quoted cell.
-      fail if e.line > rows.line { mistake(rows, message) } else { e }
-    }
-
-    if not is_found { return false }
-
-    // Ditto marks with only tabs between them look like blank cells, but that row isn't empty.
-    if is_filled(rows.row) or rows.row.any(cell => cell.has(separator)) { break }
+  is_found = next_row_where(edit rows, row => may_be_seedling(row, separator)) catch e {
+    // The reader only gets past the row's first line inside a quoted cell.
+    fail if e.line > rows.line { line_break_in(rows) } else { e }
   }
 
-  if rows.row.any(cell => cell.bytes.any(byte => byte is '\n' | '\r')) {
-    fail mistake(rows, message)
-  }
+  if is_found and has_line_break(rows.row) { fail line_break_in(rows) }
+  is_found
+}
 
-  true
+// Ditto marks with only tabs between them swallow the tabs, and then look like empty cells.
+fn may_be_seedling(row: [Text], separator: csv.Separator) -> Bool {
+  is_filled(row) or row.any(cell => cell.has(separator))
+}
+
+fn has_line_break(row: [Text]) -> Bool {
+  row.any(cell => cell.bytes.any(byte => byte is '\n' | '\r'))
+}
+
+fn line_break_in(rows: csv.Reader) -> Mistake {
+  mistake(rows, "a cell has a line break, so check for a stray quote or a ditto mark (\")")
 }
 
 fn check_width(rows: csv.Reader, width: Size) {
@@ -119,7 +127,7 @@ fn check_width(rows: csv.Reader, width: Size) {
 // Reads the row of chromosomes or of positions. An empty one isn't skipped, since that would take
 // the next row for it.
 fn read_map_row(edit rows: csv.Reader, width: Size, what: Str) -> List<Text> {
-  if not next_row(edit rows) or not unicode.trim(rows.row[0]).is_empty() {
+  if not next_row(edit rows) or not is_empty(rows.row[0]) {
     fail mistake(rows, "expected a row of {what}, with its first cell empty")
   }
 
@@ -128,7 +136,7 @@ fn read_map_row(edit rows: csv.Reader, width: Size, what: Str) -> List<Text> {
 }
 
 fn read_heading(edit rows: csv.Reader) -> Heading {
-  if not next_filled_row(edit rows) { fail mistake(rows, "the table is empty") }
+  if not next_row_where(edit rows, is_filled) { fail mistake(rows, "the table is empty") }
   names: List<Text> = rows.row.map(cell => copy unicode.trim(cell))
   var seen = Set<Text>()
   for index in 1..names.size {
