@@ -13,14 +13,14 @@ import ./scene { Layout, Scene }
 
 const ruler_rows = 2
 
-// `legend` is shown beside the slack's caption, if there's room. Returns how many rows were left
-// for the panes.
+// `legend_overflow` is what the legend's own row had no room for. It's shown beside the slack's
+// caption, if it fits there. Returns how many rows were left for the panes.
 pub fn draw(
   edit frame: Frame,
   app: App,
   layout: Layout,
   palette: Palette,
-  legend: [Run] = [],
+  legend_overflow: [Run] = [],
 ) -> Size {
   scene = Scene { layout, viewport: app.viewport(layout.columns), palette }
   draw_ruler(edit frame, app, scene)
@@ -35,7 +35,7 @@ pub fn draw(
       brackets.draw_outer(edit frame, top, plan.outer, matches, scene)
       top += 1
       if top + 1 < frame.rows {
-        draw_slack_caption(edit frame, top, app, plan, legend)
+        draw_slack_caption(edit frame, top, app, plan, legend_overflow)
         top += 1
       }
     }
@@ -58,11 +58,11 @@ pub fn draw(
   room
 }
 
-fn draw_slack_caption(edit frame: Frame, row: Int, app: App, plan: Plan, legend: [Run]) {
+fn draw_slack_caption(edit frame: Frame, row: Int, app: App, plan: Plan, legend_overflow: [Run]) {
   caption = captions.outer_brackets(app, plan, frame.columns - 1)
   frame.put(1, row, caption, looks.plain)
-  start = frame.columns - 1 - tui.row_width(legend)
-  if start > tui.display_width(caption) + 2 { frame.put_row(start, row, legend) }
+  start = frame.columns - 1 - tui.row_width(legend_overflow)
+  if start > tui.display_width(caption) + 2 { frame.put_row(start, row, legend_overflow) }
 }
 
 fn draw_heading(edit frame: Frame, row: Int, app: App, pane: Pane, first: Size, last: Size) {

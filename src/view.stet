@@ -3,8 +3,8 @@ import extra/term_ui as ui
 import extra/tui { Key, Mods, Run }
 import ./app { App }
 import ./captions
-import ./cell { Cell }
 import ./chart
+import ./footer { Legend }
 import ./help
 import ./looks { Palette }
 import ./scene { Layout }
@@ -33,16 +33,15 @@ pub fn show(edit app: App, palette: Palette) {
     caption_rows = 1 + (rows - min_rows) / caption_count
     caption(title(app, layout.columns), caption_rows)
     caption([Run { text: captions.best_region(app) }], caption_rows)
-    (legend_items, overflow) = legend(palette, columns)
+    legend = Legend.of(palette, columns)
     var room: Size = 0
     ui.canvas((edit frame) => {
-      room = chart.draw(edit frame, app, layout, palette, spaced(overflow))
+      room = chart.draw(edit frame, app, layout, palette, legend.overflow)
     })
 
     caption(selection(app), caption_rows)
     caption(notice(app) else cost(app), caption_rows)
-    item_row(legend_items)
-    key_hints(columns)
+    footer.show(legend, columns)
     camera_keys(edit app, layout.columns)
     seedling_keys(edit app, room)
     chromosome_keys(edit app)
@@ -100,68 +99,6 @@ fn cost(app: App) -> List<Run> {
 }
 
 fn notice(app: App) -> List<Run>? { [Run { text: try app.notice, style: looks.bracket }] }
-
-// One entry of the legend or of the key hints. It's shown whole, or left out.
-type Item = List<Run>
-
-const item_margin = " "
-const item_gap = "  "
-
-// Returns the items that the legend's row has room for, and those about the slack that it hasn't.
-// The usual window has room for neither of those, so they go beside the slack's caption.
-fn legend(palette: Palette, columns: Size) -> (List<Item>, List<Item>) {
-  entries: [(Cell, Str)] = [
-    (:paint(:sure(:a)), "A"),
-    (:paint(:sure(:b)), "B"),
-    (:paint(:switch), "switch"),
-    (:paint(:toss_up(:a)), "toss-up"),
-    (:error(:a, :sure(:b)), "error"),
-    (:no_reading(:untested), "no reading"),
-  ]
-  items = entries.map(((cell, meaning)) => legend_item(looks.cell_look(cell, palette), meaning)) + [
-    legend_item(looks.Look { glyph: "[]", style: looks.bracket }, "edge"),
-    legend_item(looks.Look { glyph: "!", style: looks.bracket }, "misfit"),
-  ]
-  of_slack = [
-    legend_item(looks.Look { glyph: "*", style: looks.bracket }, "retest"),
-    legend_item(looks.Look { glyph: "\{}", style: looks.bracket }, "outer"),
-  ]
-  count = count_fitting(items + of_slack, columns)
-  ((items + of_slack)[..count], of_slack[max(count - items.size, 0)..])
-}
-
-fn legend_item(look: looks.Look, meaning: Str) -> Item {
-  [Run { text: look.glyph, style: look.style }, Run { text: " {meaning}", style: looks.muted }]
-}
-
-fn key_hints(columns: Size) {
-  usual = [
-    "←→ pan", "+- zoom", "↑↓ select", "c chromosome", "t trait", "[] edges", "oO slack", "n retest",
-    "w sheet",
-  ].map(hint)
-  last_to_go = ["? help", "q quit"].map(hint)
-  count = count_fitting(last_to_go + usual, columns)
-  item_row(usual[..max(count - last_to_go.size, 0)] + last_to_go.first_items(count))
-}
-
-fn hint(text: Str) -> Item { [Run { text, style: looks.muted }] }
-
-// Returns how many items, from the first on, `item_row` has room to show whole.
-fn count_fitting(items: [Item], columns: Size) -> Size {
-  var end = item_margin.size - item_gap.size
-  for at, item in items {
-    end += item_gap.size + item.sum(run => tui.display_width(run.text))
-    if end > columns { return at }
-  }
-
-  items.size
-}
-
-fn item_row(items: [Item]) {
-  ui.styled_text([Run { text: item_margin }] + spaced(items), wraps: false)
-}
-
-fn spaced(items: [Item]) -> List<Run> { items.join([Run { text: item_gap }]) }
 
 fn is_typed(char: Char) -> Bool { ui.is_pressed(:char(char)) }
 
