@@ -90,12 +90,13 @@ pub fn best_region(app: App) -> Text {
 pub fn outer_brackets(app: App, plan: Plan, columns: Size) -> Text {
   left = app.chromosome().markers[plan.outer.left]
   right = app.chromosome().markers[plan.outer.right]
+  slack = app.analysis.slack
   count = "{plan.count()} to retest"
   wordings = [
-    "slack {app.analysis.slack}: from {marker_name(left)} to {marker_name(right)}, {count}",
-    "slack {app.analysis.slack}: from {left.name} to {right.name}, {count}",
-    "slack {app.analysis.slack}: from {left.recorded_position} to {right.recorded_position}, {count}",
+    "slack {slack}: from {marker_name(left)} to {marker_name(right)}, {count}",
+    "slack {slack}: from {left.name} to {right.name}, {count}",
+    "slack {slack}: from {left.recorded_position} to {right.recorded_position}, {count}",
   ]
   wordings.first_where(wording => tui.display_width(wording) <= columns)
-    else tui.truncate("slack {app.analysis.slack}: {count}", columns)
+    else tui.truncate("slack {slack}: {count}", columns)
 }

@@ -82,10 +82,11 @@ fn selection(app: App) -> List<Run> {
 }
 
 fn cost(app: App) -> List<Run> {
+  penalties = app.analysis.penalties
   [
     Run { text: captions.seedling(app) },
     Run {
-      text: "  penalties: switch {app.analysis.penalties.switch}, error {app.analysis.penalties.error}",
+      text: "  penalties: switch {penalties.switch}, error {penalties.error}",
       style: looks.muted,
     },
   ]
