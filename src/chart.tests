@@ -84,8 +84,33 @@ fn sure_spots(recorded: [Reading], penalties: Penalties) -> List<Ancestor?> {
   })
 }
 
-// A seedling as the model sees it. `has_value` is none if it wasn't scored.
-data Modeled { sure: List<Ancestor?>, has_value: Bool? }
+// A seedling as the model sees it. `is_tested` is whether it has a reading at a marker that isn't
+// aside, and `has_value` is none if it wasn't scored.
+data Modeled {
+  name: Text,
+  recorded: [Reading; 6],
+  is_tested: Bool,
+  sure: List<Ancestor?>,
+  has_value: Bool?,
+}
+
+fn model_of(
+  seedlings: [Seedling],
+  aside: Set<Int>,
+  penalties: Penalties,
+  value: Str?,
+) -> List<Modeled> {
+  List.filled_by(seedlings.size, at => {
+    in_use = emptied(seedlings[at].recorded, aside)
+    Modeled {
+      name: "S{at + 1}",
+      recorded: seedlings[at].recorded,
+      is_tested: in_use.any(reading => reading is not none),
+      sure: sure_spots(in_use, penalties),
+      has_value: seedlings[at].score.map(score => score.name == value),
+    }
+  })
+}
 
 fn Modeled.rules_out(self, spot: Int, ancestor: Ancestor) -> Bool {
   @has_value is some(has_value)
@@ -176,19 +201,44 @@ fn mark_for(modeled: Modeled, best: Stretch) -> Text {
 }
 
 // `markers` are those of the outer brackets.
-fn reason_for(
-  modeled: Modeled,
-  recorded: [Reading],
-  stretches: [Stretch],
-  markers: (Int, Int),
-) -> Reason? {
-  if recorded.all(reading => reading is none) { return none }
+fn reason_for(modeled: Modeled, stretches: [Stretch], markers: (Int, Int)) -> Reason? {
+  if not modeled.is_tested { return none }
   marks = stretches.map(best => mark_for(modeled, best))
   if marks.any(mark => mark is "[" | "]" | "[]") { return :edge }
   if marks.has("!") { return :misfit }
   between = modeled.sure[2 * markers.0..=2 * markers.1]
   if Ancestor.all.any(ancestor => between.all(sure => sure == ancestor)) { return none }
   if modeled.has_value is none { :unscored } else { :uncertain }
+}
+
+// The markers of the outer brackets, which are around all of the stretches that the slack allows.
+fn outer_markers(stretches: [Stretch]) -> (Int, Int) {
+  lefts = stretches.map(stretch => stretch.left).sorted()
+  rights = stretches.map(stretch => stretch.right).sorted()
+  (lefts[0], rights[rights.size - 1])
+}
+
+// What the model finds on a chromosome that has a region. `reasons` has an item for each seedling.
+data Found {
+  tested: Int,
+  misfits: Int,
+  stretches: List<Stretch>,
+  chosen: Stretch,
+  outer: (Int, Int),
+  reasons: List<Reason?>,
+}
+
+fn Found.of(
+  modeled: [Modeled],
+  tested: Int,
+  misfits: Int,
+  slack: Int,
+  chosen_index: Size,
+) -> Found {
+  stretches = best_stretches(modeled, tested, misfits)
+  outer = outer_markers(best_stretches(modeled, tested, misfits + slack))
+  reasons = modeled.map(each => reason_for(each, stretches, outer))
+  Found { tested, misfits, chosen: stretches[chosen_index], stretches, outer, reasons }
 }
 
 // A chart as it was drawn. `columns` has each marker's column, counted from the screen's edge.
@@ -235,13 +285,14 @@ fn Chart.expect_ruler(self, cursor: Int, aside: Set<Int>) {
   }
 }
 
-fn Chart.expect_bar(self, name: Str, recorded: [Reading], aside: Set<Int>, sure: [Ancestor?]) {
-  for column, drawn in @seedling_row(name) {
+fn Chart.expect_bar(self, modeled: Modeled, aside: Set<Int>) {
+  sure = modeled.sure
+  for column, drawn in @seedling_row(modeled.name) {
     if not @shows(column) { continue }
     held = @spots_in(column)
     agreed = if held.all(spot => sure[spot] == sure[held[0]]) { sure[held[0]] } else { none }
     is_at_marker = @is_close and @columns.has(column)
-    if is_at_marker and recorded[held[0] / 2] is some(reading) {
+    if is_at_marker and modeled.recorded[held[0] / 2] is some(reading) {
       expect "{drawn.glyph}" == reading.letter
       expect drawn.style.dim == aside.has(held[0] / 2)
       if aside.has(held[0] / 2) {
@@ -252,7 +303,7 @@ fn Chart.expect_bar(self, name: Str, recorded: [Reading], aside: Set<Int>, sure:
       }
     } else if is_at_marker {
       expect drawn.glyph == '·' or (drawn.glyph == '░' and agreed is none)
-    } else if emptied(recorded, aside).all(reading => reading is none) {
+    } else if not modeled.is_tested {
       expect drawn.glyph == '·'
     } else {
       expect if agreed is none { drawn.glyph is '▒' | '░' } else { drawn.glyph == '▇' }
@@ -316,13 +367,6 @@ fn Chart.expect_brackets(self, stretches: [Stretch], chosen: Stretch) {
   }
 }
 
-// The markers of the outer brackets, which are around all of the stretches that the slack allows.
-fn outer_markers(stretches: [Stretch]) -> (Int, Int) {
-  lefts = stretches.map(stretch => stretch.left).sorted()
-  rights = stretches.map(stretch => stretch.right).sorted()
-  (lefts[0], rights[rights.size - 1])
-}
-
 // They're at their markers, unless a region's bracket is drawn further out.
 fn Chart.expect_outer(self, markers: (Int, Int), stretches: [Stretch]) {
   ends = [@columns[markers.0], @columns[markers.1]]
@@ -347,84 +391,101 @@ fn expect_names(beside: Str, edges: [Text], room: Int) {
   if room >= edges.join(" ").size { expect named.size == edges.size }
 }
 
+// The edge seedlings are named beside the brackets, unless regions tie.
+fn Chart.expect_edge_names(self, modeled: [Modeled], only: Stretch) {
+  [left_edges, right_edges] = ["[", "]"].map(bracket => {
+    modeled.filter(each => mark_for(each, only).contains(bracket)).map(each => copy each.name)
+  }) else panic("there are two brackets")
+
+  row = drawn_row(@frame, bracket_row)
+  (left, right) = @bracket_columns(only)
+  if @shows(left) { expect_names(glyphs(row[..left]), left_edges, left - 2) }
+  if @shows(right) {
+    expect_names(glyphs(row[right + 1..]), right_edges, row.size - right - 2)
+  }
+}
+
+fn Chart.expect_marks(self, modeled: [Modeled], found: Found) {
+  for at, each in modeled {
+    var mark = mark_for(each, found.chosen)
+    if mark.is_empty() and found.reasons[at] is not none { mark = "*" }
+    expect glyphs(@seedling_row(each.name)[@layout.left - 2..@layout.left]).trim() == mark
+  }
+}
+
+// Its shorter wordings are tested in screens/slack.tests.
+fn Chart.expect_slack_caption(self, app: App, found: Found) {
+  (left, right) = found.outer
+  markers = app.chromosome().markers
+  whole = "slack {app.analysis.slack}: from m{left + 1} ({markers[left].recorded_position}) "
+    + "to m{right + 1} ({markers[right].recorded_position}), "
+    + "{found.reasons.count(reason => reason is not none)} to retest"
+  if whole.size < @frame.columns { expect @frame.text().lines()[outer_row + 1] == " {whole}" }
+}
+
+fn value_in(app: App) -> Text? {
+  app.analysis.grouping.values.get(app.analysis.grouping.value_index)
+}
+
+fn expect_region_caption(app: App, found: Found) {
+  caption = captions.best_region(app)
+  value = value_in(app) else panic("a seedling is scored")
+  (chosen, ties) = (found.chosen, found.stretches.size)
+  expect caption.contains("{value} with {chosen.ancestor.letter}, {found.misfits} misfit")
+  expect caption.contains(" in {found.tested}, from m{chosen.left + 1} (")
+  expect caption.contains(" to m{chosen.right + 1} (")
+  expect caption.starts_with("Tie {app.region_index + 1}/{ties}:") == (ties > 1)
+}
+
+fn expect_standing(app: App, modeled: [Modeled], stretches: [Stretch]) {
+  standing = app.analysis.finding().standing()
+  counted = modeled.filter(each => each.is_tested)
+  expect standing?.lead == stretches.filter_map(best => lead_in(modeled, best)).max()
+  expect standing?.is_convincing == stretches.any(best => convinces_in(counted, best))
+}
+
+fn Chart.expect_nobody_counted(self, app: App) {
+  expect captions.best_region(app).starts_with("No region")
+  expect not @frame.text().chars.any(glyph => glyph is '[' | '{')
+}
+
+fn Chart.expect_all_blind(self, app: App) {
+  expect captions.best_region(app).starts_with("No region: too few seedlings are sure")
+  expect not @frame.text().chars.any(glyph => glyph is '[' | ']' | '!' | '*' | '{' | '}')
+  expect captions.standing(app).is_empty()
+}
+
+fn Chart.expect_regions(self, app: App, modeled: [Modeled], found: Found) {
+  expect_standing(app, modeled, found.stretches)
+  expect_region_caption(app, found)
+  @expect_brackets(found.stretches, found.chosen)
+  if found.stretches.size == 1 { @expect_edge_names(modeled, found.chosen) }
+  @expect_outer(found.outer, found.stretches)
+  @expect_slack_caption(app, found)
+  expect app.analysis.retest_plan() is some(plan) and plan.reasons == found.reasons
+  @expect_marks(modeled, found)
+  @expect_marks_in_order()
+}
+
 fn expect_chart(app: App, layout: Layout, seedlings: [Seedling], aside: Set<Int>) {
   chart = Chart.of(app, layout)
+  modeled = model_of(seedlings, aside, app.analysis.penalties, value_in(app))
+  tested = modeled.count(each => each.is_tested and each.has_value is not none)
+
+  // Every cross has a ruler and bars.
   chart.expect_ruler(app.camera.marker, aside)
-  value = app.analysis.grouping.values.get(app.analysis.grouping.value_index)
-  modeled = seedlings.map(seedling => Modeled {
-    sure: sure_spots(emptied(seedling.recorded, aside), app.analysis.penalties),
-    has_value: seedling.score.map(score => score.name == value),
-  })
+  for each in modeled { chart.expect_bar(each, aside) }
 
-  for at, seedling in seedlings {
-    chart.expect_bar("S{at + 1}", seedling.recorded, aside, modeled[at].sure)
-  }
-
-  caption = captions.best_region(app)
-  tested = seedlings.count(
-    each => each.score is not none
-      and emptied(each.recorded, aside).any(reading => reading is not none)
-  )
+  // The rest depends on which of three kinds it is.
   if tested == 0 {
-    expect caption.starts_with("No region")
-      and not chart.frame.text().chars.any(glyph => glyph is '[' | '{')
-    return
-  }
-
-  chart.expect_fit(modeled, tested)
-  misfits = fewest_misfits(modeled, tested) else {
-    expect caption.starts_with("No region: too few seedlings are sure")
-    expect not chart.frame.text().chars.any(glyph => glyph is '[' | ']' | '!' | '*' | '{' | '}')
-    expect captions.standing(app).is_empty()
-    return
-  }
-
-  stretches = best_stretches(modeled, tested, misfits)
-  chosen = stretches[app.region_index]
-  chart.expect_brackets(stretches, chosen)
-  wider = outer_markers(best_stretches(modeled, tested, misfits + app.analysis.slack))
-  chart.expect_outer(wider, stretches)
-  chart.expect_marks_in_order()
-  expect app.analysis.finding().standing()?.lead
-    == stretches.filter_map(best => lead_in(modeled, best)).max()
-  counted = List
-    .filled_by(seedlings.size, at => at)
-    .filter(at => emptied(seedlings[at].recorded, aside).any(reading => reading is not none))
-    .map(at => modeled[at])
-  expect app.analysis.finding().standing()?.is_convincing
-    == stretches.any(best => convinces_in(counted, best))
-  expect caption.contains(
-    "{value else panic("a seedling is scored")} with {chosen.ancestor.letter}, {misfits} misfit"
-  )
-  expect caption.contains(" in {tested}, from m{chosen.left + 1} (")
-    and caption.contains(" to m{chosen.right + 1} (")
-  expect caption.starts_with("Tie {app.region_index + 1}/{stretches.size}:") == (stretches.size > 1)
-
-  var left_edges = List<Text>(), right_edges = List<Text>(), to_retest = 0
-  for at, each in modeled {
-    reason = reason_for(each, emptied(seedlings[at].recorded, aside), stretches, wider)
-    expect app.analysis.retest_plan() is some(plan) and plan.reasons[at] == reason
-    if reason is not none { to_retest += 1 }
-    var mark = mark_for(each, chosen)
-    if mark.is_empty() and reason is not none { mark = "*" }
-    expect glyphs(chart.seedling_row("S{at + 1}")[layout.left - 2..layout.left]).trim() == mark
-    if mark.contains("[") { left_edges.push("S{at + 1}") }
-    if mark.contains("]") { right_edges.push("S{at + 1}") }
-  }
-
-  (from, to) = (app.chromosome().markers[wider.0], app.chromosome().markers[wider.1])
-  whole = "slack {app.analysis.slack}: from m{wider.0 + 1} ({from.recorded_position}) "
-    + "to m{wider.1 + 1} ({to.recorded_position}), {to_retest} to retest"
-  if whole.size < chart.frame.columns {
-    expect chart.frame.text().lines()[outer_row + 1] == " {whole}"
-  }
-
-  if stretches.size > 1 { return }
-  row = drawn_row(chart.frame, bracket_row)
-  (left, right) = chart.bracket_columns(chosen)
-  if chart.shows(left) { expect_names(glyphs(row[..left]), left_edges, left - 2) }
-  if chart.shows(right) {
-    expect_names(glyphs(row[right + 1..]), right_edges, row.size - right - 2)
+    chart.expect_nobody_counted(app)
+  } else if fewest_misfits(modeled, tested) is some(misfits) {
+    chart.expect_fit(modeled, tested)
+    found = Found.of(modeled, tested, misfits, app.analysis.slack, app.region_index)
+    chart.expect_regions(app, modeled, found)
+  } else {
+    chart.expect_fit(modeled, tested)
+    chart.expect_all_blind(app)
   }
 }
 
