@@ -198,6 +198,14 @@ pub fn Analysis.leaders(self) -> List<Size> {
     @findings.value[at].location() is some(found) and not found.matches.regions.is_empty()
   }
 
+  // Of the others, the best are exactly those that no other beats.
+  claim every at, found in @findings.value {
+    result.has(at)
+      == (found is :located(own) and every rival in @findings.value {
+        not (rival is :located(other) and survey.is_better(other.standing, own.standing))
+      })
+  }
+
   survey.leaders(@findings.value.map(found => found.standing()))
 }
 

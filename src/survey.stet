@@ -88,7 +88,7 @@ pub fn survey(bars: [List<Bar>], groups: [Group]) -> List<Finding> {
 
 // `bars` are one chromosome's.
 pub fn finding(bars: [Bar], groups: [Group]) -> Finding {
-  claim (result is :uncounted) == (region.counted(bars, groups) == 0)
+  claim (result.matches() is none) == (region.counted(bars, groups) == 0)
   claim if result.matches() is some(found) {
     found == region.best_matches(bars, groups, bars[0].shades.size)
   }
@@ -164,7 +164,7 @@ fn lead_in(matches: Matches, best: Region) -> Int {
   lead
 }
 
-spec fn is_better(one: Standing?, other: Standing?) -> Bool {
+pub spec fn is_better(one: Standing?, other: Standing?) -> Bool {
   one is some(first)
     and other is some(second)
     and if first.is_convincing == second.is_convincing {
